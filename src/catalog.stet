@@ -1,0 +1,58 @@
+// The product catalog, and the writes that change it.
+import sorted
+
+pub data Product { name: Text, cents: u32, stock: u32 }
+
+// A product, keyed by its SKU.
+pub type Record = sorted.Entry<Text, Product>
+
+pub type Write =
+  | put(sku: Text, product: Product)  // adds a product, or replaces it
+  | adjust(sku: Text, change: i32)    // changes a product's stock
+  | remove(sku: Text)
+
+// The bytes that a record or a log entry takes apart from its texts: numbers, lengths and a tag.
+const fixed_bytes = 16
+
+pub fn record_bytes(record: Record) -> Int {
+  fixed_bytes + record.key.size + record.value.name.size
+}
+
+// The bytes that the write takes as a log entry.
+pub fn Write.bytes(self) -> Int {
+  match self {
+    :put(sku, product) => fixed_bytes + sku.size + product.name.size
+    :adjust(sku, _) | :remove(sku) => fixed_bytes + sku.size
+  }
+}
+
+pub type Catalog { products: sorted.SortedMap<Text, Product> }
+  claim @products.is_valid()
+
+pub fn Catalog.new() -> Catalog { Catalog { products: sorted.SortedMap.new() } }
+
+pub fn Catalog.of(records: [Record]) -> Catalog {
+  var products = sorted.SortedMap.new<Text, Product>()
+  for record in records { _ = products.put(record.key, record.value) }
+  Catalog { products }
+}
+
+// Returns a copy of every record, in order of SKU.
+pub fn Catalog.records(self) -> List<Record> {
+  var records = List<Record>()
+  for record in @products.iter() { records.push(record) }
+  records
+}
+
+// A write is in the log before it's applied, so it can't be refused here. An adjustment that has no
+// product, or would take the stock out of range, changes nothing on any replica.
+pub fn Catalog.apply(edit self, write: Write) {
+  match write {
+    :put(sku, product) => _ = @products.put(sku, product)
+    :remove(sku) => _ = @products.remove(sku)
+    :adjust(sku, change) => {
+      edit product = @products.get(sku) else return
+      product.stock = u32.of(Int(product.stock) + change) else return
+    }
+  }
+}

@@ -1,0 +1,40 @@
+// Sample writes for the tests, and a plain model of what they do.
+import ./catalog { Product, Record, Write }
+
+// With only a few SKUs, generated writes often name the same one.
+pub type Sku = apple | bolt | cup | drum
+
+pub type Edit = put(Sku, stock: u8) | adjust(Sku, change: i8) | remove(Sku)
+
+pub fn Edit.write(self) -> Write {
+  match self {
+    :put(sku, stock) => put(sku.name, stock)
+    :adjust(sku, change) => :adjust(sku.name, change)
+    :remove(sku) => :remove(sku.name)
+  }
+}
+
+// As an entry or a record, this takes 19 bytes and those of the SKU.
+pub fn put(sku: Str, stock: u32 = 1) -> Write {
+  :put(sku, Product { name: "Toy", cents: 100, stock })
+}
+
+// The records that the writes leave, worked out without the catalog's own code.
+pub fn replay(writes: [Write]) -> List<Record> {
+  var records = List<Record>()
+  for write in writes {
+    match write {
+      :put(sku, product) => {
+        records.retain(record => record.key != sku)
+        records.push(Record { key: sku, value: product })
+      }
+      :remove(sku) => records.retain(record => record.key != sku)
+      :adjust(sku, change) => for edit record in records {
+        stock = Int(record.value.stock) + Int(change)
+        if record.key == sku and 0 <= stock <= 4_294_967_295 { record.value.stock = u32(stock) }
+      }
+    }
+  }
+
+  records.sorted_by(record => record.key[..])
+}
