@@ -1,6 +1,8 @@
 // The product catalog, and the writes that change it.
 import sorted
 
+part proofs/catalog
+
 pub data Product { name: Text, cents: u32, stock: u32 }
 
 // A product, keyed by its SKU.
@@ -29,16 +31,47 @@ pub fn Write.bytes(self) -> Int {
 pub type Catalog { products: sorted.SortedMap<Text, Product> }
   claim @products.is_valid()
 
-pub fn Catalog.new() -> Catalog { Catalog { products: sorted.SortedMap.new() } }
+pub spec fn Catalog.contents(self) -> List<Record> { @products.entries() }
+
+// What a write means.
+pub spec fn after_write(records: [Record], write: Write) -> List<Record> {
+  opaque
+  match write {
+    :put(sku, product) => sorted.with_entry(records, Record { key: sku, value: product })
+    :remove(sku) => sorted.without_key(records, sku)
+    :adjust(sku, change) => {
+      product = sorted.lookup(records, sku) else return records
+      stock = u32.of(Int(product.stock) + change) else return records
+      sorted.with_entry(records, Record { key: sku, value: Product { ..product, stock } })
+    }
+  }
+}
+
+// The records of a replica that started empty, and applied the whole log up to `position`.
+pub spec fn replayed(log: [Write], position: Int) -> List<Record> {
+  if not (1 <= position <= log.size) { return [] }
+  after_write(replayed(log, position - 1), log[position - 1])
+}
 
 pub fn Catalog.of(records: [Record]) -> Catalog {
+  claim if sorted.is_ascending(records) { result.contents() == records }
+
   var products = sorted.SortedMap.new<Text, Product>()
-  for record in records { _ = products.put(record.key, record.value) }
+  for at, record in records {
+    invariant products.is_valid()
+    invariant if sorted.is_ascending(records) { products.entries() == records[..at] }
+
+    proof puts_last(records, at)
+    _ = products.put(record.key, record.value)
+  }
+
   Catalog { products }
 }
 
 // Returns a copy of every record, in order of SKU.
 pub fn Catalog.records(self) -> List<Record> {
+  claim result == @contents()
+
   var records = List<Record>()
   for record in @products.iter() { records.push(record) }
   records
@@ -47,6 +80,8 @@ pub fn Catalog.records(self) -> List<Record> {
 // A write is in the log before it's applied, so it can't be refused here. An adjustment that has no
 // product, or would take the stock out of range, changes nothing on any replica.
 pub fn Catalog.apply(edit self, write: Write) {
+  claim @contents() == after_write(old @contents(), write)
+
   match write {
     :put(sku, product) => _ = @products.put(sku, product)
     :remove(sku) => _ = @products.remove(sku)

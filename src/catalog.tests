@@ -1,7 +1,7 @@
 import ./samples { Edit, put, replay }
 
 fn after(writes: [Write]) -> Catalog {
-  var catalog = Catalog.new()
+  var catalog = Catalog.of([])
   for write in writes { catalog.apply(write) }
   catalog
 }

@@ -1,0 +1,57 @@
+part of catalog
+
+// Putting sorted records one by one adds each at the end.
+proof fn puts_last(records: [Record], at: Int) {
+  require 0 <= at < records.size
+  claim if sorted.is_ascending(records) {
+    sorted.with_entry(records[..at], records[at]) == records[..at + 1]
+  }
+
+  if sorted.is_ascending(records) { all_below(records[..at], records[at].key) }
+}
+
+proof fn all_below(records: [Record], sku: Text) {
+  require every record in records { sorted.lt(record.key, sku) }
+  claim sorted.count_below(records, sku) == records.size
+
+  if records.size > 0 { all_below(records[1..], sku) }
+}
+
+proof fn edit_keeps_order(records: [Record], record: Record) {
+  require sorted.is_ascending(records)
+  claim sorted.is_ascending(sorted.with_entry(records, record))
+  claim sorted.is_ascending(sorted.without_key(records, record.key))
+
+  sorted.keys_are_ordered(sorted.keys_of(records) + [sorted.WrappedKey { key: record.key }])
+  sorted.edits_keep_order(records, record)
+}
+
+proof fn write_keeps_order(records: [Record], write: Write) {
+  require sorted.is_ascending(records)
+  claim sorted.is_ascending(after_write(records, write))
+
+  match write {
+    :put(sku, product) => edit_keeps_order(records, Record { key: sku, value: product })
+    :remove(sku) => {
+      edit_keeps_order(records, Record {
+        key: sku,
+        value: Product { name: "", cents: 0, stock: 0 },
+      })
+    }
+    :adjust(sku, change) => if sorted.lookup(records, sku) is some(product) {
+      if u32.of(Int(product.stock) + change) is some(stock) {
+        edit_keeps_order(records, Record { key: sku, value: Product { ..product, stock } })
+      }
+    }
+  }
+}
+
+pub proof fn replayed_is_sorted(log: [Write], position: Int) {
+  about replayed(log, position)
+  claim sorted.is_ascending(replayed(log, position))
+
+  if 1 <= position <= log.size {
+    replayed_is_sorted(log, position - 1)
+    write_keeps_order(replayed(log, position - 1), log[position - 1])
+  }
+}
