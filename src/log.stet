@@ -1,0 +1,61 @@
+// A replica's log. Positions count writes from 1, and 0 is the position of an empty catalog.
+import ./catalog { Write }
+
+// `offset` is how many bytes were appended before this entry, so that any stretch of the log can be
+// measured without a walk through it.
+type Entry { write: Write, offset: Int }
+
+pub type Log {
+  entries: Deque<Entry>,
+  end_offset: Int = 0,
+  pub readonly trimmed: Size,  // the position just before the first entry
+  pub readonly bytes: Int = 0,
+}
+  claim @bytes == @entries.items().sum(entry => entry.write.bytes())
+
+pub fn Log.empty_after(position: Size) -> Log { Log { entries: Deque.of([]), trimmed: position } }
+
+pub fn Log.last(self) -> Int { @trimmed + @entries.size }
+
+pub fn Log.at(self, position: Int) -> read Write {
+  require @trimmed < position <= @last()
+
+  @entries[position - @trimmed - 1].write
+}
+
+pub fn Log.append(edit self, take write: Write) {
+  size = write.bytes()
+  @entries.push_back(Entry { write, offset: @end_offset })
+  @end_offset += size
+  @bytes += size
+}
+
+pub fn Log.trim_first(edit self) {
+  entry = @entries.pop_front() else panic("an empty log can't be trimmed")
+  @trimmed += 1
+  @bytes -= entry.write.bytes()
+}
+
+// The size of the entries after `after`, up to and including `through`.
+pub fn Log.bytes_between(self, after: Int, through: Int) -> Int {
+  require @trimmed <= after <= through <= @last()
+
+  @offset_after(through) - @offset_after(after)
+}
+
+fn Log.offset_after(self, position: Int) -> Int {
+  if position == @last() { @end_offset } else { @entries[position - @trimmed].offset }
+}
+
+// The writes after `position` that fit in `max_bytes`. The first is included whatever its size.
+pub fn Log.batch_after(self, position: Int, max_bytes: Int) -> List<Write> {
+  require @trimmed <= position <= @last()
+
+  var writes = List<Write>()
+  for done in position..@last() {
+    if done > position and @bytes_between(position, done + 1) > max_bytes { break }
+    writes.push(@at(done + 1))
+  }
+
+  writes
+}
