@@ -1,0 +1,49 @@
+// The rules that the leader and the followers share: how to keep a catalog, save snapshots of it,
+// and recover it after a crash.
+//
+// The budget is split in two. Unconfirmed entries may fill one half, and a snapshot is saved when
+// confirmed entries that none covers fill the other. So trimming can always make room.
+import ./catalog { Catalog, Write }
+import ./disk { Disk }
+
+// The working catalog is always at the disk's confirmed position.
+pub type Replica { pub readonly disk: Disk, pub readonly catalog: Catalog }
+
+// The size of the largest write that a log with this budget accepts.
+pub fn max_write_bytes(budget: Size) -> Int { budget / 2 }
+
+// Starts a replica from nothing but its disk, with the power back on.
+pub fn Replica.recover(take disk: Disk) -> Replica {
+  disk.cut_power_after(none)
+  var catalog = Catalog.of(disk.snapshot.records.value)
+  apply_entries(edit catalog, disk, disk.snapshot.position)
+  Replica { disk, catalog }
+}
+
+// Brings a catalog from `position` to the disk's confirmed position.
+fn apply_entries(edit catalog: Catalog, disk: Disk, position: Size) {
+  for done in position..disk.confirmed { catalog.apply(disk.log.at(done + 1)) }
+}
+
+pub fn Replica.cut_power_after(edit self, saves: Size) { @disk.cut_power_after(saves) }
+
+// Adds the write to the log. Returns false if it has to wait for earlier ones to be confirmed.
+pub fn Replica.append(edit self, write: Write) -> Bool {
+  unconfirmed_bytes = @disk.log.bytes_between(@disk.confirmed, @disk.log.last())
+  if unconfirmed_bytes + write.bytes() > max_write_bytes(@disk.budget) { return false }
+  if @is_snapshot_due() { @disk.save_snapshot(@catalog.records()) }
+  @disk.append(write)
+}
+
+fn Replica.is_snapshot_due(self) -> Bool {
+  @disk.log.bytes_between(@disk.snapshot.position, @disk.confirmed) > @disk.budget / 2
+}
+
+// Applies the entries up to `position`, or as many of them as are in the log.
+pub fn Replica.confirm(edit self, position: Int) {
+  applied = @disk.confirmed
+  target = min(position, @disk.log.last())
+  if target <= applied { return }
+  @disk.confirm(target)
+  apply_entries(edit @catalog, @disk, applied)
+}
