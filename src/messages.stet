@@ -1,0 +1,23 @@
+// What the nodes send each other. The leader sends requests, and a follower answers each one with
+// its status.
+import ./catalog { Write }
+
+// Nodes are numbered from 1.
+pub type NodeId = Int where it >= 1
+
+pub const leader_id = 1
+pub const first_follower_id = 2
+
+pub data Request {
+  to: NodeId,
+  sent_at: Duration,  // This identifies the request, even if the leader has since restarted.
+  confirmed: Size,
+  payload: Payload,
+}
+
+pub type Payload =
+  | probe  // only asks for the status
+  | entries(after: Size, writes: List<Write>)
+
+// All that a status reports has been saved, so it stays true if the follower crashes.
+pub data Status { node: NodeId, request_sent_at: Duration, last: Int, confirmed: Size }
