@@ -2,9 +2,9 @@
 //
 // Each change is one save, which happens whole or not at all. The power can fail between any two
 // saves, and so in the middle of whatever the node was doing.
-import ./catalog { Record, Write }
+import ./catalog { Record, Write, record_bytes }
 import ./log { Log }
-import ./snapshot { Snapshot }
+import ./snapshot { Chunk, Partial, Snapshot }
 
 pub type PowerCut {}
 
@@ -13,6 +13,7 @@ pub type Disk {
   pub readonly log: Log,
   pub readonly snapshot: Snapshot,
   pub readonly confirmed: Size = 0,  // a majority is known to have saved the log up to here
+  pub readonly partial: Partial? = none,
   pub readonly usage: Usage = Usage {},
   power: Power = Power {},
 }
@@ -20,6 +21,7 @@ pub type Disk {
   claim @log.trimmed <= @snapshot.position
   claim @snapshot.position <= @confirmed <= @log.last()
   claim @log.bytes <= @budget
+  claim if @partial is some(partial) { partial.position > @log.last() }
 
 // Statistics for the report. No rule reads them.
 pub data Usage { snapshots_taken: Int = 0, peak_log_bytes: Int = 0, peak_bytes: Int = 0 }
@@ -39,7 +41,7 @@ pub fn Disk.new(budget: Size) -> Disk {
 // Lets `saves` more saves through, and fails the rest. With none, the power stays on.
 pub fn Disk.cut_power_after(edit self, saves: Size?) { @power.saves_left = saves }
 
-pub fn Disk.bytes(self) -> Int { @log.bytes + @snapshot.bytes }
+pub fn Disk.bytes(self) -> Int { @log.bytes + @snapshot.bytes + (@partial?.bytes else 0) }
 
 fn Disk.measure(edit self, extra_bytes: Int = 0) {
   @usage.peak_log_bytes = max(@usage.peak_log_bytes, @log.bytes)
@@ -57,6 +59,7 @@ pub fn Disk.append(edit self, write: Write) -> Bool {
 
   @power.spend_save()
   @log.append(write)
+  if @partial?.position == @log.last() { @partial = none }  // The log has overtaken it.
   @measure()
   true
 }
@@ -75,4 +78,32 @@ pub fn Disk.save_snapshot(edit self, take records: List<Record>) {
   @measure(extra_bytes: newer.bytes)  // The old snapshot stays until the new one is whole.
   @snapshot = newer
   @usage.snapshots_taken += 1
+}
+
+// Saves a chunk that continues the partial snapshot, or begins a newer one. Any other is a late
+// copy, or follows one that was lost, and is ignored.
+pub fn Disk.save_chunk(edit self, chunk: Chunk) {
+  if chunk.position <= @log.last() { return }
+  if chunk.offset == 0 and chunk.position > (@partial?.position else 0) {
+    @power.spend_save()
+    @partial = Partial { position: chunk.position, total: chunk.total }
+  }
+
+  edit partial = @partial else return
+  if chunk.position != partial.position or chunk.offset != partial.records.size { return }
+  @power.spend_save()
+  partial.records.extend(chunk.records)
+  partial.bytes += chunk.records.sum(record_bytes)
+  @measure()
+}
+
+// If the partial snapshot is whole, it replaces the saved one and the log, and this returns true.
+pub fn Disk.install_if_whole(edit self) -> Bool {
+  if not (@partial?.is_whole() else false) { return false }
+  @power.spend_save()
+  whole = @partial.take() else panic("there's a whole snapshot")
+  @log = Log.empty_after(whole.position)
+  @confirmed = whole.position
+  @snapshot = Snapshot.of(whole.position, take whole.records)
+  true
 }

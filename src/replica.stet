@@ -5,6 +5,7 @@
 // confirmed entries that none covers fill the other. So trimming can always make room.
 import ./catalog { Catalog, Write }
 import ./disk { Disk }
+import ./snapshot { Chunk }
 
 // The working catalog is always at the disk's confirmed position.
 pub type Replica { pub readonly disk: Disk, pub readonly catalog: Catalog }
@@ -46,4 +47,15 @@ pub fn Replica.confirm(edit self, position: Int) {
   if target <= applied { return }
   @disk.confirm(target)
   apply_entries(edit @catalog, @disk, applied)
+}
+
+// Returns true if the chunk completed a snapshot, which has now replaced the catalog.
+pub fn Replica.receive_chunk(edit self, chunk: Chunk) -> Bool {
+  // Until then, the working catalog is left alone.
+  claim (succeeds and result) or identical(@catalog, old @catalog)
+
+  @disk.save_chunk(chunk)
+  if not @disk.install_if_whole() { return false }
+  @catalog = Catalog.of(@disk.snapshot.records.value)
+  true
 }

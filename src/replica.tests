@@ -1,4 +1,5 @@
 import ./samples { Edit, put, replay }
+import ./snapshot { Snapshot }
 
 // Appends and confirms `count` writes of 20 bytes each.
 fn fill(edit replica: Replica, count: Int) {
@@ -60,4 +61,62 @@ test "a power cut at any save loses nothing" (edits: List<Edit>, budget: Budget,
     expect replica.catalog.records() == replay(writes[..replica.disk.confirmed])
     expect replica.disk.log.bytes <= budget
   }
+}
+
+// A snapshot of four records, which goes in two chunks of 40 bytes.
+fn snapshot_at(position: Size) -> Snapshot {
+  Snapshot.of(position, replay(["p", "q", "r", "s"].map(sku => put(sku, u32(position)))))
+}
+
+fn chunk(position: Size, offset: Size) -> Chunk { snapshot_at(position).chunk_at(offset, 40) }
+
+test "a chunk stops at its limit, but always has a record if one is left" {
+  expect snapshot_at(9).chunk_at(0, 59).records.size == 2
+  expect snapshot_at(9).chunk_at(0, 60).records.size == 3
+  expect snapshot_at(9).chunk_at(3, 1).records.size == 1
+  expect snapshot_at(9).chunk_at(4, 60).records.is_empty()
+}
+
+test "the old catalog serves until the last chunk, wherever the power fails" {
+  var replica = Replica.recover(Disk.new(100))
+  fill(edit replica, 2)
+  working = replica.catalog.records()
+  replica.cut_power_after(each(0..4))
+  for offset in [0, 2] {
+    _ = replica.receive_chunk(chunk(9, offset)) catch _ { break }
+  }
+
+  replica = Replica.recover(replica.disk)
+  expect replica.catalog.records() == working and replica.disk.confirmed == 2
+
+  saved = replica.disk.partial?.records.size else 0
+  if saved == 0 { expect not replica.receive_chunk(chunk(9, 0)) }
+  expect replica.receive_chunk(chunk(9, max(saved, 2)))
+  expect replica.catalog.records() == snapshot_at(9).records.value
+  expect replica.disk.confirmed == 9 and replica.disk.bytes() == 80
+}
+
+test "chunks of two snapshots are never mixed" {
+  var replica = Replica.recover(Disk.new(100))
+  for (position, offset) in [(7, 2), (7, 0), (9, 2), (9, 0), (7, 2), (7, 0), (9, 0)] {
+    expect not replica.receive_chunk(chunk(position, offset))
+  }
+
+  expect replica.receive_chunk(chunk(9, 2))
+  expect replica.catalog.records() == snapshot_at(9).records.value
+  expect not replica.receive_chunk(chunk(9, 0)) and replica.disk.partial is none
+}
+
+test "a partial snapshot is dropped once the log overtakes it" {
+  var replica = Replica.recover(Disk.new(100))
+  expect not replica.receive_chunk(chunk(2, 0))
+  fill(edit replica, 2)
+  expect replica.disk.partial is none and not replica.receive_chunk(chunk(2, 2))
+}
+
+test "an empty snapshot empties the catalog" {
+  var replica = Replica.recover(Disk.new(100))
+  fill(edit replica, 2)
+  expect replica.receive_chunk(Snapshot.of(9, []).chunk_at(0, 40))
+  expect replica.catalog.records().is_empty()
 }
