@@ -4,6 +4,7 @@
 // saves, and so in the middle of whatever the node was doing.
 import ./catalog { Record, Write, record_bytes }
 import ./log { Log }
+import ./messages { NodeId }
 import ./snapshot { Chunk, Partial, Snapshot }
 
 pub type PowerCut {}
@@ -14,6 +15,10 @@ pub type Disk {
   pub readonly snapshot: Snapshot,
   pub readonly confirmed: Size = 0,  // a majority is known to have saved the log up to here
   pub readonly partial: Partial? = none,
+
+  // The snapshot that's being sent to each follower. It outlasts newer snapshots and crashes, so
+  // that its transfer can be finished.
+  pub readonly outgoing: Map<NodeId, Snapshot> = Map(),
   pub readonly usage: Usage = Usage {},
   power: Power = Power {},
 }
@@ -41,7 +46,17 @@ pub fn Disk.new(budget: Size) -> Disk {
 // Lets `saves` more saves through, and fails the rest. With none, the power stays on.
 pub fn Disk.cut_power_after(edit self, saves: Size?) { @power.saves_left = saves }
 
-pub fn Disk.bytes(self) -> Int { @log.bytes + @snapshot.bytes + (@partial?.bytes else 0) }
+pub fn Disk.bytes(self) -> Int {
+  var bytes = @log.bytes + @snapshot.bytes + (@partial?.bytes else 0)
+
+  // A snapshot is stored once, however many followers it's being sent to.
+  var counted = Set<Int>()
+  for _, kept in @outgoing {
+    if kept.position != @snapshot.position and counted.add(kept.position) { bytes += kept.bytes }
+  }
+
+  bytes
+}
 
 fn Disk.measure(edit self, extra_bytes: Int = 0) {
   @usage.peak_log_bytes = max(@usage.peak_log_bytes, @log.bytes)
@@ -78,6 +93,16 @@ pub fn Disk.save_snapshot(edit self, take records: List<Record>) {
   @measure(extra_bytes: newer.bytes)  // The old snapshot stays until the new one is whole.
   @snapshot = newer
   @usage.snapshots_taken += 1
+}
+
+pub fn Disk.keep_snapshot_for(edit self, node: NodeId) {
+  @power.spend_save()
+  @outgoing[node] = @snapshot
+}
+
+pub fn Disk.release_snapshot_for(edit self, node: NodeId) {
+  @power.spend_save()
+  _ = @outgoing.swap_remove(node)
 }
 
 // Saves a chunk that continues the partial snapshot, or begins a newer one. Any other is a late

@@ -1,13 +1,17 @@
 // A follower's rules. It remembers nothing but its replica, and a request that's late or repeated
 // does no harm.
 import ./catalog { Write }
-import ./messages { Request, Status }
+import ./events { Event }
+import ./messages { Progress, Request, Status }
 import ./replica { Replica }
 
-pub fn answer(edit replica: Replica, request: Request) -> Status {
+pub fn answer(edit replica: Replica, request: Request, edit events: List<Event>) -> Status {
   match request.payload {
     :probe => {}
     :entries(after, writes) => append_entries(edit replica, after, writes, request.confirmed)
+    :chunk(chunk) => if replica.receive_chunk(chunk) {
+      events.push(:transfer(request.to, chunk.position, :installed))
+    }
   }
 
   replica.confirm(request.confirmed)
@@ -16,6 +20,9 @@ pub fn answer(edit replica: Replica, request: Request) -> Status {
     request_sent_at: request.sent_at,
     last: replica.disk.log.last(),
     confirmed: replica.disk.confirmed,
+    partial: replica.disk.partial.map(partial => {
+      Progress { position: partial.position, records: partial.records.size }
+    }),
   }
 }
 

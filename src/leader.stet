@@ -1,8 +1,9 @@
 // The leader's rules. It has at most one request outstanding to each follower, and the answer
 // decides what it sends next. If no answer comes, it probes until one does, and so never sends
 // again what a follower has already saved.
-import ./catalog { Write }
+import ./catalog { Write, record_bytes }
 import ./disk { Disk }
+import ./events { Event, Reason, Start }
 import ./messages { NodeId, Payload, Request, Status, first_follower_id }
 import ./replica { Replica }
 
@@ -10,6 +11,7 @@ pub data Policy {
   node_count: Size,
   message_bytes: Size,  // the most entries or records that one message carries
   timeout: Duration,    // This has to be longer than a round trip.
+  patience: Duration,   // how long an old snapshot is kept for a silent follower
 }
 
 // Probes of a silent follower slow down until they're this far apart.
@@ -19,7 +21,9 @@ const slowest_probe = 10s
 type Peer {
   node: NodeId,
   status: Status? = none,  // the latest answer
+  heard_at: Duration,      // when it came, or else when the leader started
   pending: Pending? = none,
+  was_probed: Bool = false,  // whether the latest request was a probe
 }
 
 type Pending { sent_at: Duration, timeout: Duration }
@@ -28,9 +32,9 @@ fn Pending.deadline(self) -> Duration { @sent_at + @timeout }
 
 pub type Leader { pub readonly replica: Replica, policy: Policy, peers: List<Peer> }
 
-pub fn Leader.recover(take disk: Disk, policy: Policy) -> Leader {
+pub fn Leader.recover(take disk: Disk, policy: Policy, now: Duration) -> Leader {
   var peers = List<Peer>()
-  for node in first_follower_id..=policy.node_count { peers.push(Peer { node }) }
+  for node in first_follower_id..=policy.node_count { peers.push(Peer { node, heard_at: now }) }
   Leader { replica: Replica.recover(disk), policy, peers }
 }
 
@@ -43,26 +47,37 @@ pub fn Leader.append(edit self, write: Write) -> Bool {
 }
 
 // Takes note of an answer, unless it's a late copy of an earlier one.
-pub fn Leader.receive(edit self, status: Status) {
+pub fn Leader.receive(edit self, status: Status, now: Duration) {
   edit peer = @peers[status.node - first_follower_id]
   if peer.pending?.sent_at != status.request_sent_at { return }
   peer.pending = none
   peer.status = status
+  peer.heard_at = now
 }
 
 // Does whatever is due. Call it after any write or answer, and at the next deadline.
-pub fn Leader.act(edit self, now: Duration, edit requests: List<Request>) {
+pub fn Leader.act(
+  edit self,
+  now: Duration,
+  edit requests: List<Request>,
+  edit events: List<Event>,
+) {
   @replica.confirm(@saved_by_majority())
   for edit peer in @peers {
     var timeout = @policy.timeout, payload = Payload.probe
     if peer.pending is some(pending) {
       if now < pending.deadline() { continue }
       timeout = max(timeout, min(pending.timeout * 2, slowest_probe))
+      if now - peer.heard_at >= @policy.patience {
+        abandon_old_transfer(edit @replica, peer.node, edit events)
+      }
     } else if peer.status is some(status) {
-      payload = next_payload(@replica.disk, status, @policy) else continue
+      plan_transfer(edit @replica, status, peer.was_probed, @policy, edit events)
+      payload = next_payload(@replica.disk, status, @policy, edit events) else continue
     }
 
     peer.pending = Pending { sent_at: now, timeout }
+    peer.was_probed = payload is :probe
     confirmed = @replica.disk.confirmed
     requests.push(Request { to: peer.node, sent_at: now, confirmed, payload })
   }
@@ -85,9 +100,66 @@ fn Leader.saved_by_majority(self) -> Int {
   positions[(positions.size - 1) / 2]
 }
 
-// Returns none if there's nothing to send.
-fn next_payload(disk: Disk, status: Status, policy: Policy) -> Payload? {
-  if status.last < disk.log.trimmed { return none }  // Entries can't help it.
+// Says why a follower whose log ends at `last` should get the snapshot, or returns none if it
+// should get entries.
+fn reason_for_snapshot(disk: Disk, last: Int, policy: Policy) -> Reason? {
+  if last < disk.log.trimmed { return :trimmed(last + 1) }
+  if last >= disk.snapshot.position { return none }
+
+  // Entries that fit in one message can't be beaten.
+  entry_bytes = disk.log.bytes_between(last, disk.snapshot.position)
+  if entry_bytes > max(disk.snapshot.bytes, policy.message_bytes) { return :smaller(entry_bytes) }
+  none
+}
+
+// Ends, resumes or starts the transfer to the follower that sent `status`. One that's under way
+// isn't given up for a newer snapshot, or steady writes could keep every transfer from finishing.
+fn plan_transfer(
+  edit replica: Replica,
+  status: Status,
+  was_probed: Bool,
+  policy: Policy,
+  edit events: List<Event>,
+) {
+  node = status.node
+  if replica.disk.outgoing.get(node)?.position is some(position) {
+    if status.last < position {
+      if was_probed {
+        events.push(:transfer(node, position, :resumed(status.records_of(position))))
+      }
+
+      return
+    }
+
+    replica.release_snapshot_for(node)
+    events.push(:transfer(node, position, :released))
+  }
+
+  reason = reason_for_snapshot(replica.disk, status.last, policy) else return
+  replica.keep_snapshot_for(node)
+  snapshot = replica.disk.snapshot
+  start = Start { reason, records: snapshot.records.size, bytes: snapshot.bytes }
+  events.push(:transfer(node, snapshot.position, :started(start)))
+}
+
+// Frees the space of an old snapshot that was kept for a follower which has gone away.
+fn abandon_old_transfer(edit replica: Replica, node: NodeId, edit events: List<Event>) {
+  position = replica.disk.outgoing.get(node)?.position else return
+  if position == replica.disk.snapshot.position { return }
+  replica.release_snapshot_for(node)
+  events.push(:transfer(node, position, :abandoned))
+}
+
+// Returns none if the follower is up to date.
+fn next_payload(disk: Disk, status: Status, policy: Policy, edit events: List<Event>) -> Payload? {
+  if disk.outgoing.get(status.node) is some(snapshot) {
+    chunk = snapshot.chunk_at(status.records_of(snapshot.position), policy.message_bytes)
+    events.push(
+      :transfer(status.node, chunk.position, :chunk_sent(chunk.records.sum(record_bytes)))
+    )
+    return :chunk(chunk)
+  }
+
   if status.last == disk.log.last() and status.confirmed == disk.confirmed { return none }
   :entries(status.last, disk.log.batch_after(status.last, policy.message_bytes))
 }

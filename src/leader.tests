@@ -5,21 +5,27 @@ import ./samples { put, replay }
 const budget = 200
 
 fn new_leader(node_count: Size) -> Leader {
-  Leader.recover(Disk.new(budget), Policy { node_count, message_bytes: 40, timeout: 1s })
+  policy = Policy { node_count, message_bytes: 40, timeout: 1s, patience: 1h }
+  Leader.recover(Disk.new(budget), policy, 0s)
 }
 
 fn new_follower() -> Replica { Replica.recover(Disk.new(budget)) }
 
+fn answer(edit replica: Replica, request: Request) -> Status {
+  var events = List<Event>()
+  follower.answer(edit replica, request, edit events)
+}
+
 fn Leader.request_to(edit self, node: NodeId, now: Duration) -> Request? {
-  var requests = List<Request>()
-  @act(now, edit requests)
+  var requests = List<Request>(), events = List<Event>()
+  @act(now, edit requests, edit events)
   try requests.first_where(request => request.to == node)
 }
 
 // Carries the next request to a follower, and its answer back. Returns what was sent.
 fn Leader.exchange(edit self, node: NodeId, edit replica: Replica, now: Duration) -> Payload? {
   request = try @request_to(node, now)
-  @receive(follower.answer(edit replica, request))
+  @receive(answer(edit replica, request), now)
   request.payload
 }
 
@@ -55,7 +61,7 @@ test "probes of a silent follower slow down, and a late answer is ignored" {
   }
 
   expect times == [1s, 3s, 7s, 15s, 25s, 35s]
-  leader.receive(follower.answer(edit replica, first))
+  leader.receive(answer(edit replica, first), 35s)
   expect leader.is_waiting_for(2)
 }
 
@@ -65,7 +71,90 @@ test "a follower skips entries that it has, and those that would leave a gap" {
   for (from, to, last) in [(0, 2, 2), (0, 1, 2), (3, 4, 2), (1, 3, 3)] {
     payload = Payload.entries(from, writes[from..to])
     request = Request { to: 2, sent_at: 0s, confirmed: 4, payload }
-    expect follower.answer(edit replica, request).last == last
+    expect answer(edit replica, request).last == last
     expect replica.catalog.records() == replay(writes[..last])
   }
+}
+
+// A leader, a follower that keeps up, and a straggler, which is node 3.
+type Trio { leader: Leader, steady: Replica, straggler: Replica, now: Duration = 0s }
+
+fn Trio.new() -> Trio {
+  Trio { leader: new_leader(3), steady: new_follower(), straggler: new_follower() }
+}
+
+// Has a majority confirm `count` writes, which go round `products` products. Whatever is sent to
+// the straggler meanwhile is lost.
+fn Trio.write(edit self, count: Int, products: Int) {
+  for index in 0..count {
+    expect @leader.append(put("{index % products}"))
+    while @leader.exchange(2, edit @steady, @now) is not none { @now += 1ms }
+  }
+}
+
+// Carries the next request to the straggler, and says what it was.
+fn Trio.serve(edit self) -> Text {
+  @now = max(@now + 1ms, @leader.next_deadline() else 0s)
+  match @leader.exchange(3, edit @straggler, @now) {
+    none => "nothing"
+    some(:probe) => "probe"
+    some(:entries(after, _)) => "entries after {after}"
+    some(:chunk(chunk)) => "snapshot {chunk.position} from {chunk.offset}"
+  }
+}
+
+fn first_choice(writes: Int, products: Int) -> Text {
+  var trio = Trio()
+  trio.write(writes, products)
+  expect trio.serve() == "probe"
+  trio.serve()
+}
+
+// The log holds 10 entries, and a snapshot is saved at every sixth.
+test first_choice {
+  6, 1   => "entries after 0"    // There's no snapshot yet.
+  10, 6  => "entries after 0"    // The snapshot is as large as its entries.
+  10, 5  => "snapshot 6 from 0"  // It's smaller.
+  11, 10 => "snapshot 6 from 0"  // The first entry is trimmed.
+}
+
+// The straggler has the first two of the six records in the snapshot at position 6.
+fn trio_in_transfer() -> Trio {
+  var trio = Trio()
+  trio.write(11, 10)
+  expect trio.serve() == "probe" and trio.serve() == "snapshot 6 from 0"
+  trio
+}
+
+test "a transfer resumes after either end crashes, though there's a newer snapshot" {
+  var trio = trio_in_transfer()
+  trio.write(4, 10)
+  expect trio.leader.replica.disk.snapshot.position == 12
+  expect trio.leader.replica.disk.bytes() == 200 + 200 + 120
+  if each(true, false) {
+    trio.leader = Leader.recover(trio.leader.replica.disk, trio.leader.policy, trio.now)
+  } else {
+    trio.straggler = Replica.recover(trio.straggler.disk)
+  }
+
+  for step in ["probe", "snapshot 6 from 2", "snapshot 6 from 4", "entries after 6"] {
+    expect trio.serve() == step
+  }
+
+  expect trio.leader.replica.disk.bytes() == 200 + 200
+}
+
+test "a chunk isn't sent again if only its answer was lost" {
+  var trio = trio_in_transfer()
+  request = trio.leader.request_to(3, trio.now + 1ms) else panic("a chunk is due")
+  _ = answer(edit trio.straggler, request)
+  expect trio.serve() == "probe" and trio.serve() == "snapshot 6 from 4"
+}
+
+test "after a long silence, a transfer starts over only if there's a newer snapshot" {
+  (writes, next) = each((1, "snapshot 6 from 2"), (2, "snapshot 12 from 0"))
+  var trio = trio_in_transfer()
+  trio.write(writes, 10)
+  trio.now += 1h
+  expect trio.serve() == "probe" and trio.serve() == next
 }

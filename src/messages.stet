@@ -1,6 +1,7 @@
 // What the nodes send each other. The leader sends requests, and a follower answers each one with
 // its status.
 import ./catalog { Write }
+import ./snapshot { Chunk }
 
 // Nodes are numbered from 1.
 pub type NodeId = Int where it >= 1
@@ -18,6 +19,20 @@ pub data Request {
 pub type Payload =
   | probe  // only asks for the status
   | entries(after: Size, writes: List<Write>)
+  | chunk(Chunk)
 
 // All that a status reports has been saved, so it stays true if the follower crashes.
-pub data Status { node: NodeId, request_sent_at: Duration, last: Int, confirmed: Size }
+pub data Status {
+  node: NodeId,
+  request_sent_at: Duration,
+  last: Int,
+  confirmed: Size,
+  partial: Progress?,
+}
+
+// How many records a follower has of the snapshot at a position.
+pub data Progress { position: Size, records: Size }
+
+pub fn Status.records_of(self, position: Size) -> Size {
+  if @partial is some(partial) and partial.position == position { partial.records } else { 0 }
+}

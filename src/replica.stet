@@ -5,6 +5,7 @@
 // confirmed entries that none covers fill the other. So trimming can always make room.
 import ./catalog { Catalog, Write }
 import ./disk { Disk }
+import ./messages { NodeId }
 import ./snapshot { Chunk }
 
 // The working catalog is always at the disk's confirmed position.
@@ -27,6 +28,9 @@ fn apply_entries(edit catalog: Catalog, disk: Disk, position: Size) {
 }
 
 pub fn Replica.cut_power_after(edit self, saves: Size) { @disk.cut_power_after(saves) }
+
+pub fn Replica.keep_snapshot_for(edit self, node: NodeId) { @disk.keep_snapshot_for(node) }
+pub fn Replica.release_snapshot_for(edit self, node: NodeId) { @disk.release_snapshot_for(node) }
 
 // Adds the write to the log. Returns false if it has to wait for earlier ones to be confirmed.
 pub fn Replica.append(edit self, write: Write) -> Bool {
