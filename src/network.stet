@@ -1,0 +1,61 @@
+// A simulated network, which delays, reorders, loses and repeats messages as its seed decides.
+import random
+import ./messages { Request, Status }
+
+pub type Message = request(Request) | status(Status)
+
+pub type Percent = Int where 0 <= it <= 100
+
+// If every message were lost, a run would never end.
+pub type LossPercent = Int where 0 <= it <= 99
+
+pub data Delay { shortest: Duration, longest: Duration } where 1ms <= shortest <= longest
+
+// A repeated message may take this many times the usual delay, so that it arrives well out of date.
+const repeat_lateness = 20
+
+type Flight { due: Duration, message: Message }
+
+pub type Network {
+  rng: random.Rng,
+  delay: Delay,
+  loss: LossPercent = 0,
+  repeats: Percent = 0,
+  flights: List<Flight> = [],
+  pub readonly sent_count: Int = 0,
+  pub readonly lost_count: Int = 0,
+  pub readonly repeated_count: Int = 0,
+}
+
+pub fn Network.new(seed: Int, delay: Delay) -> Network { Network { rng: random.new(seed), delay } }
+
+pub fn Network.set_loss(edit self, loss: LossPercent) { @loss = loss }
+pub fn Network.set_repeats(edit self, repeats: Percent) { @repeats = repeats }
+
+pub fn Network.send(edit self, message: Message, now: Duration) {
+  @sent_count += 1
+  if @rng.below(100) < @loss {
+    @lost_count += 1
+    return
+  }
+
+  @launch(message, now, @delay.longest)
+  if @rng.below(100) < @repeats {
+    @repeated_count += 1
+    @launch(message, now, @delay.longest * repeat_lateness)
+  }
+}
+
+fn Network.launch(edit self, message: Message, now: Duration, longest: Duration) {
+  delay = Duration.from_ms(@rng.between(@delay.shortest.ms(), longest.ms()))
+  @flights.push(Flight { due: now + delay, message })
+}
+
+pub fn Network.next_due(self) -> Duration? { @flights.min_by(flight => flight.due)?.due }
+
+// Removes and returns the earliest message, if it has arrived by `now`.
+pub fn Network.take_arrived(edit self, now: Duration) -> Message? {
+  index = try @flights.find_min_by(flight => flight.due)
+  if @flights[index].due > now { return none }
+  @flights.remove(index).message
+}
