@@ -21,20 +21,20 @@ const slowest_probe = 10s
 type Peer {
   node: NodeId,
   status: Status? = none,  // the latest answer
-  heard_at: Duration,      // when it came, or else when the leader started
   pending: Pending? = none,
   was_probed: Bool = false,  // whether the latest request was a probe
 }
 
-type Pending { sent_at: Duration, timeout: Duration }
+// `silent_since` is when the first of a run of unanswered requests was sent.
+type Pending { sent_at: Duration, timeout: Duration, silent_since: Duration }
 
 fn Pending.deadline(self) -> Duration { @sent_at + @timeout }
 
 pub type Leader { pub readonly replica: Replica, policy: Policy, peers: List<Peer> }
 
-pub fn Leader.recover(take disk: Disk, policy: Policy, now: Duration) -> Leader {
+pub fn Leader.recover(take disk: Disk, policy: Policy) -> Leader {
   var peers = List<Peer>()
-  for node in first_follower_id..=policy.node_count { peers.push(Peer { node, heard_at: now }) }
+  for node in first_follower_id..=policy.node_count { peers.push(Peer { node }) }
   Leader { replica: Replica.recover(disk), policy, peers }
 }
 
@@ -47,12 +47,11 @@ pub fn Leader.append(edit self, write: Write) -> Bool {
 }
 
 // Takes note of an answer, unless it's a late copy of an earlier one.
-pub fn Leader.receive(edit self, status: Status, now: Duration) {
+pub fn Leader.receive(edit self, status: Status) {
   edit peer = @peers[status.node - first_follower_id]
   if peer.pending?.sent_at != status.request_sent_at { return }
   peer.pending = none
   peer.status = status
-  peer.heard_at = now
 }
 
 // Does whatever is due. Call it after any write or answer, and at the next deadline.
@@ -64,11 +63,13 @@ pub fn Leader.act(
 ) {
   @replica.confirm(@saved_by_majority())
   for edit peer in @peers {
-    var timeout = @policy.timeout, payload = Payload.probe
+    var payload = Payload.probe
+    var next = Pending { sent_at: now, timeout: @policy.timeout, silent_since: now }
     if peer.pending is some(pending) {
       if now < pending.deadline() { continue }
-      timeout = max(timeout, min(pending.timeout * 2, slowest_probe))
-      if now - peer.heard_at >= @policy.patience {
+      next.timeout = max(next.timeout, min(pending.timeout * 2, slowest_probe))
+      next.silent_since = pending.silent_since
+      if now - next.silent_since >= @policy.patience {
         abandon_old_transfer(edit @replica, peer.node, edit events)
       }
     } else if peer.status is some(status) {
@@ -76,7 +77,7 @@ pub fn Leader.act(
       payload = next_payload(@replica.disk, status, @policy, edit events) else continue
     }
 
-    peer.pending = Pending { sent_at: now, timeout }
+    peer.pending = next
     peer.was_probed = payload is :probe
     confirmed = @replica.disk.confirmed
     requests.push(Request { to: peer.node, sent_at: now, confirmed, payload })

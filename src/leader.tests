@@ -6,7 +6,7 @@ const budget = 200
 
 fn new_leader(node_count: Size) -> Leader {
   policy = Policy { node_count, message_bytes: 40, timeout: 1s, patience: 1h }
-  Leader.recover(Disk.new(budget), policy, 0s)
+  Leader.recover(Disk.new(budget), policy)
 }
 
 fn new_follower() -> Replica { Replica.recover(Disk.new(budget)) }
@@ -25,7 +25,7 @@ fn Leader.request_to(edit self, node: NodeId, now: Duration) -> Request? {
 // Carries the next request to a follower, and its answer back. Returns what was sent.
 fn Leader.exchange(edit self, node: NodeId, edit replica: Replica, now: Duration) -> Payload? {
   request = try @request_to(node, now)
-  @receive(answer(edit replica, request), now)
+  @receive(answer(edit replica, request))
   request.payload
 }
 
@@ -61,7 +61,7 @@ test "probes of a silent follower slow down, and a late answer is ignored" {
   }
 
   expect times == [1s, 3s, 7s, 15s, 25s, 35s]
-  leader.receive(answer(edit replica, first), 35s)
+  leader.receive(answer(edit replica, first))
   expect leader.is_waiting_for(2)
 }
 
@@ -132,7 +132,7 @@ test "a transfer resumes after either end crashes, though there's a newer snapsh
   expect trio.leader.replica.disk.snapshot.position == 12
   expect trio.leader.replica.disk.bytes() == 200 + 200 + 120
   if each(true, false) {
-    trio.leader = Leader.recover(trio.leader.replica.disk, trio.leader.policy, trio.now)
+    trio.leader = Leader.recover(trio.leader.replica.disk, trio.leader.policy)
   } else {
     trio.straggler = Replica.recover(trio.straggler.disk)
   }
