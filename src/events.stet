@@ -16,4 +16,10 @@ pub type TransferStep =
   | released   // The follower has reached the snapshot's position.
   | abandoned  // The follower was silent for too long, and there's a newer snapshot.
 
-pub type Event = transfer(node: NodeId, position: Size, step: TransferStep)
+pub type Fault = crashed | disconnected
+
+pub type Event =
+  | transfer(node: NodeId, position: Size, step: TransferStep)
+  | fault(node: NodeId, fault: Fault)
+
+pub data TimedEvent { time: Duration, event: Event }

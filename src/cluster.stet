@@ -1,0 +1,183 @@
+// The nodes, the network between them, and a client beside the leader, all on a simulated clock.
+import ./catalog { Write }
+import ./disk { Disk }
+import ./events { Event, TimedEvent }
+import ./follower
+import ./leader { Leader, Policy }
+import ./messages { NodeId, Request, first_follower_id, leader_id }
+import ./network { Delay, LossPercent, Network, Percent }
+import ./replica { Replica }
+
+pub type NodeCount = u16 where it >= 1
+
+pub data Settings {
+  node_count: NodeCount = 3,
+  budget: Size = 4000,
+  message_bytes: Size = 500,
+  delay: Delay = Delay { shortest: 5ms, longest: 20ms },
+  patience: Duration = 1h,
+}
+
+fn Settings.policy(self) -> Policy {
+  Policy {
+    node_count: @node_count,
+    message_bytes: @message_bytes,
+    timeout: @delay.longest * 2 + 1ms,
+    patience: @patience,
+  }
+}
+
+pub data Machine { is_up: Bool = true, is_connected: Bool = true }
+
+pub type Cluster {
+  pub readonly settings: Settings,
+  leader: Leader,
+  followers: List<Replica>,
+  machines: List<Machine>,
+  pub readonly network: Network,
+
+  // Every write that the client has made, in order. It hands the leader the one after the end of
+  // the leader's log, so none is lost or repeated in a crash. No node can read this.
+  pub readonly writes: List<Write> = [],
+  pub readonly now: Duration = 0s,
+  pub readonly journal: List<TimedEvent> = [],
+}
+
+pub fn Cluster.new(settings: Settings, seed: Int) -> Cluster {
+  var cluster = Cluster {
+    settings,
+    leader: Leader.recover(Disk.new(settings.budget), settings.policy()),
+    followers: List.filled(settings.node_count - 1, Replica.recover(Disk.new(settings.budget))),
+    machines: List.filled(settings.node_count, Machine {}),
+    network: Network(seed, settings.delay),
+  }
+
+  cluster.run_leader()
+  cluster
+}
+
+// For a node that's down, this is what it will recover from its disk.
+pub fn Cluster.replica(self, node: NodeId) -> read Replica {
+  if node == leader_id { @leader.replica } else { @followers[node - first_follower_id] }
+}
+
+pub fn Cluster.machine(self, node: NodeId) -> Machine { @machines[node - 1] }
+
+fn Cluster.is_reachable(self, node: NodeId) -> Bool {
+  @machine(node).is_up and @machine(node).is_connected
+}
+
+// True if the leader has nothing left to do for the followers that it can reach.
+pub fn Cluster.is_settled(self) -> Bool {
+  if not @is_reachable(leader_id) { return true }
+  for node in first_follower_id..=@machines.size {
+    if @is_reachable(node) and @leader.is_waiting_for(node) { return false }
+  }
+
+  true
+}
+
+pub fn Cluster.submit(edit self, write: Write) {
+  @writes.push(write)
+  @run_leader()
+}
+
+pub fn Cluster.set_loss(edit self, loss: LossPercent) { @network.set_loss(loss) }
+pub fn Cluster.set_repeats(edit self, repeats: Percent) { @network.set_repeats(repeats) }
+
+pub fn Cluster.set_connected(edit self, node: NodeId, is_connected: Bool) {
+  if @machine(node).is_connected and not is_connected { @record([:fault(node, :disconnected)]) }
+  @machines[node - 1].is_connected = is_connected
+}
+
+// Stops the node, and keeps nothing but its disk.
+pub fn Cluster.crash(edit self, node: NodeId) {
+  if node == leader_id {
+    @leader = Leader.recover(@leader.replica.disk, @settings.policy())
+  } else {
+    @followers[node - first_follower_id] = Replica.recover(@replica(node).disk)
+  }
+
+  if @machine(node).is_up { @record([:fault(node, :crashed)]) }
+  @machines[node - 1].is_up = false
+}
+
+// Lets the node make `saves` more saves, and crashes it in the middle of whatever needs the next.
+pub fn Cluster.crash_after(edit self, node: NodeId, saves: Size) {
+  if node == leader_id {
+    @leader.cut_power_after(saves)
+  } else {
+    @followers[node - first_follower_id].cut_power_after(saves)
+  }
+}
+
+// Starts the node, after crashing it if it's up.
+pub fn Cluster.restart(edit self, node: NodeId) {
+  if @machine(node).is_up { @crash(node) }
+  @machines[node - 1].is_up = true
+  @run_leader()
+}
+
+// When the next message arrives or the next request times out.
+pub fn Cluster.next_due(self) -> Duration? {
+  deadline = if @machine(leader_id).is_up { @leader.next_deadline() } else { none }
+  arrival = @network.next_due() else return deadline
+  min(arrival, deadline else arrival)
+}
+
+// Moves the clock on to `time`, which can't be past `next_due`, and handles a message and any
+// timeouts that are due then.
+pub fn Cluster.step(edit self, time: Duration) {
+  require @now <= time
+
+  @now = time
+  match @network.take_arrived(time) {
+    some(:request(request)) => if @is_linked(request.to) { @run_follower(request) }
+    some(:status(status)) => if @is_linked(status.node) { @leader.receive(status) }
+    none => {}
+  }
+
+  @run_leader()
+}
+
+// A message gets through if both ends are up and connected when it arrives.
+fn Cluster.is_linked(self, node: NodeId) -> Bool {
+  @is_reachable(leader_id) and @is_reachable(node)
+}
+
+fn Cluster.run_follower(edit self, request: Request) {
+  var events = List<Event>()
+  index = request.to - first_follower_id
+  status = follower.answer(edit @followers[index], request, edit events) catch _power_cut {
+    @record(events)
+    return @crash(request.to)
+  }
+
+  @record(events)
+  @network.send(:status(status), @now)
+}
+
+fn Cluster.run_leader(edit self) {
+  if not @machine(leader_id).is_up { return }
+  var requests = List<Request>(), events = List<Event>(), has_lost_power = false
+  {
+    @append_waiting_writes()
+    @leader.act(@now, edit requests, edit events)
+  } catch _power_cut {
+    has_lost_power = true
+  }
+
+  @record(events)
+  for request in requests { @network.send(:request(request), @now) }
+  if has_lost_power { @crash(leader_id) }
+}
+
+fn Cluster.append_waiting_writes(edit self) {
+  while @writes.get(@leader.replica.disk.log.last()) is some(write) {
+    if not @leader.append(write) { return }
+  }
+}
+
+fn Cluster.record(edit self, events: [Event]) {
+  for event in events { @journal.push(TimedEvent { time: @now, event }) }
+}

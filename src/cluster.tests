@@ -1,0 +1,142 @@
+// These tests throw faults at whole clusters, and check the rules after every step.
+import random
+import ./events { TransferStep }
+import ./samples { put, replay }
+
+// A cluster, and what has been seen of each of its nodes so far.
+type Watched { cluster: Cluster, rng: random.Rng, seen: List<Seen> }
+type Seen { confirmed: Int = 0, partial: (Int, Int) = (0, 0) }
+
+fn Watched.new(settings: Settings, seed: Int) -> Watched {
+  seen = List.filled(settings.node_count, Seen {})
+  Watched { cluster: Cluster(settings, seed), rng: random.stream(seed, 1), seen }
+}
+
+fn Watched.nodes(self) -> List<NodeId> { List.filled_by(@seen.size, index => NodeId(index + 1)) }
+
+fn Watched.check(edit self) {
+  nodes = @nodes()
+  writes = @cluster.writes
+  for node in nodes {
+    replica = @cluster.replica(node)
+    disk = replica.disk
+    edit seen = @seen[node - 1]
+    expect disk.log.bytes <= @cluster.settings.budget
+    expect disk.log.trimmed <= disk.snapshot.position
+    expect disk.confirmed >= seen.confirmed
+    expect nodes.count(other => @cluster.replica(other).disk.log.last() >= disk.confirmed) * 2
+      > nodes.size
+    if disk.confirmed > seen.confirmed or not @cluster.machine(node).is_up {
+      expect replica.catalog.records() == replay(writes[..disk.confirmed])
+    }
+
+    // Saved chunks go only for a newer snapshot, or when the log has got as far.
+    partial = (Int(disk.partial?.position else 0), Int(disk.partial?.records.size else 0))
+    expect partial >= seen.partial or disk.log.last() >= seen.partial.0
+    seen = Seen { confirmed: disk.confirmed, partial }
+  }
+}
+
+fn Watched.wait(edit self, duration: Duration) {
+  end = @cluster.now + duration
+  while @cluster.next_due() is some(due) and due <= end {
+    @cluster.step(due)
+    @check()
+  }
+
+  @cluster.step(end)
+  @check()
+}
+
+fn Watched.write(edit self) {
+  sku = "{@rng.below(12)}"
+  @cluster.submit(match @rng.below(5) {
+    0 => :remove(sku)
+    1 | 2 => :adjust(sku, i32(@rng.between(-5, 5)))
+    else => put(sku, u32(@rng.below(9)))
+  })
+}
+
+fn Watched.disturb(edit self) {
+  node = NodeId(@rng.between(1, @seen.size))
+  match @rng.below(20) {
+    0 => @cluster.crash(node)
+    1 | 2 => @cluster.crash_after(node, @rng.below(6))
+    3..=6 => @cluster.restart(node)
+    7 => @cluster.set_connected(node, false)
+    8..=10 => @cluster.set_connected(node, true)
+    11 => @cluster.set_loss(@rng.below(40))
+    12 => @cluster.set_repeats(@rng.below(101))
+    else => for _ in 0..@rng.below(8) { @write() }
+  }
+
+  @check()
+  @wait(@rng.below(150) * 1ms)
+}
+
+// Mends every fault, and expects every write to reach every catalog.
+fn Watched.heal(edit self) {
+  @cluster.set_loss(0)
+  for node in @nodes() {
+    @cluster.crash(node)  // This also calls off a crash that's still to come.
+    @cluster.restart(node)
+    @cluster.set_connected(node, true)
+  }
+
+  @wait(10m)
+  expect @cluster.is_settled() and @cluster.next_due() is none
+  expect @cluster.replica(leader_id).disk.outgoing.is_empty()
+  for node in @nodes() {
+    replica = @cluster.replica(node)
+    expect replica.disk.confirmed == @cluster.writes.size and replica.disk.partial is none
+    expect replica.catalog.records() == replay(@cluster.writes)
+  }
+}
+
+fn stormy_run(settings: Settings, seed: Int) -> List<TimedEvent> {
+  var watched = Watched(settings, seed)
+  for _ in 0..150 { watched.disturb() }
+  watched.heal()
+  watched.cluster.journal
+}
+
+type FewNodes = u16 where 1 <= it <= 5
+type SmallBudget = Int where 42 <= it <= 400  // The largest write here takes 21 bytes.
+
+test "the rules hold whatever fails, and everyone catches up afterward" (
+  seed: Int,
+  node_count: FewNodes,
+  budget: SmallBudget,
+  message_bytes: u8,
+  patience_ms: u8,
+) {
+  _ = stormy_run(Settings { node_count, budget, message_bytes, patience: patience_ms * 10ms }, seed)
+}
+
+test "those runs reach every kind of step in a transfer" {
+  var steps = List<TransferStep>()
+  for seed in 0..10 {
+    for timed in stormy_run(Settings { budget: 300, message_bytes: 50, patience: 300ms }, seed) {
+      if timed.event is :transfer(_, _, step) { steps.push(step) }
+    }
+  }
+
+  expect steps.any(step => step is :started(start) and start.reason is :trimmed(_))
+  expect steps.any(step => step is :started(start) and start.reason is :smaller(_))
+  expect steps.any(step => step is :resumed(offset) and offset > 0)
+  expect steps.has(:installed) and steps.has(:abandoned)
+}
+
+test "a straggler holds up no write, and gains ground even if trimming outruns it" {
+  var watched = Watched(Settings { budget: 100, message_bytes: 1 }, 1)
+  watched.cluster.set_connected(3, false)
+  for round in 0..300 {
+    if round == 50 { watched.cluster.set_connected(3, true) }
+    watched.write()
+    watched.wait(45ms)
+    expect watched.cluster.replica(leader_id).disk.confirmed >= round - 1
+  }
+
+  expect watched.cluster.replica(3).disk.confirmed > 250
+  watched.heal()
+}
