@@ -1,0 +1,71 @@
+const every_kind_of_line = """
+  # Comments and blank lines are skipped.
+
+  nodes 5
+  budget 900
+  chunk 80
+  delay 2ms 1s
+  patience 2h
+  put tea-1 450 12 Green  tea #1
+  adjust tea-1 -3
+  remove tea-1
+  traffic 100 writes to 20 products over 3d
+  wait 1m30s
+  wait until 5 has 40%
+  crash 2
+  crash 1 after 7 saves
+  restart 2
+  disconnect 3
+  reconnect 3
+  loss 99%
+  repeat 100%
+  """
+
+test "every kind of line is read" {
+  scenario = parse(every_kind_of_line)
+  delay = Delay { shortest: 2ms, longest: 1s }
+  expect scenario.settings
+    == Settings { node_count: 5, budget: 900, message_bytes: 80, delay, patience: 2h }
+  expect scenario.lines[0].number == 8
+  expect scenario.lines.map(line => line.command) == [
+    :write(:put("tea-1", Product { name: "Green tea #1", cents: 450, stock: 12 })),
+    :write(:adjust("tea-1", -3)),
+    :write(:remove("tea-1")),
+    :traffic(Traffic { writes: 100, products: 20, duration: 72h }),
+    :wait(90s),
+    :wait_for_transfer(5, 40),
+    :crash(2),
+    :crash_after(1, 7),
+    :restart(2),
+    :set_connected(3, false),
+    :set_connected(3, true),
+    :set_loss(99),
+    :set_repeats(100),
+  ]
+}
+
+fn complaint(text: Str) -> Text {
+  _ = parse(text) catch e { return "{e.line_number}: {e.message}" }
+  "none"
+}
+
+test complaint {
+  "jump 2"                => "1: there's no command 'jump'"
+  "\nwait"                => "2: expected 'wait DURATION' or 'wait until NODE has PERCENT'"
+  "put tea 450 12"        => "1: expected 'put SKU CENTS STOCK NAME'"
+  "put tea -1 12 Tea"     => "1: expected a number from 0 to 4294967295, but found '-1'"
+  "wait 1s\nnodes 5"      => "2: settings have to come before the first command"
+  "nodes 0"               => "1: expected a number from 1 to 65535, but found '0'"
+  "crash 4"               => "1: expected a number from 1 to 3, but found '4'"
+  "wait until 1 has 5%"   => "1: the leader never receives a snapshot"
+  "loss 100%"             => "1: expected 0% to 99%, but found '100%'"
+  "wait -1s"              => "1: expected whole milliseconds, as in 250ms, 90s or 3d, but found '-1s'"
+  "wait 5us"              => "1: expected whole milliseconds, as in 250ms, 90s or 3d, but found '5us'"
+  "delay 0ms 5ms"         => "1: a delay is at least 1ms, and the shortest comes first"
+  "delay 9ms 5ms"         => "1: a delay is at least 1ms, and the shortest comes first"
+  "budget 37\nremove tea" => "2: a write of 19 bytes needs a budget of at least 38"
+  "budget 38\nremove tea" => "none"
+}
+
+expect complaint("budget 75\ntraffic 1 writes to 9 products over 1s")
+  == "2: a write of 38 bytes needs a budget of at least 76"
