@@ -29,7 +29,12 @@ pub type Disk {
   claim if @partial is some(partial) { partial.position > @log.last() }
 
 // Statistics for the report. No rule reads them.
-pub data Usage { snapshots_taken: Int = 0, peak_log_bytes: Int = 0, peak_bytes: Int = 0 }
+pub data Usage {
+  snapshots_taken: Int = 0,
+  snapshots_installed: Int = 0,
+  peak_log_bytes: Int = 0,
+  peak_bytes: Int = 0,
+}
 
 type Power { saves_left: Size? = none }
 
@@ -130,5 +135,6 @@ pub fn Disk.install_if_whole(edit self) -> Bool {
   @log = Log.empty_after(whole.position)
   @confirmed = whole.position
   @snapshot = Snapshot.of(whole.position, take whole.records)
+  @usage.snapshots_installed += 1
   true
 }

@@ -1,0 +1,94 @@
+// Plays a scenario on a cluster.
+import random
+import ./cluster { Cluster }
+import ./messages { NodeId }
+import ./network { Percent }
+import ./scenario { Command, Scenario, ScenarioError }
+import ./traffic { Stream }
+
+// A Duration stops growing at about 36,000 years, and a clock that stood still would never time
+// out.
+const end_of_time = 24h * 365 * 10_000
+
+table Problem | message: Str {
+  out_of_time | "the simulated clock would pass 10,000 years"
+  no_transfer | "everything has settled, and the node isn't receiving a snapshot"
+}
+
+type Simulation { cluster: Cluster, seed: Int, streams: List<Stream> = [] }
+
+// After the last line, the run goes on until the traffic has ended and the cluster has settled.
+pub fn run(scenario: Scenario, seed: Int) -> Cluster {
+  var simulation = Simulation { cluster: Cluster(scenario.settings, seed), seed }, line_number = 1
+  {
+    for line in scenario.lines {
+      line_number = line.number
+      simulation.perform(line.command)
+    }
+
+    while not simulation.is_finished() { simulation.step() }
+  } catch problem {
+    fail ScenarioError { line_number, message: problem.message }
+  }
+
+  take simulation.cluster
+}
+
+fn Simulation.perform(edit self, command: Command) {
+  match command {
+    :write(write) => @cluster.submit(write)
+    :traffic(traffic) => {
+      @streams.push(Stream(traffic, @cluster.now, random.stream(@seed, @streams.size + 1)))
+      @wait(0s)  // The writes that are due now come before the next line's.
+    }
+    :wait(duration) => @wait(duration)
+    :wait_for_transfer(node, percent) => @wait_for_transfer(node, percent)
+    :crash(node) => @cluster.crash(node)
+    :crash_after(node, saves) => @cluster.crash_after(node, saves)
+    :restart(node) => @cluster.restart(node)
+    :set_connected(node, is_connected) => @cluster.set_connected(node, is_connected)
+    :set_loss(loss) => @cluster.set_loss(loss)
+    :set_repeats(repeats) => @cluster.set_repeats(repeats)
+  }
+}
+
+fn Simulation.wait(edit self, duration: Duration) {
+  end = @cluster.now + duration
+  if end > end_of_time { fail Problem.out_of_time }
+  while @next_due() is some(due) and due <= end { @step() }
+  @cluster.step(end)
+}
+
+// Waits until the node has that much of a snapshot, or has installed one.
+fn Simulation.wait_for_transfer(edit self, node: NodeId, percent: Percent) {
+  installed = @cluster.replica(node).disk.usage.snapshots_installed
+  loop {
+    disk = @cluster.replica(node).disk
+    if disk.usage.snapshots_installed > installed { return }
+    if disk.partial is some(partial) and partial.records.size * 100 >= partial.total * percent {
+      return
+    }
+
+    if @is_finished() { fail Problem.no_transfer }
+    @step()
+  }
+}
+
+fn Simulation.is_finished(self) -> Bool {
+  @streams.all(stream => stream.next_due() is none) and @cluster.is_settled()
+}
+
+fn Simulation.next_due(self) -> Duration? {
+  var times = @streams.filter_map(stream => stream.next_due())
+  if @cluster.next_due() is some(due) { times.push(due) }
+  times.min()
+}
+
+fn Simulation.step(edit self) {
+  now = @next_due() else panic("there's a write or a timeout to come")
+  if now > end_of_time { fail Problem.out_of_time }
+  @cluster.step(now)
+  for edit stream in @streams {
+    while stream.next_due() == now { @cluster.submit(stream.next_write()) }
+  }
+}

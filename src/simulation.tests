@@ -1,0 +1,53 @@
+import ./samples { replay }
+import ./scenario { parse }
+
+fn play(text: Str, seed: Int = 1) -> Cluster { run(parse(text), seed) }
+
+fn positions(cluster: Cluster) -> List<Int> {
+  List.filled_by(
+    cluster.settings.node_count,
+    index => Int(cluster.replica(index + 1).disk.confirmed),
+  )
+}
+
+test "a run goes on until all that can be done is done" {
+  traffic = "traffic 300 writes to 50 products over 1h"
+  expect positions(play(traffic)) == [300, 300, 300]
+  expect positions(play("nodes 1\n{traffic}")) == [300]
+  expect positions(play("crash 3\n{traffic}")) == [300, 300, 0]
+  expect positions(play("crash 3\ndisconnect 2\n{traffic}")) == [0, 0, 0]
+  expect positions(play("crash 1\n{traffic}")) == [0, 0, 0]
+  expect positions(play("crash 1\n{traffic}\nwait 2h\nrestart 1")) == [300, 300, 300]
+}
+
+test "a write comes after the burst on the line before it" {
+  expect play("traffic 5 writes to 5 products over 0s\nremove tea").writes[5] == :remove("tea")
+}
+
+const straggler = """
+  crash 3
+  traffic 600 writes to 200 products over 10m
+  wait 9m
+  restart 3
+  """
+
+test "a scenario can stop partway through a transfer" {
+  disk = play("{straggler}\nwait until 3 has 50%\ncrash 3").replica(3).disk
+  partial = disk.partial else panic("the transfer is unfinished")
+  expect partial.total <= partial.records.size * 2 < partial.total * 2 and disk.confirmed == 0
+  expect positions(play("{straggler}\nwait until 3 has 100%\ncrash 3"))[2] > 0
+}
+
+test "a crash at any save of a transfer, at either end, only delays it" {
+  crash = "crash {each(1, 3)} after {each(0..16)} saves"
+  cluster = play("{straggler}\nwait until 3 has 0%\n{crash}\nwait 30s\nrestart 1\nrestart 3")
+  for node in 1..=3 {
+    expect cluster.replica(node).catalog.records() == replay(cluster.writes)
+  }
+}
+
+test "a run that can't go on says which line it stopped at" {
+  expect play("remove tea\nwait until 2 has 1%\nwait 1s") fails ScenarioError { line_number: 2, .. }
+  expect play("wait 9000y\nwait 9000y\nwait 1s") fails ScenarioError { line_number: 2, .. }
+  expect play("delay 30000y 30000y") fails ScenarioError { line_number: 1, .. }
+}
