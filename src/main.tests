@@ -1,5 +1,5 @@
 // These tests run the real main on a simulated machine.
-import server/scenarios { CommandResult, run_command }
+import server/scenarios { CommandResult, run_command, write_file }
 
 // With a fixed delay and no traffic, the report can be worked out by hand. Each entry takes 16
 // bytes and those of its texts.
@@ -22,6 +22,8 @@ test "the report has the space used and each different catalog" with scenarios {
     Ended at 0d 00:00:01.060
     Writes: 4 made, 4 confirmed
     Messages: 20 sent, 0 lost, 0 repeated
+
+    No snapshot was sent.
 
     Space in bytes, with a budget of 4,000 for each log
       node  entries  log  peak log  snapshot  at  taken  installed  disk  peak disk
@@ -68,5 +70,55 @@ test "a scenario that can't be read or played exits with 2" with scenarios {
       == CommandResult { exit_code: 2, stderr: "catchup: \"x\": no such file or folder\n" }
     expect run_command("", input: "\njump")
       == CommandResult { exit_code: 2, stderr: "catchup: line 2: there's no command 'jump'\n" }
+  })
+}
+
+const straggler: [u8] = embed "../examples/straggler.txt"
+const choices: [u8] = embed "../examples/choices.txt"
+
+test "the report tells how a transfer got through crashes at both ends" with scenarios {
+  story = """
+    Transfer 1: snapshot at 3,785 (17 records, 600 bytes) to node 3
+      3d 01:00:13.852  started, as entry 54 was trimmed
+      3d 01:00:13.996  node 3 crashed
+      3d 01:05:14.462  resumed with 6 records already saved
+      3d 01:05:14.532  node 1 crashed
+      3d 01:07:14.596  resumed with 12 records already saved
+      3d 01:07:14.655  installed
+      sent 671 bytes in 10 chunks, resumed 3 times
+    """
+
+  with_tool(() => {
+    write_file("straggler", straggler)
+    result = run_command("straggler")
+    expect result.exit_code == 0 and result.stdout.contains(story)
+  })
+}
+
+test "the report tells why each snapshot was sent" with scenarios {
+  with_tool(() => {
+    write_file("choices", choices)
+    stdout = run_command("choices").stdout
+    expect stdout.contains("to node 5\n  0d 03:23:00.467  started, as entry 1 was trimmed\n")
+    expect stdout.contains("to node 6\n  0d 03:23:00.481  started, as the entries would take 2,346")
+    expect not stdout.contains("to node 7")
+  })
+}
+
+test "the report tells of transfers that didn't finish" with scenarios {
+  cut_off = """
+    crash 3
+    traffic 300 writes to 99 products over 0s
+    wait 1m
+    restart 3
+    wait until 3 has 1%
+    disconnect 3
+    """
+
+  with_tool(() => {
+    expect run_command("", input: cut_off).stdout
+      .contains("node 3 disconnected\n  unfinished at the end of the run\n")
+    expect run_command("", input: "{cut_off}\ntraffic 300 writes to 99 products over 2h").stdout
+      .contains("abandoned, as the node was silent and there's a newer snapshot\n")
   })
 }

@@ -2,11 +2,15 @@
 import unicode
 import ./catalog { Record }
 import ./cluster { Cluster }
+import ./events { Start }
 import ./messages { NodeId, leader_id }
+import ./transfers { Milestone, Transfer }
 
 // With `is_brief`, the catalogs' records are left out.
 pub fn describe(cluster: Cluster, is_brief: Bool) -> Text {
-  [summary(cluster), space(cluster), catalogs(cluster, is_brief)].join("\n")
+  [summary(cluster), transfer_stories(cluster), space(cluster), catalogs(cluster, is_brief)].join(
+    "\n"
+  )
 }
 
 // True if every node has applied every write.
@@ -27,6 +31,43 @@ fn summary(cluster: Cluster) -> Text {
     Messages: {network.sent_count.with_commas()} sent, {network.lost_count.with_commas()} lost, {network.repeated_count.with_commas()} repeated
 
     """
+}
+
+fn transfer_stories(cluster: Cluster) -> Text {
+  var stories = List<Text>()
+  for index, transfer in transfers.from_journal(cluster.journal) {
+    stories.push("Transfer {index + 1}: {describe_transfer(transfer)}")
+  }
+
+  if stories.is_empty() { "No snapshot was sent.\n" } else { stories.join("\n") }
+}
+
+fn describe_transfer(transfer: Transfer) -> Text {
+  start = transfer.start
+  size = "{start.records.with_noun("record", "records")}, {start.bytes.with_commas()} bytes"
+  var text = "snapshot at {transfer.position.with_commas()} ({size}) to node {transfer.node}\n"
+  for (time, milestone) in transfer.timeline {
+    text += "  {clock_time(time)}  {describe_milestone(milestone, start)}\n"
+  }
+
+  if not transfer.has_ended { text += "  unfinished at the end of the run\n" }
+  chunks = transfer.chunks_sent.with_noun("chunk", "chunks")
+  resumptions = transfer.resumptions.with_noun("time", "times")
+  text + "  sent {transfer.bytes_sent.with_commas()} bytes in {chunks}, resumed {resumptions}\n"
+}
+
+fn describe_milestone(milestone: Milestone, start: Start) -> Text {
+  match milestone {
+    :started => match start.reason {
+      :trimmed(needed) => "started, as entry {needed.with_commas()} was trimmed"
+      :smaller(bytes) => "started, as the entries would take {bytes.with_commas()} bytes"
+    }
+    :fault(node, fault) => "node {node} {fault.name}"
+    :resumed(offset) => "resumed with {offset.with_noun("record", "records")} already saved"
+    :installed => "installed"
+    :overtaken => "dropped, as entries got there first"
+    :abandoned => "abandoned, as the node was silent and there's a newer snapshot"
+  }
 }
 
 fn space(cluster: Cluster) -> Text {
