@@ -47,10 +47,11 @@ pub spec fn after_write(records: [Record], write: Write) -> List<Record> {
   }
 }
 
-// The records of a replica that started empty, and applied the whole log up to `position`.
-pub spec fn replayed(log: [Write], position: Int) -> List<Record> {
-  if not (1 <= position <= log.size) { return [] }
-  after_write(replayed(log, position - 1), log[position - 1])
+// The records of a replica that started empty, and applied every write up to `position`. `history`
+// is the whole log, with nothing trimmed. Each kind of state has a `matches` that ties it to this.
+pub spec fn replayed(history: [Write], position: Int) -> List<Record> {
+  if not (1 <= position <= history.size) { return [] }
+  after_write(replayed(history, position - 1), history[position - 1])
 }
 
 pub fn Catalog.of(records: [Record]) -> Catalog {

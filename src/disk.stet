@@ -2,7 +2,7 @@
 //
 // Each change is one save, which happens whole or not at all. The power can fail between any two
 // saves, and so in the middle of whatever the node was doing.
-import ./catalog { Record, Write, record_bytes }
+import ./catalog { Record, Write, record_bytes, replayed }
 import ./log { Log }
 import ./messages { NodeId }
 import ./snapshot { Chunk, Partial, Snapshot }
@@ -28,6 +28,18 @@ pub type Disk {
   claim @log.bytes <= @budget
   claim if @partial is some(partial) { partial.position > @log.last() }
 
+  // Nothing that's saved is taken back.
+  claim every method {
+    @confirmed >= old @confirmed and @log.last() >= (old @log).last()
+  }
+
+pub spec fn Disk.matches(self, history: [Write]) -> Bool {
+  @log.matches(history)
+    and @snapshot.matches(history)
+    and (if @partial is some(partial) { partial.matches(history) } else { true })
+    and every _, kept in @outgoing { kept.matches(history) }
+}
+
 // Statistics for the report. No rule reads them.
 pub data Usage {
   snapshots_taken: Int = 0,
@@ -45,6 +57,8 @@ fn Power.spend_save(edit self) {
 }
 
 pub fn Disk.new(budget: Size) -> Disk {
+  claim every history: List<Write> { result.matches(history) }
+
   Disk { budget, log: Log.empty_after(0), snapshot: Snapshot.of(0, []) }
 }
 
@@ -71,6 +85,10 @@ fn Disk.measure(edit self, extra_bytes: Int = 0) {
 // Returns false if there's no room, even after trimming all that the snapshot covers. It trims no
 // more than it has to, since a straggler may yet need those entries.
 pub fn Disk.append(edit self, write: Write) -> Bool {
+  claim every history: List<Write> {
+    if (old self).matches(history) and history.get((old @log).last()) == write { @matches(history) }
+  }
+
   while @log.bytes + write.bytes() > @budget {
     if @log.trimmed == @snapshot.position { return false }
     @power.spend_save()
@@ -93,6 +111,12 @@ pub fn Disk.confirm(edit self, position: Size) {
 
 // Saves the records of the catalog at the confirmed position.
 pub fn Disk.save_snapshot(edit self, take records: List<Record>) {
+  claim every history: List<Write> {
+    if (old self).matches(history) and old records == replayed(history, @confirmed) {
+      @matches(history)
+    }
+  }
+
   @power.spend_save()
   newer = Snapshot.of(@confirmed, records)
   @measure(extra_bytes: newer.bytes)  // The old snapshot stays until the new one is whole.
@@ -101,11 +125,19 @@ pub fn Disk.save_snapshot(edit self, take records: List<Record>) {
 }
 
 pub fn Disk.keep_snapshot_for(edit self, node: NodeId) {
+  claim every history: List<Write> {
+    if (old self).matches(history) { @matches(history) }
+  }
+
   @power.spend_save()
   @outgoing[node] = @snapshot
 }
 
 pub fn Disk.release_snapshot_for(edit self, node: NodeId) {
+  claim every history: List<Write> {
+    if (old self).matches(history) { @matches(history) }
+  }
+
   @power.spend_save()
   _ = @outgoing.swap_remove(node)
 }
@@ -113,6 +145,10 @@ pub fn Disk.release_snapshot_for(edit self, node: NodeId) {
 // Saves a chunk that continues the partial snapshot, or begins a newer one. Any other is a late
 // copy, or follows one that was lost, and is ignored.
 pub fn Disk.save_chunk(edit self, chunk: Chunk) {
+  claim every history: List<Write> {
+    if (old self).matches(history) and chunk.matches(history) { @matches(history) }
+  }
+
   if chunk.position <= @log.last() { return }
   if chunk.offset == 0 and chunk.position > (@partial?.position else 0) {
     @power.spend_save()
@@ -129,6 +165,10 @@ pub fn Disk.save_chunk(edit self, chunk: Chunk) {
 
 // If the partial snapshot is whole, it replaces the saved one and the log, and this returns true.
 pub fn Disk.install_if_whole(edit self) -> Bool {
+  claim every history: List<Write> {
+    if (old self).matches(history) { @matches(history) }
+  }
+
   if not (@partial?.is_whole() else false) { return false }
   @power.spend_save()
   whole = @partial.take() else panic("there's a whole snapshot")

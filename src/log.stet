@@ -13,17 +13,31 @@ pub type Log {
 }
   claim @bytes == @entries.items().sum(entry => entry.write.bytes())
 
+pub spec fn Log.matches(self, history: [Write]) -> Bool {
+  @trimmed + @entries.size <= history.size
+    and every index, entry in @entries.items() { entry.write == history[@trimmed + index] }
+}
+
 pub fn Log.empty_after(position: Size) -> Log { Log { entries: Deque.of([]), trimmed: position } }
 
 pub fn Log.last(self) -> Int { @trimmed + @entries.size }
 
 pub fn Log.at(self, position: Int) -> read Write {
   require @trimmed < position <= @last()
+  claim every history: List<Write> {
+    if @matches(history) { result == history[position - 1] }
+  }
 
   @entries[position - @trimmed - 1].write
 }
 
 pub fn Log.append(edit self, take write: Write) {
+  claim every history: List<Write> {
+    if (old self).matches(history) and history.get((old self).last()) == old write {
+      @matches(history)
+    }
+  }
+
   size = write.bytes()
   @entries.push_back(Entry { write, offset: @end_offset })
   @end_offset += size
@@ -31,6 +45,10 @@ pub fn Log.append(edit self, take write: Write) {
 }
 
 pub fn Log.trim_first(edit self) {
+  claim every history: List<Write> {
+    if (old self).matches(history) { @matches(history) }
+  }
+
   entry = @entries.pop_front() else panic("an empty log can't be trimmed")
   @trimmed += 1
   @bytes -= entry.write.bytes()
@@ -50,6 +68,8 @@ fn Log.offset_after(self, position: Int) -> Int {
 // The writes after `position` that fit in `max_bytes`. The first is included whatever its size.
 pub fn Log.batch_after(self, position: Int, max_bytes: Int) -> List<Write> {
   require @trimmed <= position <= @last()
+  claim position + result.size <= @last()
+  claim every index, write in result { write == @at(position + index + 1) }
 
   var writes = List<Write>()
   for done in position..@last() {

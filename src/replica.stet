@@ -3,7 +3,7 @@
 //
 // The budget is split in two. Unconfirmed entries may fill one half, and a snapshot is saved when
 // confirmed entries that none covers fill the other. So trimming can always make room.
-import ./catalog { Catalog, Write }
+import ./catalog { Catalog, Write, replayed }
 import ./disk { Disk }
 import ./messages { NodeId }
 import ./snapshot { Chunk }
@@ -11,11 +11,20 @@ import ./snapshot { Chunk }
 // The working catalog is always at the disk's confirmed position.
 pub type Replica { pub readonly disk: Disk, pub readonly catalog: Catalog }
 
+pub spec fn Replica.matches(self, history: [Write]) -> Bool {
+  @disk.matches(history) and @catalog.contents() == replayed(history, @disk.confirmed)
+}
+
 // The size of the largest write that a log with this budget accepts.
 pub fn max_write_bytes(budget: Size) -> Int { budget / 2 }
 
 // Starts a replica from nothing but its disk, with the power back on.
 pub fn Replica.recover(take disk: Disk) -> Replica {
+  claim result.disk.confirmed == (old disk).confirmed
+  claim every history: List<Write> {
+    if (old disk).matches(history) { result.matches(history) }
+  }
+
   disk.cut_power_after(none)
   var catalog = Catalog.of(disk.snapshot.records.value)
   apply_entries(edit catalog, disk, disk.snapshot.position)
@@ -24,7 +33,22 @@ pub fn Replica.recover(take disk: Disk) -> Replica {
 
 // Brings a catalog from `position` to the disk's confirmed position.
 fn apply_entries(edit catalog: Catalog, disk: Disk, position: Size) {
-  for done in position..disk.confirmed { catalog.apply(disk.log.at(done + 1)) }
+  proved require position <= disk.confirmed
+  claim every history: List<Write> {
+    if disk.log.matches(history) and (old catalog).contents() == replayed(history, position) {
+      catalog.contents() == replayed(history, disk.confirmed)
+    }
+  }
+
+  for done in position..disk.confirmed {
+    invariant every history: List<Write> {
+      if disk.log.matches(history) and (old catalog).contents() == replayed(history, position) {
+        catalog.contents() == replayed(history, done)
+      }
+    }
+
+    catalog.apply(disk.log.at(done + 1))
+  }
 }
 
 pub fn Replica.cut_power_after(edit self, saves: Size) { @disk.cut_power_after(saves) }
@@ -34,6 +58,12 @@ pub fn Replica.release_snapshot_for(edit self, node: NodeId) { @disk.release_sna
 
 // Adds the write to the log. Returns false if it has to wait for earlier ones to be confirmed.
 pub fn Replica.append(edit self, write: Write) -> Bool {
+  claim every history: List<Write> {
+    if (old self).matches(history) and history.get((old @disk).log.last()) == write {
+      @matches(history)
+    }
+  }
+
   unconfirmed_bytes = @disk.log.bytes_between(@disk.confirmed, @disk.log.last())
   if unconfirmed_bytes + write.bytes() > max_write_bytes(@disk.budget) { return false }
   if @is_snapshot_due() { @disk.save_snapshot(@catalog.records()) }
@@ -46,6 +76,10 @@ fn Replica.is_snapshot_due(self) -> Bool {
 
 // Applies the entries up to `position`, or as many of them as are in the log.
 pub fn Replica.confirm(edit self, position: Int) {
+  claim every history: List<Write> {
+    if (old self).matches(history) { @matches(history) }
+  }
+
   applied = @disk.confirmed
   target = min(position, @disk.log.last())
   if target <= applied { return }
@@ -57,6 +91,9 @@ pub fn Replica.confirm(edit self, position: Int) {
 pub fn Replica.receive_chunk(edit self, chunk: Chunk) -> Bool {
   // Until then, the working catalog is left alone.
   claim (succeeds and result) or identical(@catalog, old @catalog)
+  claim every history: List<Write> {
+    if (old self).matches(history) and chunk.matches(history) { @matches(history) }
+  }
 
   @disk.save_chunk(chunk)
   if not @disk.install_if_whole() { return false }

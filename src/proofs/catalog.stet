@@ -46,12 +46,12 @@ proof fn write_keeps_order(records: [Record], write: Write) {
   }
 }
 
-pub proof fn replayed_is_sorted(log: [Write], position: Int) {
-  about replayed(log, position)
-  claim sorted.is_ascending(replayed(log, position))
+pub proof fn replayed_is_sorted(history: [Write], position: Int) {
+  about replayed(history, position)
+  claim sorted.is_ascending(replayed(history, position))
 
-  if 1 <= position <= log.size {
-    replayed_is_sorted(log, position - 1)
-    write_keeps_order(replayed(log, position - 1), log[position - 1])
+  if 1 <= position <= history.size {
+    replayed_is_sorted(history, position - 1)
+    write_keeps_order(replayed(history, position - 1), history[position - 1])
   }
 }
