@@ -1,5 +1,5 @@
 // The nodes, the network between them, and a client beside the leader, all on a simulated clock.
-import ./catalog { Write }
+import ./catalog { Write, replayed }
 import ./disk { Disk }
 import ./events { Event, TimedEvent }
 import ./follower
@@ -7,6 +7,8 @@ import ./leader { Leader, Policy }
 import ./messages { NodeId, Request, first_follower_id, leader_id }
 import ./network { Delay, LossPercent, Network, Percent }
 import ./replica { Replica }
+
+part proofs/cluster
 
 pub type NodeCount = u16 where it >= 1
 
@@ -42,6 +44,10 @@ pub type Cluster {
   pub readonly now: Duration = 0s,
   pub readonly journal: List<TimedEvent> = [],
 }
+  // Whatever has crashed or been lost, all that the nodes hold or have sent is true to the writes.
+  claim @leader.replica.matches(@writes)
+  claim every replica in @followers { replica.matches(@writes) }
+  claim @network.matches(@writes)
 
 pub fn Cluster.new(settings: Settings, seed: Int) -> Cluster {
   var cluster = Cluster {
@@ -58,6 +64,10 @@ pub fn Cluster.new(settings: Settings, seed: Int) -> Cluster {
 
 // For a node that's down, this is what it will recover from its disk.
 pub fn Cluster.replica(self, node: NodeId) -> read Replica {
+  // A working catalog is that of a replica that applied the whole log to the same position.
+  claim result.catalog.contents() == replayed(@writes, result.disk.confirmed)
+  claim result.disk.confirmed <= @writes.size
+
   if node == leader_id { @leader.replica } else { @followers[node - first_follower_id] }
 }
 
@@ -78,6 +88,7 @@ pub fn Cluster.is_settled(self) -> Bool {
 }
 
 pub fn Cluster.submit(edit self, write: Write) {
+  proof still_matches(self, write)
   @writes.push(write)
   @run_leader()
 }
@@ -146,6 +157,8 @@ fn Cluster.is_linked(self, node: NodeId) -> Bool {
 }
 
 fn Cluster.run_follower(edit self, request: Request) {
+  proved require request.payload.matches(@writes)
+
   var events = List<Event>()
   index = request.to - first_follower_id
   status = follower.answer(edit @followers[index], request, edit events) catch _power_cut {

@@ -2,10 +2,16 @@
 // does no harm.
 import ./catalog { Write }
 import ./events { Event }
-import ./messages { Progress, Request, Status }
+import ./messages { Progress, Request, Status, are_entries_of }
 import ./replica { Replica }
 
 pub fn answer(edit replica: Replica, request: Request, edit events: List<Event>) -> Status {
+  claim every history: List<Write> {
+    if (old replica).matches(history) and request.payload.matches(history) {
+      replica.matches(history)
+    }
+  }
+
   match request.payload {
     :probe => {}
     :entries(after, writes) => append_entries(edit replica, after, writes, request.confirmed)
@@ -28,6 +34,12 @@ pub fn answer(edit replica: Replica, request: Request, edit events: List<Event>)
 
 // Appends the writes that continue the log, and skips any that it has already.
 fn append_entries(edit replica: Replica, after: Size, writes: [Write], confirmed: Size) {
+  claim every history: List<Write> {
+    if (old replica).matches(history) and are_entries_of(history, after, writes) {
+      replica.matches(history)
+    }
+  }
+
   for index, write in writes {
     if after + index != replica.disk.log.last() { continue }
     replica.confirm(confirmed)  // Only confirmed entries can make room for the next one.

@@ -42,6 +42,12 @@ pub fn Leader.cut_power_after(edit self, saves: Size) { @replica.cut_power_after
 
 // Adds a client's write to the log. Returns false if it has to wait for earlier ones.
 pub fn Leader.append(edit self, write: Write) -> Bool {
+  claim every history: List<Write> {
+    if (old @replica).matches(history) and history.get((old @replica).disk.log.last()) == write {
+      @replica.matches(history)
+    }
+  }
+
   @replica.confirm(@saved_by_majority())
   @replica.append(write)
 }
@@ -54,6 +60,10 @@ pub fn Leader.receive(edit self, status: Status) {
   peer.status = status
 }
 
+pub spec fn all_match(requests: [Request], history: [Write]) -> Bool {
+  every request in requests { request.payload.matches(history) }
+}
+
 // Does whatever is due. Call it after any write or answer, and at the next deadline.
 pub fn Leader.act(
   edit self,
@@ -61,8 +71,20 @@ pub fn Leader.act(
   edit requests: List<Request>,
   edit events: List<Event>,
 ) {
+  claim every history: List<Write> {
+    if (old @replica).matches(history) and all_match(old requests, history) {
+      @replica.matches(history) and all_match(requests, history)
+    }
+  }
+
   @replica.confirm(@saved_by_majority())
   for edit peer in @peers {
+    invariant every history: List<Write> {
+      if (old @replica).matches(history) and all_match(old requests, history) {
+        @replica.matches(history) and all_match(requests, history)
+      }
+    }
+
     var payload = Payload.probe
     var next = Pending { sent_at: now, timeout: @policy.timeout, silent_since: now }
     if peer.pending is some(pending) {
@@ -122,6 +144,10 @@ fn plan_transfer(
   policy: Policy,
   edit events: List<Event>,
 ) {
+  claim every history: List<Write> {
+    if (old replica).matches(history) { replica.matches(history) }
+  }
+
   node = status.node
   if replica.disk.outgoing.get(node)?.position is some(position) {
     if status.last < position {
@@ -145,6 +171,10 @@ fn plan_transfer(
 
 // Frees the space of an old snapshot that was kept for a follower which has gone away.
 fn abandon_old_transfer(edit replica: Replica, node: NodeId, edit events: List<Event>) {
+  claim every history: List<Write> {
+    if (old replica).matches(history) { replica.matches(history) }
+  }
+
   position = replica.disk.outgoing.get(node)?.position else return
   if position == replica.disk.snapshot.position { return }
   replica.release_snapshot_for(node)
@@ -153,6 +183,10 @@ fn abandon_old_transfer(edit replica: Replica, node: NodeId, edit events: List<E
 
 // Returns none if the follower is up to date.
 fn next_payload(disk: Disk, status: Status, policy: Policy, edit events: List<Event>) -> Payload? {
+  claim every history: List<Write> {
+    if disk.matches(history) and result is some(payload) { payload.matches(history) }
+  }
+
   if disk.outgoing.get(status.node) is some(snapshot) {
     chunk = snapshot.chunk_at(status.records_of(snapshot.position), policy.message_bytes)
     events.push(

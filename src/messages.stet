@@ -21,6 +21,18 @@ pub type Payload =
   | entries(after: Size, writes: List<Write>)
   | chunk(Chunk)
 
+pub spec fn Payload.matches(self, history: [Write]) -> Bool {
+  match self {
+    :probe => true
+    :entries(after, writes) => are_entries_of(history, after, writes)
+    :chunk(chunk) => chunk.matches(history)
+  }
+}
+
+pub spec fn are_entries_of(history: [Write], after: Int, writes: [Write]) -> Bool {
+  every index, write in writes { history.get(after + index) == write }
+}
+
 // All that a status reports has been saved, so it stays true if the follower crashes.
 pub data Status {
   node: NodeId,

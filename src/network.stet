@@ -1,5 +1,6 @@
 // A simulated network, which delays, reorders, loses and repeats messages as its seed decides.
 import random
+import ./catalog { Write }
 import ./messages { Request, Status }
 
 pub type Message = request(Request) | status(Status)
@@ -27,12 +28,24 @@ pub type Network {
   pub readonly repeated_count: Int = 0,
 }
 
+pub spec fn Message.matches(self, history: [Write]) -> Bool {
+  if self is :request(request) { request.payload.matches(history) } else { true }
+}
+
+pub spec fn Network.matches(self, history: [Write]) -> Bool {
+  every flight in @flights { flight.message.matches(history) }
+}
+
 pub fn Network.new(seed: Int, delay: Delay) -> Network { Network { rng: random.new(seed), delay } }
 
 pub fn Network.set_loss(edit self, loss: LossPercent) { @loss = loss }
 pub fn Network.set_repeats(edit self, repeats: Percent) { @repeats = repeats }
 
 pub fn Network.send(edit self, message: Message, now: Duration) {
+  claim every history: List<Write> {
+    if (old self).matches(history) and message.matches(history) { @matches(history) }
+  }
+
   @sent_count += 1
   if @rng.below(100) < @loss {
     @lost_count += 1
@@ -55,6 +68,14 @@ pub fn Network.next_due(self) -> Duration? { @flights.min_by(flight => flight.du
 
 // Removes and returns the earliest message, if it has arrived by `now`.
 pub fn Network.take_arrived(edit self, now: Duration) -> Message? {
+  claim every history: List<Write> {
+    if (old self).matches(history) { @matches(history) }
+  }
+
+  claim every history: List<Write> {
+    if (old self).matches(history) and result is some(message) { message.matches(history) }
+  }
+
   index = try @flights.find_min_by(flight => flight.due)
   if @flights[index].due > now { return none }
   @flights.remove(index).message

@@ -55,3 +55,11 @@ pub proof fn replayed_is_sorted(history: [Write], position: Int) {
     write_keeps_order(replayed(history, position - 1), history[position - 1])
   }
 }
+
+// A later write changes no earlier catalog.
+pub proof fn replayed_ignores_later(history: [Write], later: Write, position: Int) {
+  require position <= history.size
+  claim replayed(history + [later], position) == replayed(history, position)
+
+  if position >= 1 { replayed_ignores_later(history, later, position - 1) }
+}
