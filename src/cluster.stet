@@ -49,6 +49,21 @@ pub type Cluster {
   claim every replica in @followers { replica.matches(@writes) }
   claim @network.matches(@writes)
 
+  // Every log has the budget that the scenario set.
+  claim @leader.replica.disk.budget == @settings.budget
+  claim every replica in @followers { replica.disk.budget == @settings.budget }
+
+  // No catalog returns to an earlier position.
+  claim every method { @is_no_earlier_than(old self) }
+
+spec fn Cluster.is_no_earlier_than(self, before: Cluster) -> Bool {
+  @leader.replica.disk.confirmed >= before.leader.replica.disk.confirmed
+    and @followers.size == before.followers.size
+    and every index, replica in @followers {
+      replica.disk.confirmed >= before.followers[index].disk.confirmed
+    }
+}
+
 pub fn Cluster.new(settings: Settings, seed: Int) -> Cluster {
   var cluster = Cluster {
     settings,

@@ -32,6 +32,16 @@ pub type Disk {
   claim every method {
     @confirmed >= old @confirmed and @log.last() >= (old @log).last()
   }
+  claim every method { @keeps_chunks_of(old self) }
+
+// Saved chunks go only for a newer snapshot, or once the log has reached their position.
+spec fn Disk.keeps_chunks_of(self, before: Disk) -> Bool {
+  earlier = before.partial else return true
+  if @log.last() >= earlier.position { return true }
+  later = @partial else return false
+  later.position > earlier.position
+    or (later.position == earlier.position and earlier.records.is_prefix_of(later.records))
+}
 
 pub spec fn Disk.matches(self, history: [Write]) -> Bool {
   @log.matches(history)
