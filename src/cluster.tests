@@ -2,6 +2,7 @@
 import random
 import ./events { TransferStep }
 import ./samples { put, replay }
+import ./transfers
 
 // A cluster, and what has been seen of each of its nodes so far.
 type Watched { cluster: Cluster, rng: random.Rng, seen: List<Seen> }
@@ -97,6 +98,19 @@ fn stormy_run(settings: Settings, seed: Int) -> List<TimedEvent> {
   var watched = Watched(settings, seed)
   for _ in 0..150 { watched.disturb() }
   watched.heal()
+
+  // The report has one story for each transfer, and accounts for every install.
+  stories = transfers.from_journal(watched.cluster.journal)
+  expect stories.size
+    == watched.cluster.journal.count(timed => timed.event is :transfer(_, _, :started(_)))
+  expect stories.all(story => story.has_ended)
+  for node in watched.nodes() {
+    installs = stories.count(
+      story => story.node == node and story.timeline.any(entry => entry.1 == :installed)
+    )
+    expect installs == watched.cluster.replica(node).disk.usage.snapshots_installed
+  }
+
   watched.cluster.journal
 }
 

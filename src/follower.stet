@@ -17,7 +17,7 @@ pub fn answer(edit replica: Replica, request: Request, edit events: List<Event>)
     :probe => {}
     :entries(after, writes) => append_entries(edit replica, after, writes, request.confirmed)
     :chunk(chunk) => if replica.receive_chunk(chunk) {
-      events.push(:transfer(request.to, chunk.position, :installed))
+      events.push(:transfer(request.to, replica.disk.snapshot.position, :installed))
     }
   }
 

@@ -1,0 +1,17 @@
+import ./disk { Disk }
+import ./messages { Payload }
+import ./snapshot { Snapshot }
+
+fn only_chunk_of(position: Size) -> Request {
+  payload = Payload.chunk(Snapshot.of(position, []).chunk_at(0, 40))
+  Request { to: 2, sent_at: 0s, confirmed: position, payload }
+}
+
+test "a late chunk that sets off a delayed install doesn't get the credit for it" {
+  var replica = Replica.recover(Disk.new(100)), events = List<Event>()
+  replica.cut_power_after(2)  // The chunk is saved, but not installed.
+  expect answer(edit replica, only_chunk_of(9), edit events) fails _
+  replica = Replica.recover(replica.disk)
+  expect answer(edit replica, only_chunk_of(7), edit events).last == 9
+  expect events == [:transfer(2, 9, :installed)]
+}
