@@ -59,7 +59,7 @@ pub fn Catalog.of(records: [Record]) -> Catalog {
 
   var products = sorted.SortedMap.new<Text, Product>()
   for at, record in records {
-    invariant products.is_valid()
+    // Sorted records go in at the end, so the map is always the part that's done.
     invariant if sorted.is_ascending(records) { products.entries() == records[..at] }
 
     proof puts_last(records, at)

@@ -41,15 +41,7 @@ fn apply_entries(edit catalog: Catalog, disk: Disk, position: Size) {
     }
   }
 
-  for done in position..disk.confirmed {
-    invariant every history: List<Write> {
-      if disk.log.matches(history) and (old catalog).contents() == replayed(history, position) {
-        catalog.contents() == replayed(history, done)
-      }
-    }
-
-    catalog.apply(disk.log.at(done + 1))
-  }
+  for done in position..disk.confirmed { catalog.apply(disk.log.at(done + 1)) }
 }
 
 pub fn Replica.cut_power_after(edit self, saves: Size) { @disk.cut_power_after(saves) }

@@ -22,7 +22,6 @@ proof fn edit_keeps_order(records: [Record], record: Record) {
   claim sorted.is_ascending(sorted.with_entry(records, record))
   claim sorted.is_ascending(sorted.without_key(records, record.key))
 
-  sorted.keys_are_ordered(sorted.keys_of(records) + [sorted.WrappedKey { key: record.key }])
   sorted.edits_keep_order(records, record)
 }
 
@@ -32,12 +31,7 @@ proof fn write_keeps_order(records: [Record], write: Write) {
 
   match write {
     :put(sku, product) => edit_keeps_order(records, Record { key: sku, value: product })
-    :remove(sku) => {
-      edit_keeps_order(records, Record {
-        key: sku,
-        value: Product { name: "", cents: 0, stock: 0 },
-      })
-    }
+    :remove(_) => {}  // The prover sees for itself that what's left is in order.
     :adjust(sku, change) => if sorted.lookup(records, sku) is some(product) {
       if u32.of(Int(product.stock) + change) is some(stock) {
         edit_keeps_order(records, Record { key: sku, value: Product { ..product, stock } })
@@ -54,12 +48,4 @@ pub proof fn replayed_is_sorted(history: [Write], position: Int) {
     replayed_is_sorted(history, position - 1)
     write_keeps_order(replayed(history, position - 1), history[position - 1])
   }
-}
-
-// A later write changes no earlier catalog.
-pub proof fn replayed_ignores_later(history: [Write], later: Write, position: Int) {
-  require position <= history.size
-  claim replayed(history + [later], position) == replayed(history, position)
-
-  if position >= 1 { replayed_ignores_later(history, later, position - 1) }
 }

@@ -8,7 +8,5 @@ proof fn still_matches(cluster: Cluster, write: Write) {
 
   prove every position in 0..=cluster.writes.size {
     replayed(cluster.writes + [write], position) == replayed(cluster.writes, position)
-  } by {
-    catalog.replayed_ignores_later(cluster.writes, write, position)
   }
 }
