@@ -19,3 +19,28 @@
    on from the chunks that were saved.
 6. A write reaches a catalog only after a majority of the nodes have saved it.
 7. Once all the nodes are up and connected, every write reaches every catalog, once and in order.
+
+## Other rules
+- An entry or a record counts as 16 bytes, and those of its SKU and any name.
+- A node saves a snapshot before its next entry, once the confirmed entries that no snapshot covers
+  take more than half the budget. It trims no more than it needs to for that entry.
+- Unconfirmed entries may take the other half. Further writes wait at the client, in order, and a
+  scenario with a write larger than half the budget is refused.
+- The leader sends its latest snapshot if the follower's next entry is trimmed, or if the missing
+  entries that the snapshot covers take more bytes than both the snapshot and one message.
+- A transfer keeps its snapshot even after a newer one is saved. It's abandoned only if there is a
+  newer one and the follower has been silent for the `patience`, which starts again if the leader
+  crashes.
+- The leader has one request out to each follower at a time. After twice the longest delay with no
+  answer, it probes, and doubles the wait up to 10 seconds. So a node that comes back may take that
+  long to be noticed.
+- The report's transfers are those of snapshots. "Resumed" counts each time that one went on after a
+  probe, whether for a crash or a lost message.
+- An adjustment changes nothing if the product is missing, or if the stock would go below 0 or past
+  4,294,967,295. It still takes a position in the log.
+- A message is dropped if either end is down or disconnected when it arrives. The report's "lost"
+  counts only those that `loss` took. A repeated message may take 20 times the longest delay.
+- `loss` is at most 99%, since a run with more would never settle. A run stops with an error if its
+  clock would pass 10,000 years, or if everything settles during a `wait until`.
+- A `crash … after` that hasn't happened yet is called off by any other crash of that node.
+- A node that's down is reported with the catalog that it would recover from its disk.
