@@ -12,6 +12,15 @@ pub type Log {
   pub readonly bytes: Int = 0,
 }
   claim @bytes == @entries.items().sum(entry => entry.write.bytes())
+  claim every index, entry in @entries.items() {
+    entry.offset + @entries.items()[index..].sum(later => later.write.bytes()) == @end_offset
+  }
+
+// The size of the entries after `after`, up to and including `through`, added up one by one.
+pub spec fn Log.size_of(self, after: Int, through: Int) -> Int {
+  if not (@trimmed <= after <= through <= @trimmed + @entries.size) { return 0 }
+  @entries.items()[after - @trimmed..through - @trimmed].sum(entry => entry.write.bytes())
+}
 
 pub spec fn Log.matches(self, history: [Write]) -> Bool {
   @trimmed + @entries.size <= history.size
@@ -57,6 +66,7 @@ pub fn Log.trim_first(edit self) {
 // The size of the entries after `after`, up to and including `through`.
 pub fn Log.bytes_between(self, after: Int, through: Int) -> Int {
   require @trimmed <= after <= through <= @last()
+  claim result == @size_of(after, through)
 
   @offset_after(through) - @offset_after(after)
 }
@@ -70,6 +80,10 @@ pub fn Log.batch_after(self, position: Int, max_bytes: Int) -> List<Write> {
   require @trimmed <= position <= @last()
   claim position + result.size <= @last()
   claim every index, write in result { write == @at(position + index + 1) }
+  claim result.is_empty() == (position == @last())
+  claim result.size <= 1 or @size_of(position, position + result.size) <= max_bytes
+  claim position + result.size == @last()
+    or @size_of(position, position + result.size + 1) > max_bytes
 
   var writes = List<Write>()
   for done in position..@last() {

@@ -31,6 +31,10 @@ pub fn Snapshot.chunk_at(self, offset: Size, max_bytes: Int) -> Chunk {
     if @matches(history) { result.matches(history) }
   }
 
+  claim result.position == @position and result.offset == offset
+  claim result.records.is_empty() == (offset == @records.size)
+  claim result.records.size <= 1 or result.records.sum(record_bytes) <= max_bytes
+
   var end = offset, bytes = 0
   while end < @records.size {
     bytes += record_bytes(@records.value[end])
