@@ -50,6 +50,9 @@ pub spec fn Disk.matches(self, history: [Write]) -> Bool {
     and every _, kept in @outgoing { kept.matches(history) }
 }
 
+// True if no power cut is on its way.
+pub spec fn Disk.has_steady_power(self) -> Bool { @power.saves_left is none }
+
 // Statistics for the report. No rule reads them.
 pub data Usage {
   snapshots_taken: Int = 0,
@@ -99,7 +102,21 @@ pub fn Disk.append(edit self, write: Write) -> Bool {
     if (old self).matches(history) and history.get((old @log).last()) == write { @matches(history) }
   }
 
+  spec before = old @log
+  claim if succeeds {
+    result == (before.size_of(@snapshot.position, before.last()) + write.bytes() <= @budget)
+  }
+
+  claim @log.last() == before.last() + Int(succeeds and result)
+  claim @log.trimmed == before.trimmed
+    or before.size_of(@log.trimmed - 1, before.last()) + write.bytes() > @budget
+  claim if (old self).has_steady_power() { succeeds and @has_steady_power() }
+
   while @log.bytes + write.bytes() > @budget {
+    invariant @log.is_tail_of(before)
+    invariant @log.trimmed == before.trimmed
+      or before.size_of(@log.trimmed - 1, before.last()) + write.bytes() > @budget
+
     if @log.trimmed == @snapshot.position { return false }
     @power.spend_save()
     @log.trim_first()

@@ -27,6 +27,12 @@ pub spec fn Log.matches(self, history: [Write]) -> Bool {
     and every index, entry in @entries.items() { entry.write == history[@trimmed + index] }
 }
 
+// True if this is `longer` with none or more of its first entries trimmed.
+pub spec fn Log.is_tail_of(self, longer: Log) -> Bool {
+  longer.trimmed <= @trimmed <= longer.last()
+    and @entries.items() == longer.entries.items()[@trimmed - longer.trimmed..]
+}
+
 pub fn Log.empty_after(position: Size) -> Log { Log { entries: Deque.of([]), trimmed: position } }
 
 pub fn Log.last(self) -> Int { @trimmed + @entries.size }

@@ -2,7 +2,8 @@
 // and recover it after a crash.
 //
 // The budget is split in two. Unconfirmed entries may fill one half, and a snapshot is saved when
-// confirmed entries that none covers fill the other. So trimming can always make room.
+// confirmed entries that none covers fill the other. So trimming can always make room, as
+// `Replica.append` claims.
 import ./catalog { Catalog, Write, replayed }
 import ./disk { Disk }
 import ./messages { NodeId }
@@ -49,12 +50,37 @@ pub fn Replica.cut_power_after(edit self, saves: Size) { @disk.cut_power_after(s
 pub fn Replica.keep_snapshot_for(edit self, node: NodeId) { @disk.keep_snapshot_for(node) }
 pub fn Replica.release_snapshot_for(edit self, node: NodeId) { @disk.release_snapshot_for(node) }
 
+// The size of the entries that are saved but not yet applied.
+pub spec fn Replica.unconfirmed_size(self) -> Int {
+  @disk.log.size_of(@disk.confirmed, @disk.log.last())
+}
+
 // Adds the write to the log. Returns false if it has to wait for earlier ones to be confirmed.
 pub fn Replica.append(edit self, write: Write) -> Bool {
   claim every history: List<Write> {
     if (old self).matches(history) and history.get((old @disk).log.last()) == write {
       @matches(history)
     }
+  }
+
+  // Trimming can always make room, so only unconfirmed entries can hold a write up.
+  claim if succeeds {
+    result == (((old self).unconfirmed_size() + write.bytes()) * 2 <= @disk.budget)
+  }
+
+  claim @disk.log.last() == (old @disk).log.last() + Int(succeeds and result)
+  claim if (old @disk).has_steady_power() { succeeds and @disk.has_steady_power() }
+
+  // However full the log is, a replica that has applied all of it takes the next write.
+  claim if succeeds and (old @disk).confirmed == (old @disk).log.last() {
+    result or write.bytes() > max_write_bytes(@disk.budget)
+  }
+
+  // A snapshot is saved once the confirmed entries that none covers take over half the budget.
+  spec covered = (old @disk).snapshot.position
+  spec is_due = (old @disk).log.size_of(covered, (old @disk).confirmed) * 2 > (old @disk).budget
+  claim if succeeds and result {
+    @disk.snapshot.position == if is_due { @disk.confirmed } else { covered }
   }
 
   unconfirmed_bytes = @disk.log.bytes_between(@disk.confirmed, @disk.log.last())
