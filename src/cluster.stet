@@ -53,14 +53,14 @@ pub type Cluster {
   claim @leader.replica.disk.budget == @settings.budget
   claim every replica in @followers { replica.disk.budget == @settings.budget }
 
-  // No catalog returns to an earlier position.
-  claim every method { @is_no_earlier_than(old self) }
+  // No catalog or log returns to an earlier position, and no node loses chunks that it still needs.
+  claim every method { @takes_nothing_back_from(old self) }
 
-spec fn Cluster.is_no_earlier_than(self, before: Cluster) -> Bool {
-  @leader.replica.disk.confirmed >= before.leader.replica.disk.confirmed
+spec fn Cluster.takes_nothing_back_from(self, before: Cluster) -> Bool {
+  @leader.replica.disk.takes_nothing_back_from(before.leader.replica.disk)
     and @followers.size == before.followers.size
     and every index, replica in @followers {
-      replica.disk.confirmed >= before.followers[index].disk.confirmed
+      replica.disk.takes_nothing_back_from(before.followers[index].disk)
     }
 }
 
@@ -118,6 +118,12 @@ pub fn Cluster.set_connected(edit self, node: NodeId, is_connected: Bool) {
 
 // Stops the node, and keeps nothing but its disk.
 pub fn Cluster.crash(edit self, node: NodeId) {
+  // Every disk stays as it was, with its chunks and the snapshots that it keeps for transfers.
+  claim @leader.replica.disk.holds_the_same_as((old @leader).replica.disk)
+  claim every index, replica in @followers {
+    replica.disk.holds_the_same_as((old @followers)[index].disk)
+  }
+
   if node == leader_id {
     @leader = Leader.recover(@leader.replica.disk, @settings.policy())
   } else {

@@ -28,11 +28,12 @@ pub type Disk {
   claim @log.bytes <= @budget
   claim if @partial is some(partial) { partial.position > @log.last() }
 
-  // Nothing that's saved is taken back.
-  claim every method {
-    @confirmed >= old @confirmed and @log.last() >= (old @log).last()
-  }
-  claim every method { @keeps_chunks_of(old self) }
+  claim every method { @takes_nothing_back_from(old self) }
+
+// The catalog's position, the end of the log and a transfer's chunks only ever move on.
+pub spec fn Disk.takes_nothing_back_from(self, before: Disk) -> Bool {
+  @confirmed >= before.confirmed and @log.last() >= before.log.last() and @keeps_chunks_of(before)
+}
 
 // Saved chunks go only for a newer snapshot, or once the log has reached their position.
 spec fn Disk.keeps_chunks_of(self, before: Disk) -> Bool {
@@ -41,6 +42,11 @@ spec fn Disk.keeps_chunks_of(self, before: Disk) -> Bool {
   later = @partial else return false
   later.position > earlier.position
     or (later.position == earlier.position and earlier.records.is_prefix_of(later.records))
+}
+
+// True if the two differ in nothing but the power.
+pub spec fn Disk.holds_the_same_as(self, other: Disk) -> Bool {
+  identical(self, Disk { ..other, power: @power })
 }
 
 pub spec fn Disk.matches(self, history: [Write]) -> Bool {

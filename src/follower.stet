@@ -6,7 +6,7 @@ import ./messages { Progress, Request, Status, are_entries_of }
 import ./replica { Replica }
 
 pub fn answer(edit replica: Replica, request: Request, edit events: List<Event>) -> Status {
-  claim replica.disk.confirmed >= (old replica).disk.confirmed
+  claim replica.disk.takes_nothing_back_from((old replica).disk)
   claim every history: List<Write> {
     if (old replica).matches(history) and request.payload.matches(history) {
       replica.matches(history)

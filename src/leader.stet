@@ -31,7 +31,7 @@ type Pending { sent_at: Duration, timeout: Duration, silent_since: Duration }
 fn Pending.deadline(self) -> Duration { @sent_at + @timeout }
 
 pub type Leader { pub readonly replica: Replica, policy: Policy, peers: List<Peer> }
-  claim every method { @replica.disk.confirmed >= (old @replica).disk.confirmed }
+  claim every method { @replica.disk.takes_nothing_back_from((old @replica).disk) }
 
 pub fn Leader.recover(take disk: Disk, policy: Policy) -> Leader {
   var peers = List<Peer>()

@@ -11,7 +11,7 @@ import ./snapshot { Chunk }
 
 // The working catalog is always at the disk's confirmed position.
 pub type Replica { pub readonly disk: Disk, pub readonly catalog: Catalog }
-  claim every method { @disk.confirmed >= (old @disk).confirmed }
+  claim every method { @disk.takes_nothing_back_from(old @disk) }
 
 pub spec fn Replica.matches(self, history: [Write]) -> Bool {
   @disk.matches(history) and @catalog.contents() == replayed(history, @disk.confirmed)
@@ -22,7 +22,7 @@ pub fn max_write_bytes(budget: Size) -> Int { budget / 2 }
 
 // Starts a replica from nothing but its disk, with the power back on.
 pub fn Replica.recover(take disk: Disk) -> Replica {
-  claim result.disk.confirmed == (old disk).confirmed and result.disk.partial == (old disk).partial
+  claim result.disk.holds_the_same_as(old disk) and result.disk.has_steady_power()
   claim every history: List<Write> {
     if (old disk).matches(history) { result.matches(history) }
   }
