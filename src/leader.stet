@@ -7,6 +7,8 @@ import ./events { Event, Reason, Start }
 import ./messages { NodeId, Payload, Request, Status, first_follower_id }
 import ./replica { Replica }
 
+part proofs/leader
+
 pub data Policy {
   node_count: Size,
   message_bytes: Size,  // the most entries or records that one message carries
@@ -33,7 +35,27 @@ fn Pending.deadline(self) -> Duration { @sent_at + @timeout }
 pub type Leader { pub readonly replica: Replica, policy: Policy, peers: List<Peer> }
   claim every method { @replica.disk.takes_nothing_back_from((old @replica).disk) }
 
+// How far each follower's log is known to go, in order of node.
+pub spec fn Leader.known_ends(self) -> List<Int> { @peers.map(peer => peer.status?.last else 0) }
+
+// True if more than half of the nodes have `position`, where their logs end at these positions.
+pub spec fn majority_has(position: Int, leader_end: Int, follower_ends: [Int]) -> Bool {
+  holders = Int(leader_end >= position) + follower_ends.count(end => end >= position)
+  holders * 2 > 1 + follower_ends.size
+}
+
+// The leader confirms no more than a majority is known to have saved.
+pub spec fn Leader.confirmed_safely_since(self, before: Leader) -> Bool {
+  disk = @replica.disk
+  @known_ends() == before.known_ends()
+    and (disk.confirmed == before.replica.disk.confirmed
+      or majority_has(disk.confirmed, disk.log.last(), @known_ends()))
+}
+
 pub fn Leader.recover(take disk: Disk, policy: Policy) -> Leader {
+  claim result.known_ends().size == max(policy.node_count - 1, 0)
+  claim every end in result.known_ends() { end == 0 }
+
   var peers = List<Peer>()
   for node in first_follower_id..=policy.node_count { peers.push(Peer { node }) }
   Leader { replica: Replica.recover(disk), policy, peers }
@@ -49,12 +71,18 @@ pub fn Leader.append(edit self, write: Write) -> Bool {
     }
   }
 
+  claim @confirmed_safely_since(old self)
+
   @replica.confirm(@saved_by_majority())
   @replica.append(write)
 }
 
 // Takes note of an answer, unless it's a late copy of an earlier one.
 pub fn Leader.receive(edit self, status: Status) {
+  claim @known_ends() == (old self).known_ends()
+    or @known_ends()
+      == (old self).known_ends().with_item_at(status.node - first_follower_id, status.last)
+
   edit peer = @peers[status.node - first_follower_id]
   if peer.pending?.sent_at != status.request_sent_at { return }
   peer.pending = none
@@ -77,6 +105,8 @@ pub fn Leader.act(
       @replica.matches(history) and all_match(requests, history)
     }
   }
+
+  claim @confirmed_safely_since(old self)
 
   @replica.confirm(@saved_by_majority())
   for edit peer in @peers {
@@ -118,9 +148,18 @@ pub fn Leader.is_waiting_for(self, node: NodeId) -> Bool {
 
 // The highest position that more than half of the nodes are known to have saved.
 fn Leader.saved_by_majority(self) -> Int {
+  claim majority_has(result, @replica.disk.log.last(), @known_ends())
+  claim not majority_has(result + 1, @replica.disk.log.last(), @known_ends())
+
   var positions = @peers.map(peer => peer.status?.last else 0)
   positions.push(@replica.disk.log.last())
+  spec unsorted = positions
+  prove unsorted == @known_ends() + [@replica.disk.log.last()]
   positions.sort()
+  proof counts_around(positions, (positions.size - 1) / 2)
+  spec median = positions[(positions.size - 1) / 2]
+  prove positions.count(end => end >= median) == unsorted.count(end => end >= median)
+  prove positions.count(end => end >= median + 1) == unsorted.count(end => end >= median + 1)
   positions[(positions.size - 1) / 2]
 }
 

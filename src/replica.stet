@@ -99,6 +99,10 @@ pub fn Replica.confirm(edit self, position: Int) {
     if (old self).matches(history) { @matches(history) }
   }
 
+  claim @disk.confirmed == (old @disk).confirmed
+    or @disk.confirmed == min(position, @disk.log.last())
+  claim if succeeds { @disk.confirmed >= min(position, @disk.log.last()) }
+
   applied = @disk.confirmed
   target = min(position, @disk.log.last())
   if target <= applied { return }
