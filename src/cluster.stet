@@ -3,7 +3,7 @@ import ./catalog { Write, replayed }
 import ./disk { Disk }
 import ./events { Event, TimedEvent }
 import ./follower
-import ./leader { Leader, Policy }
+import ./leader { Leader, Policy, majority_has }
 import ./messages { NodeId, Request, first_follower_id, leader_id }
 import ./network { Delay, LossPercent, Network, Percent }
 import ./replica { Replica }
@@ -53,8 +53,30 @@ pub type Cluster {
   claim @leader.replica.disk.budget == @settings.budget
   claim every replica in @followers { replica.disk.budget == @settings.budget }
 
+  // A majority has saved all that the leader has confirmed, and no follower's catalog is ahead of
+  // it.
+  claim majority_has(
+    @leader.replica.disk.confirmed,
+    @leader.replica.disk.log.last(),
+    log_ends(@followers),
+  )
+  claim every replica in @followers { replica.disk.reach() <= @leader.replica.disk.confirmed }
+
+  // That lasts because no message, and nothing that the leader has heard, overstates what's saved.
+  claim @network.is_within(@leader.replica.disk.confirmed, log_ends(@followers))
+  claim are_no_further(@leader.known_ends(), log_ends(@followers))
+  claim @followers.size == @settings.node_count - 1
+
   // No catalog or log returns to an earlier position, and no node loses chunks that it still needs.
   claim every method { @takes_nothing_back_from(old self) }
+
+spec fn log_ends(replicas: [Replica]) -> List<Int> {
+  replicas.map(replica => replica.disk.log.last())
+}
+
+spec fn are_no_further(ends: [Int], others: [Int]) -> Bool {
+  ends.size == others.size and every index, end in ends { end <= others[index] }
+}
 
 spec fn Cluster.takes_nothing_back_from(self, before: Cluster) -> Bool {
   @leader.replica.disk.takes_nothing_back_from(before.leader.replica.disk)
@@ -62,6 +84,22 @@ spec fn Cluster.takes_nothing_back_from(self, before: Cluster) -> Bool {
     and every index, replica in @followers {
       replica.disk.takes_nothing_back_from(before.followers[index].disk)
     }
+}
+
+// The harm that a majority guards against. Even if half of the nodes were lost for good, one of the
+// rest would have every write that any catalog has shown. `is_lost` is in order of node.
+pub proof fn applied_writes_outlast_half_the_nodes(cluster: Cluster, is_lost: [Bool]) {
+  require is_lost.size == cluster.settings.node_count
+  require is_lost.count(lost => lost) * 2 <= is_lost.size
+
+  spec replicas = [cluster.leader.replica] + cluster.followers
+  claim any index, survivor in replicas {
+    not is_lost[index]
+      and every replica in replicas { replica.disk.confirmed <= survivor.disk.log.last() }
+  }
+
+  prove log_ends(replicas) == [cluster.leader.replica.disk.log.last()] + log_ends(cluster.followers)
+  one_holder_is_left(cluster.leader.replica.disk.confirmed, log_ends(replicas), is_lost)
 }
 
 pub fn Cluster.new(settings: Settings, seed: Int) -> Cluster {
@@ -82,6 +120,9 @@ pub fn Cluster.replica(self, node: NodeId) -> read Replica {
   // A working catalog is that of a replica that applied the whole log to the same position.
   claim result.catalog.contents() == replayed(@writes, result.disk.confirmed)
   claim result.disk.confirmed <= @writes.size
+
+  // A majority of the nodes have saved every write in it.
+  claim majority_has(result.disk.confirmed, @leader.replica.disk.log.last(), log_ends(@followers))
 
   if node == leader_id { @leader.replica } else { @followers[node - first_follower_id] }
 }
@@ -179,6 +220,7 @@ fn Cluster.is_linked(self, node: NodeId) -> Bool {
 
 fn Cluster.run_follower(edit self, request: Request) {
   proved require request.payload.matches(@writes)
+  proved require request.reach() <= @leader.replica.disk.confirmed
 
   var events = List<Event>()
   index = request.to - first_follower_id
@@ -194,6 +236,7 @@ fn Cluster.run_follower(edit self, request: Request) {
 fn Cluster.run_leader(edit self) {
   if not @machine(leader_id).is_up { return }
   var requests = List<Request>(), events = List<Event>(), has_lost_power = false
+  proof majority_lasts(@leader.known_ends(), log_ends(@followers))
   {
     @append_waiting_writes()
     @leader.act(@now, edit requests, edit events)
@@ -208,6 +251,9 @@ fn Cluster.run_leader(edit self) {
 
 fn Cluster.append_waiting_writes(edit self) {
   while @writes.get(@leader.replica.disk.log.last()) is some(write) {
+    invariant @takes_nothing_back_from(old self)
+
+    proof majority_lasts(@leader.known_ends(), log_ends(@followers))
     if not @leader.append(write) { return }
   }
 }

@@ -27,6 +27,7 @@ pub type Disk {
   claim @snapshot.position <= @confirmed <= @log.last()
   claim @log.bytes <= @budget
   claim if @partial is some(partial) { partial.position > @log.last() }
+  claim every _, kept in @outgoing { kept.position <= @snapshot.position }
 
   claim every method { @takes_nothing_back_from(old self) }
 
@@ -55,6 +56,9 @@ pub spec fn Disk.matches(self, history: [Write]) -> Bool {
     and (if @partial is some(partial) { partial.matches(history) } else { true })
     and every _, kept in @outgoing { kept.matches(history) }
 }
+
+// The furthest position that the catalog has reached, or would by finishing its partial snapshot.
+pub spec fn Disk.reach(self) -> Int { max(@confirmed, @partial?.position else 0) }
 
 // True if no power cut is on its way.
 pub spec fn Disk.has_steady_power(self) -> Bool { @power.saves_left is none }

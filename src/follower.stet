@@ -13,6 +13,14 @@ pub fn answer(edit replica: Replica, request: Request, edit events: List<Event>)
     }
   }
 
+  // It applies nothing that the leader hasn't vouched for, and reports just what it has saved.
+  claim replica.disk.reach() <= max((old replica).disk.reach(), request.reach())
+  claim if succeeds {
+    result.node == request.to
+      and result.last == replica.disk.log.last()
+      and result.confirmed == replica.disk.confirmed
+  }
+
   match request.payload {
     :probe => {}
     :entries(after, writes) => append_entries(edit replica, after, writes, request.confirmed)
@@ -41,7 +49,11 @@ fn append_entries(edit replica: Replica, after: Size, writes: [Write], confirmed
     }
   }
 
+  claim replica.disk.reach() <= max((old replica).disk.reach(), confirmed)
+
   for index, write in writes {
+    invariant replica.disk.reach() <= max((old replica).disk.reach(), confirmed)
+
     if after + index != replica.disk.log.last() { continue }
     replica.confirm(confirmed)  // Only confirmed entries can make room for the next one.
     if not replica.append(write) { return }

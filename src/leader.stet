@@ -93,6 +93,10 @@ pub spec fn all_match(requests: [Request], history: [Write]) -> Bool {
   every request in requests { request.payload.matches(history) }
 }
 
+pub spec fn all_within(requests: [Request], confirmed: Int) -> Bool {
+  every request in requests { request.reach() <= confirmed }
+}
+
 // Does whatever is due. Call it after any write or answer, and at the next deadline.
 pub fn Leader.act(
   edit self,
@@ -107,6 +111,9 @@ pub fn Leader.act(
   }
 
   claim @confirmed_safely_since(old self)
+  claim if all_within(old requests, (old @replica).disk.confirmed) {
+    all_within(requests, @replica.disk.confirmed)
+  }
 
   @replica.confirm(@saved_by_majority())
   for edit peer in @peers {

@@ -16,6 +16,11 @@ pub data Request {
   payload: Payload,
 }
 
+// The furthest position that the request could bring a catalog to.
+pub spec fn Request.reach(self) -> Int {
+  if @payload is :chunk(chunk) { max(@confirmed, chunk.position) } else { @confirmed }
+}
+
 pub type Payload =
   | probe  // only asks for the status
   | entries(after: Size, writes: List<Write>)

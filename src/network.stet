@@ -1,7 +1,7 @@
 // A simulated network, which delays, reorders, loses and repeats messages as its seed decides.
 import random
 import ./catalog { Write }
-import ./messages { Request, Status }
+import ./messages { Request, Status, first_follower_id }
 
 pub type Message = request(Request) | status(Status)
 
@@ -34,6 +34,19 @@ pub spec fn Message.matches(self, history: [Write]) -> Bool {
 
 pub spec fn Network.matches(self, history: [Write]) -> Bool {
   every flight in @flights { flight.message.matches(history) }
+}
+
+// True if a request vouches for nothing past `confirmed`, and a status claims no more than its
+// follower has. `ends` is where each follower's log ends.
+pub spec fn Message.is_within(self, confirmed: Int, ends: [Int]) -> Bool {
+  match self {
+    :request(request) => request.reach() <= confirmed
+    :status(status) => ends.get(status.node - first_follower_id) is some(end) and status.last <= end
+  }
+}
+
+pub spec fn Network.is_within(self, confirmed: Int, ends: [Int]) -> Bool {
+  every flight in @flights { flight.message.is_within(confirmed, ends) }
 }
 
 pub fn Network.new(seed: Int, delay: Delay) -> Network { Network { rng: random.new(seed), delay } }

@@ -63,6 +63,8 @@ pub fn Replica.append(edit self, write: Write) -> Bool {
     }
   }
 
+  claim @disk.reach() <= (old @disk).reach()
+
   // Trimming can always make room, so only unconfirmed entries can hold a write up.
   claim if succeeds {
     result == (((old self).unconfirmed_size() + write.bytes()) * 2 <= @disk.budget)

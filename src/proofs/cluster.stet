@@ -10,3 +10,28 @@ proof fn still_matches(cluster: Cluster, write: Write) {
     replayed(cluster.writes + [write], position) == replayed(cluster.writes, position)
   }
 }
+
+// A majority stays one as logs grow.
+proof fn majority_lasts(ends: [Int], further: [Int]) {
+  require are_no_further(ends, further)
+  claim every position: Int {
+    ends.count(end => end >= position) <= further.count(end => end >= position)
+  } by {
+    count_grows(position, ends, further)
+  }
+}
+
+proof fn count_grows(position: Int, ends: [Int], further: [Int]) {
+  require are_no_further(ends, further)
+  claim ends.count(end => end >= position) <= further.count(end => end >= position)
+
+  if ends.size > 0 { count_grows(position, ends[1..], further[1..]) }
+}
+
+proof fn one_holder_is_left(position: Int, ends: [Int], is_lost: [Bool]) {
+  require ends.size == is_lost.size
+  require ends.count(end => end >= position) > is_lost.count(lost => lost)
+  claim any index, end in ends { end >= position and not is_lost[index] }
+
+  if ends[0] < position or is_lost[0] { one_holder_is_left(position, ends[1..], is_lost[1..]) }
+}
