@@ -179,11 +179,26 @@ pub fn Disk.release_snapshot_for(edit self, node: NodeId) {
   _ = @outgoing.swap_remove(node)
 }
 
+spec fn Disk.needs(self, chunk: Chunk) -> Bool {
+  if @partial is some(partial) and partial.position >= chunk.position {
+    partial.position == chunk.position and partial.records.size == chunk.offset
+  } else {
+    chunk.position > @log.last() and chunk.offset == 0
+  }
+}
+
 // Saves a chunk that continues the partial snapshot, or begins a newer one. Any other is a late
 // copy, or follows one that was lost, and is ignored.
 pub fn Disk.save_chunk(edit self, chunk: Chunk) {
   claim every history: List<Write> {
     if (old self).matches(history) and chunk.matches(history) { @matches(history) }
+  }
+
+  // The chunk that a transfer needs next is never ignored.
+  claim if succeeds and (old self).needs(chunk) {
+    @partial is some(partial)
+      and partial.position == chunk.position
+      and partial.records.size == chunk.offset + chunk.records.size
   }
 
   if chunk.position <= @log.last() { return }
@@ -204,6 +219,10 @@ pub fn Disk.save_chunk(edit self, chunk: Chunk) {
 pub fn Disk.install_if_whole(edit self) -> Bool {
   claim every history: List<Write> {
     if (old self).matches(history) { @matches(history) }
+  }
+
+  claim if succeeds {
+    result == ((old @partial) is some(partial) and partial.records.size == partial.total)
   }
 
   if not (@partial?.is_whole() else false) { return false }

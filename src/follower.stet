@@ -19,6 +19,8 @@ pub fn answer(edit replica: Replica, request: Request, edit events: List<Event>)
     result.node == request.to
       and result.last == replica.disk.log.last()
       and result.confirmed == replica.disk.confirmed
+      and result.partial?.position == replica.disk.partial?.position
+      and result.partial?.records == replica.disk.partial?.records.size
   }
 
   match request.payload {

@@ -170,9 +170,19 @@ fn Leader.saved_by_majority(self) -> Int {
   positions[(positions.size - 1) / 2]
 }
 
+// True if a follower's next entry is trimmed, or if the entries that it lacks and the snapshot
+// covers take more bytes than both the snapshot and one message.
+spec fn is_snapshot_better(disk: Disk, last: Int, policy: Policy) -> Bool {
+  missing = disk.log.size_of(last, disk.snapshot.position)
+  last < disk.log.trimmed
+    or (missing > disk.snapshot.records.value.sum(record_bytes) and missing > policy.message_bytes)
+}
+
 // Says why a follower whose log ends at `last` should get the snapshot, or returns none if it
 // should get entries.
 fn reason_for_snapshot(disk: Disk, last: Int, policy: Policy) -> Reason? {
+  claim (result is not none) == is_snapshot_better(disk, last, policy)
+
   if last < disk.log.trimmed { return :trimmed(last + 1) }
   if last >= disk.snapshot.position { return none }
 
@@ -193,6 +203,23 @@ fn plan_transfer(
 ) {
   claim every history: List<Write> {
     if (old replica).matches(history) { replica.matches(history) }
+  }
+
+  spec disk = (old replica).disk
+  claim if succeeds {
+    planned = replica.disk.outgoing.get(status.node)
+    if disk.outgoing.get(status.node) is some(kept) and status.last < kept.position {
+      planned == kept
+    } else if is_snapshot_better(disk, status.last, policy) {
+      planned == disk.snapshot
+    } else {
+      planned is none
+    }
+  }
+
+  // So the leader never needs an entry that it has trimmed.
+  claim if succeeds {
+    replica.disk.outgoing.has(status.node) or status.last >= replica.disk.log.trimmed
   }
 
   node = status.node
@@ -232,6 +259,25 @@ fn abandon_old_transfer(edit replica: Replica, node: NodeId, edit events: List<E
 fn next_payload(disk: Disk, status: Status, policy: Policy, edit events: List<Event>) -> Payload? {
   claim every history: List<Write> {
     if disk.matches(history) and result is some(payload) { payload.matches(history) }
+  }
+
+  // A transfer goes on from the records that the follower has saved, and entries from its last one.
+  claim if disk.outgoing.get(status.node) is some(snapshot) {
+    result is some(:chunk(chunk))
+      and chunk.position == snapshot.position
+      and chunk.offset
+        == if status.partial is some(saved) and saved.position == snapshot.position {
+          saved.records
+        } else {
+          0
+        }
+      and (chunk.records.size > 0 or chunk.offset == chunk.total)
+  } else if status.last == disk.log.last() and status.confirmed == disk.confirmed {
+    result is none
+  } else {
+    result is some(:entries(after, writes))
+      and after == status.last
+      and (writes.size > 0 or after == disk.log.last())
   }
 
   if disk.outgoing.get(status.node) is some(snapshot) {

@@ -2,7 +2,12 @@
 import ./catalog { Record, Write, record_bytes, replayed }
 
 // A copy shares the records, as a second link to a file would.
-pub data Snapshot { position: Size, records: Frozen<List<Record>>, bytes: Int }
+pub type Snapshot {
+  pub readonly position: Size,
+  pub readonly records: Frozen<List<Record>>,
+  pub readonly bytes: Int,
+}
+  claim @bytes == @records.value.sum(record_bytes)
 
 pub spec fn Snapshot.matches(self, history: [Write]) -> Bool {
   @position <= history.size and @records.value == replayed(history, @position)
