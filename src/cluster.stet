@@ -63,12 +63,37 @@ pub type Cluster {
   claim every replica in @followers { replica.disk.reach() <= @leader.replica.disk.confirmed }
 
   // That lasts because no message, and nothing that the leader has heard, overstates what's saved.
-  claim @network.is_within(@leader.replica.disk.confirmed, log_ends(@followers))
-  claim are_no_further(@leader.known_ends(), log_ends(@followers))
-  claim @followers.size == @settings.node_count - 1
+  claim @network.is_within(@leader.replica.disk.confirmed, @followers)
+  claim @followers.size == @leader.heard().size == @settings.node_count - 1
+  claim every index, heard in @leader.heard() {
+    if heard is some(status) { status.is_true_of(@followers[index].disk) }
+  }
 
   // No catalog or log returns to an earlier position, and no node loses chunks that it still needs.
   claim every method { @takes_nothing_back_from(old self) }
+
+  // A cluster starts with work in hand, and never stops short of its goal.
+  claim @machines.size == @settings.node_count
+  claim every method except [append_waiting_writes] { (old self).is_stalled() or not @is_stalled() }
+
+// True if the leader is up and has nothing to wait for, and yet some catalog lacks a write.
+spec fn Cluster.is_stalled(self) -> Bool {
+  @machines.get(0) is some(machine)
+    and machine.is_up
+    and @leader.is_idle()
+    and @can_take_every_write()
+    and not @has_every_write_everywhere()
+}
+
+// A scenario with a larger write is refused.
+spec fn Cluster.can_take_every_write(self) -> Bool {
+  every write in @writes { write.bytes() * 2 <= @settings.budget }
+}
+
+spec fn Cluster.has_every_write_everywhere(self) -> Bool {
+  @leader.replica.disk.confirmed == @writes.size
+    and every replica in @followers { replica.disk.confirmed == @writes.size }
+}
 
 spec fn log_ends(replicas: [Replica]) -> List<Int> {
   replicas.map(replica => replica.disk.log.last())
@@ -103,6 +128,8 @@ pub proof fn applied_writes_outlast_half_the_nodes(cluster: Cluster, is_lost: [B
 }
 
 pub fn Cluster.new(settings: Settings, seed: Int) -> Cluster {
+  claim not result.is_stalled()
+
   var cluster = Cluster {
     settings,
     leader: Leader.recover(Disk.new(settings.budget), settings.policy()),
@@ -135,6 +162,13 @@ fn Cluster.is_reachable(self, node: NodeId) -> Bool {
 
 // True if the leader has nothing left to do for the followers that it can reach.
 pub fn Cluster.is_settled(self) -> Bool {
+  claim if result
+      and not @is_stalled()
+      and @can_take_every_write()
+      and @machines.all(machine => machine.is_up and machine.is_connected) {
+    @has_every_write_everywhere()
+  }
+
   if not @is_reachable(leader_id) { return true }
   for node in first_follower_id..=@machines.size {
     if @is_reachable(node) and @leader.is_waiting_for(node) { return false }
@@ -234,6 +268,8 @@ fn Cluster.run_follower(edit self, request: Request) {
 }
 
 fn Cluster.run_leader(edit self) {
+  claim not @is_stalled()
+
   if not @machine(leader_id).is_up { return }
   var requests = List<Request>(), events = List<Event>(), has_lost_power = false
   proof majority_lasts(@leader.known_ends(), log_ends(@followers))
@@ -250,6 +286,11 @@ fn Cluster.run_leader(edit self) {
 }
 
 fn Cluster.append_waiting_writes(edit self) {
+  claim if succeeds and @can_take_every_write() {
+    last = @leader.replica.disk.log.last()
+    last == @writes.size or not majority_has(last, last, @leader.known_ends())
+  }
+
   while @writes.get(@leader.replica.disk.log.last()) is some(write) {
     invariant @takes_nothing_back_from(old self)
 

@@ -5,7 +5,7 @@ import ./catalog { Write, record_bytes }
 import ./disk { Disk }
 import ./events { Event, Reason, Start }
 import ./messages { NodeId, Payload, Request, Status, first_follower_id }
-import ./replica { Replica }
+import ./replica { Replica, max_write_bytes }
 
 part proofs/leader
 
@@ -35,8 +35,16 @@ fn Pending.deadline(self) -> Duration { @sent_at + @timeout }
 pub type Leader { pub readonly replica: Replica, policy: Policy, peers: List<Peer> }
   claim every method { @replica.disk.takes_nothing_back_from((old @replica).disk) }
 
-// How far each follower's log is known to go, in order of node.
-pub spec fn Leader.known_ends(self) -> List<Int> { @peers.map(peer => peer.status?.last else 0) }
+// The latest answer from each follower, in order of node.
+pub spec fn Leader.heard(self) -> List<Status?> { @peers.map(peer => peer.status) }
+
+// How far each follower's log is known to go.
+pub spec fn Leader.known_ends(self) -> List<Int> { @heard().map(status => status?.last else 0) }
+
+// True if no request is outstanding, and so no timeout is to come.
+pub spec fn Leader.is_idle(self) -> Bool {
+  every peer in @peers { peer.pending is none }
+}
 
 // True if more than half of the nodes have `position`, where their logs end at these positions.
 pub spec fn majority_has(position: Int, leader_end: Int, follower_ends: [Int]) -> Bool {
@@ -47,14 +55,14 @@ pub spec fn majority_has(position: Int, leader_end: Int, follower_ends: [Int]) -
 // The leader confirms no more than a majority is known to have saved.
 pub spec fn Leader.confirmed_safely_since(self, before: Leader) -> Bool {
   disk = @replica.disk
-  @known_ends() == before.known_ends()
+  @heard() == before.heard()
     and (disk.confirmed == before.replica.disk.confirmed
       or majority_has(disk.confirmed, disk.log.last(), @known_ends()))
 }
 
 pub fn Leader.recover(take disk: Disk, policy: Policy) -> Leader {
-  claim result.known_ends().size == max(policy.node_count - 1, 0)
-  claim every end in result.known_ends() { end == 0 }
+  claim result.heard().size == max(policy.node_count - 1, 0)
+  claim every status in result.heard() { status is none }
 
   var peers = List<Peer>()
   for node in first_follower_id..=policy.node_count { peers.push(Peer { node }) }
@@ -73,15 +81,19 @@ pub fn Leader.append(edit self, write: Write) -> Bool {
 
   claim @confirmed_safely_since(old self)
 
+  // No straggler holds up a write, unless a majority needs it.
+  claim if succeeds and not result and write.bytes() <= max_write_bytes(@replica.disk.budget) {
+    not majority_has(@replica.disk.log.last(), @replica.disk.log.last(), @known_ends())
+  }
+
   @replica.confirm(@saved_by_majority())
   @replica.append(write)
 }
 
 // Takes note of an answer, unless it's a late copy of an earlier one.
 pub fn Leader.receive(edit self, status: Status) {
-  claim @known_ends() == (old self).known_ends()
-    or @known_ends()
-      == (old self).known_ends().with_item_at(status.node - first_follower_id, status.last)
+  claim @heard() == (old self).heard()
+    or @heard() == (old self).heard().with_item_at(status.node - first_follower_id, status)
 
   edit peer = @peers[status.node - first_follower_id]
   if peer.pending?.sent_at != status.request_sent_at { return }
@@ -95,6 +107,10 @@ pub spec fn all_match(requests: [Request], history: [Write]) -> Bool {
 
 pub spec fn all_within(requests: [Request], confirmed: Int) -> Bool {
   every request in requests { request.reach() <= confirmed }
+}
+
+pub spec fn is_up_to_date(status: Status?, leader: Disk) -> Bool {
+  status?.last == leader.log.last() and status?.confirmed == leader.confirmed
 }
 
 // Does whatever is due. Call it after any write or answer, and at the next deadline.
@@ -115,8 +131,18 @@ pub fn Leader.act(
     all_within(requests, @replica.disk.confirmed)
   }
 
+  // It rests only when every follower has said that it has applied the whole log.
+  claim if succeeds and @is_idle() {
+    @replica.disk.confirmed == @replica.disk.log.last()
+      and every status in @heard() { is_up_to_date(status, @replica.disk) }
+  }
+
   @replica.confirm(@saved_by_majority())
-  for edit peer in @peers {
+  for index, edit peer in @peers {
+    invariant every done in 0..index {
+      @peers[done].pending is not none or is_up_to_date(@peers[done].status, @replica.disk)
+    }
+
     invariant every history: List<Write> {
       if (old @replica).matches(history) and all_match(old requests, history) {
         @replica.matches(history) and all_match(requests, history)

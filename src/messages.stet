@@ -1,6 +1,7 @@
 // What the nodes send each other. The leader sends requests, and a follower answers each one with
 // its status.
 import ./catalog { Write }
+import ./disk { Disk }
 import ./snapshot { Chunk }
 
 // Nodes are numbered from 1.
@@ -45,6 +46,10 @@ pub data Status {
   last: Int,
   confirmed: Size,
   partial: Progress?,
+}
+
+pub spec fn Status.is_true_of(self, disk: Disk) -> Bool {
+  @last <= disk.log.last() and @confirmed <= disk.confirmed
 }
 
 // How many records a follower has of the snapshot at a position.

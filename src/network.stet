@@ -2,6 +2,7 @@
 import random
 import ./catalog { Write }
 import ./messages { Request, Status, first_follower_id }
+import ./replica { Replica }
 
 pub type Message = request(Request) | status(Status)
 
@@ -37,16 +38,19 @@ pub spec fn Network.matches(self, history: [Write]) -> Bool {
 }
 
 // True if a request vouches for nothing past `confirmed`, and a status claims no more than its
-// follower has. `ends` is where each follower's log ends.
-pub spec fn Message.is_within(self, confirmed: Int, ends: [Int]) -> Bool {
+// follower has.
+pub spec fn Message.is_within(self, confirmed: Int, followers: [Replica]) -> Bool {
   match self {
     :request(request) => request.reach() <= confirmed
-    :status(status) => ends.get(status.node - first_follower_id) is some(end) and status.last <= end
+    :status(status) => {
+      followers.get(status.node - first_follower_id) is some(replica)
+        and status.is_true_of(replica.disk)
+    }
   }
 }
 
-pub spec fn Network.is_within(self, confirmed: Int, ends: [Int]) -> Bool {
-  every flight in @flights { flight.message.is_within(confirmed, ends) }
+pub spec fn Network.is_within(self, confirmed: Int, followers: [Replica]) -> Bool {
+  every flight in @flights { flight.message.is_within(confirmed, followers) }
 }
 
 pub fn Network.new(seed: Int, delay: Delay) -> Network { Network { rng: random.new(seed), delay } }
