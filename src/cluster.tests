@@ -94,23 +94,25 @@ fn Watched.heal(edit self) {
   }
 }
 
+// The report has one story for each transfer, and accounts for every install.
+fn Watched.check_stories(self) {
+  stories = transfers.from_journal(@cluster.journal)
+  expect stories.size
+    == @cluster.journal.count(timed => timed.event is :transfer(_, _, :started(_)))
+  expect stories.all(story => story.has_ended)
+  for node in @nodes() {
+    installs = stories.count(
+      story => story.node == node and story.timeline.any(entry => entry.1 == :installed)
+    )
+    expect installs == @cluster.replica(node).disk.usage.snapshots_installed
+  }
+}
+
 fn stormy_run(settings: Settings, seed: Int) -> List<TimedEvent> {
   var watched = Watched(settings, seed)
   for _ in 0..150 { watched.disturb() }
   watched.heal()
-
-  // The report has one story for each transfer, and accounts for every install.
-  stories = transfers.from_journal(watched.cluster.journal)
-  expect stories.size
-    == watched.cluster.journal.count(timed => timed.event is :transfer(_, _, :started(_)))
-  expect stories.all(story => story.has_ended)
-  for node in watched.nodes() {
-    installs = stories.count(
-      story => story.node == node and story.timeline.any(entry => entry.1 == :installed)
-    )
-    expect installs == watched.cluster.replica(node).disk.usage.snapshots_installed
-  }
-
+  watched.check_stories()
   watched.cluster.journal
 }
 
@@ -139,6 +141,32 @@ test "those runs reach every kind of step in a transfer" {
   expect steps.any(step => step is :started(start) and start.reason is :smaller(_))
   expect steps.any(step => step is :resumed(offset) and offset > 0)
   expect steps.has(:installed) and steps.has(:abandoned)
+}
+
+// Entries overtake a snapshot only if a batch is missed, the log is trimmed, and a copy of the
+// batch then turns up during the transfer. So here the log is short, transfers are slow, every
+// message is repeated, and node 3 misses the start of each burst of writes.
+fn flickering_run(seed: Int) -> List<TimedEvent> {
+  var watched = Watched(Settings { budget: 42, message_bytes: 1 }, seed)
+  watched.cluster.set_repeats(100)
+  for _ in 0..20 {
+    watched.cluster.set_connected(3, false)
+    for _ in 0..watched.rng.between(2, 4) { watched.write() }
+    watched.wait(watched.rng.below(80) * 1ms)
+    watched.cluster.set_connected(3, true)
+    watched.wait(watched.rng.below(1000) * 1ms)
+  }
+
+  watched.heal()
+  watched.check_stories()
+  watched.cluster.journal
+}
+
+test "the rules hold when late entries race snapshots" (seed: Int) { _ = flickering_run(seed) }
+
+test "entries win some of those races" {
+  stories = List.filled_by(20, flickering_run).flat_map(journal => transfers.from_journal(journal))
+  expect stories.count(story => story.timeline.any(entry => entry.1 == :overtaken)) >= 5
 }
 
 test "a straggler holds up no write, and gains ground even if trimming outruns it" {

@@ -75,6 +75,7 @@ test "a scenario that can't be read or played exits with 2" with scenarios {
 
 const straggler: [u8] = embed "../examples/straggler.txt"
 const choices: [u8] = embed "../examples/choices.txt"
+const overtaken: [u8] = embed "../examples/overtaken.txt"
 
 test "the report tells how a transfer got through crashes at both ends" with scenarios {
   story = """
@@ -102,6 +103,21 @@ test "the report tells why each snapshot was sent" with scenarios {
     expect stdout.contains("to node 5\n  0d 03:23:00.467  started, as entry 1 was trimmed\n")
     expect stdout.contains("to node 6\n  0d 03:23:00.481  started, as the entries would take 2,346")
     expect not stdout.contains("to node 7")
+  })
+}
+
+test "the report tells of a transfer that entries overtook" with scenarios {
+  story = """
+    Transfer 1: snapshot at 10 (10 records, 200 bytes) to node 3
+      0d 00:00:01.061  started, as entry 1 was trimmed
+      0d 00:00:01.081  dropped, as entries got there first
+      sent 200 bytes in 1 chunk, resumed 0 times
+    """
+
+  with_tool(() => {
+    write_file("overtaken", overtaken)
+    result = run_command("overtaken")
+    expect result.exit_code == 0 and result.stdout.contains(story)
   })
 }
 

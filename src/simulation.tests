@@ -1,5 +1,6 @@
 import ./samples { replay }
 import ./scenario { parse }
+import ./transfers { Milestone }
 
 fn play(text: Str, seed: Int = 1) -> Cluster { run(parse(text), seed) }
 
@@ -44,6 +45,28 @@ test "a crash at any save of a transfer, at either end, only delays it" {
   for node in 1..=3 {
     expect cluster.replica(node).catalog.records() == replay(cluster.writes)
   }
+}
+
+const race: [u8] = embed "../examples/overtaken.txt"
+
+test "whether a snapshot or a late copy of the entries wins, the straggler ends up right" {
+  var stories = Set<List<Milestone>>()
+  for seed in 0..60 {
+    cluster = play(race.utf8_lossy(), seed)
+    story = transfers.from_journal(cluster.journal)
+      .flat_map(transfer => transfer.timeline.map(entry => entry.1))
+    _ = stories.add(story)
+
+    replica = cluster.replica(3)
+    expect replica.disk.confirmed == 11 and replica.catalog.records() == replay(cluster.writes)
+    expect replica.disk.usage.snapshots_installed == story.count(step => step == :installed)
+    expect replica.disk.partial is none and cluster.replica(1).disk.outgoing.is_empty()
+  }
+
+  expect stories.size == 3
+  expect stories.has([])
+    and stories.has([:started, :overtaken])
+    and stories.has([:started, :installed])
 }
 
 test "a run that can't go on says which line it stopped at" {
