@@ -75,16 +75,29 @@ fn Watched.disturb(edit self) {
   @wait(@rng.below(150) * 1ms)
 }
 
-// Mends every fault, and expects every write to reach every catalog.
-fn Watched.heal(edit self) {
-  @cluster.set_loss(0)
+fn Watched.restart_all(edit self) {
   for node in @nodes() {
     @cluster.crash(node)  // This also calls off a crash that's still to come.
     @cluster.restart(node)
-    @cluster.set_connected(node, true)
+  }
+}
+
+// Mends every fault, and expects every write to reach every catalog. Only the nodes that are down
+// are restarted, since a restart would also free a leader that had got stuck.
+fn Watched.heal(edit self) {
+  @cluster.set_loss(0)
+  for node in @nodes() { @cluster.set_connected(node, true) }
+
+  // Each node may have one power cut still to come.
+  for _ in 0..=@seen.size {
+    for node in @nodes() {
+      if not @cluster.machine(node).is_up { @cluster.restart(node) }
+    }
+
+    @wait(10m)
+    if @nodes().all(node => @cluster.machine(node).is_up) { break }
   }
 
-  @wait(10m)
   expect @cluster.is_settled() and @cluster.next_due() is none
   expect @cluster.replica(leader_id).disk.outgoing.is_empty()
   for node in @nodes() {
@@ -108,9 +121,10 @@ fn Watched.check_stories(self) {
   }
 }
 
-fn stormy_run(settings: Settings, seed: Int) -> List<TimedEvent> {
+fn stormy_run(settings: Settings, seed: Int, ends_in_restart: Bool = false) -> List<TimedEvent> {
   var watched = Watched(settings, seed)
   for _ in 0..150 { watched.disturb() }
+  if ends_in_restart { watched.restart_all() }
   watched.heal()
   watched.check_stories()
   watched.cluster.journal
@@ -125,8 +139,10 @@ test "the rules hold whatever fails, and everyone catches up afterward" (
   budget: SmallBudget,
   message_bytes: u8,
   patience_ms: u8,
+  ends_in_restart: Bool,
 ) {
-  _ = stormy_run(Settings { node_count, budget, message_bytes, patience: patience_ms * 10ms }, seed)
+  settings = Settings { node_count, budget, message_bytes, patience: patience_ms * 10ms }
+  _ = stormy_run(settings, seed, ends_in_restart)
 }
 
 test "those runs reach every kind of step in a transfer" {
