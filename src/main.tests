@@ -56,6 +56,31 @@ test "a run in which every node catches up exits with 0" with scenarios {
   })
 }
 
+test "a write that every node has saved, but none has applied, doesn't count" with scenarios {
+  input = "delay 10ms 10ms\nwait 1s\nremove tea\nwait 10ms\ncrash 1"
+  with_tool(() => {
+    result = run_command("", input: input)
+    expect result.exit_code == 1 and result.stdout.contains("Writes: 1 made, 0 confirmed\n")
+    expect result.stdout.ends_with(
+      "nodes 1 (down), 2, 3: 0 products at position 0, 1 write behind\n"
+    )
+  })
+}
+
+test "catalogs at different positions are listed apart, even if their records agree"
+    with scenarios {
+  catalogs = """
+    Catalog of nodes 1, 2: 0 products at position 1
+
+    Catalog of node 3 (disconnected): 0 products at position 0, 1 write behind
+
+    """
+
+  with_tool(() => {
+    expect run_command("", input: "disconnect 3\nremove tea").stdout.ends_with(catalogs)
+  })
+}
+
 test "the seed decides the run" with scenarios {
   input = "loss 20%\ntraffic 50 writes to 9 products over 5s"
   with_tool(() => {
@@ -78,7 +103,12 @@ const choices: [u8] = embed "../examples/choices.txt"
 const overtaken: [u8] = embed "../examples/overtaken.txt"
 
 test "the report tells how a transfer got through crashes at both ends" with scenarios {
-  story = """
+  // README.md shows this report.
+  stdout = """
+    Ended at 3d 23:58:51.051
+    Writes: 5,000 made, 5,000 confirmed
+    Messages: 56,643 sent, 5,712 lost, 2,603 repeated
+
     Transfer 1: snapshot at 3,785 (17 records, 600 bytes) to node 3
       3d 01:00:13.852  started, as entry 54 was trimmed
       3d 01:00:13.996  node 3 crashed
@@ -87,12 +117,20 @@ test "the report tells how a transfer got through crashes at both ends" with sce
       3d 01:07:14.596  resumed with 12 records already saved
       3d 01:07:14.655  installed
       sent 671 bytes in 10 chunks, resumed 3 times
+
+    Space in bytes, with a budget of 2,000 for each log
+      node  entries    log  peak log  snapshot     at  taken  installed   disk  peak disk
+         1       63  1,968     2,000       775  4,973    150          0  2,743      3,646
+         2       63  1,968     2,000       775  4,973    150          0  2,743      3,646
+         3       63  1,968     2,000       775  4,973     37          1  2,743      3,611
+
+    Catalog of nodes 1, 2, 3: 24 products at position 5,000
+
     """
 
   with_tool(() => {
     write_file("straggler", straggler)
-    result = run_command("straggler")
-    expect result.exit_code == 0 and result.stdout.contains(story)
+    expect run_command("straggler --brief") == CommandResult { exit_code: 0, stdout }
   })
 }
 

@@ -30,5 +30,13 @@ printf 'put \377\n' > scenario
 expect_exit 2 "$PROGRAM" scenario
 expect_text err "isn't UTF-8"
 
+expect_exit 2 "$PROGRAM" --seed many
+expect_text err 'seed'
+
+if [ -e /dev/full ]; then
+  expect_exit 3 sh -c '"$PROGRAM" < /dev/null > /dev/full'
+  expect_text err 'the output is incomplete'
+fi
+
 expect_exit 0 "$PROGRAM" --help
 expect_text out usage
