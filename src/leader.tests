@@ -65,6 +65,14 @@ test "probes of a silent follower slow down, and a late answer is ignored" {
   expect leader.is_waiting_for(2)
 }
 
+test "a probe is never given less time than a round trip" {
+  policy = Policy { node_count: 2, message_bytes: 40, timeout: 1m, patience: 1h }
+  var leader = Leader.recover(Disk.new(budget), policy)
+  for now in [0m, 1m, 2m] {
+    expect leader.request_to(2, now)?.payload == :probe and leader.next_deadline() == now + 1m
+  }
+}
+
 test "a follower skips entries that it has, and those that would leave a gap" {
   var replica = new_follower()
   writes = [put("a"), put("b"), put("c"), put("d")]
@@ -157,4 +165,13 @@ test "after a long silence, a transfer starts over only if there's a newer snaps
   trio.write(writes, 10)
   trio.now += 1h
   expect trio.serve() == "probe" and trio.serve() == next
+}
+
+test "an old snapshot is kept for just as long as the patience" {
+  (silence, is_kept) = each((1h - 1ms, true), (1h, false))
+  var trio = trio_in_transfer()
+  silent_since = trio.now
+  trio.write(2, 10)
+  expect trio.leader.request_to(3, silent_since + silence)?.payload == :probe
+  expect trio.leader.replica.disk.outgoing.has(3) == is_kept
 }

@@ -74,3 +74,36 @@ test "a run that can't go on says which line it stopped at" {
   expect play("wait 9000y\nwait 9000y\nwait 1s") fails ScenarioError { line_number: 2, .. }
   expect play("delay 30000y 30000y") fails ScenarioError { line_number: 1, .. }
 }
+
+// With this delay, a write that's made at the end reaches the followers in 10ms, and their answers
+// are back in 20ms.
+const quiet = "nodes 2\ndelay 10ms 10ms\nwait 1s"
+
+test "a message is dropped if either end is cut off when it arrives" {
+  fault = each("disconnect 1", "disconnect 2", "crash 1", "crash 2")
+  no_request = play("{quiet}\nremove tea\nwait 9ms\n{fault}\nwait 1s")
+  expect no_request.replica(2).disk.log.last() == 0
+  no_answer = play("{quiet}\nremove tea\nwait 19ms\n{fault}\nwait 1s")
+  expect no_answer.replica(2).disk.log.last() == 1 and positions(no_answer) == [0, 0]
+}
+
+test "a node crashes just before the save that it's told to" {
+  // A write takes two saves on each node, one to append it and one to confirm it.
+  node = NodeId(each(1, 2))
+  (saves, last, confirmed) = each((0, 0, 0), (1, 1, 0), (2, 1, 1))
+  cluster = play("{quiet}\ncrash {node} after {saves} saves\nremove tea\nwait 1s")
+  disk = cluster.replica(node).disk
+  expect disk.log.last() == last and disk.confirmed == confirmed
+  expect cluster.machine(node).is_up == (saves == 2)
+}
+
+test "any other crash calls off one that's still to come" {
+  node = each(1, 2)
+  expect positions(play("{quiet}\ncrash {node} after 0 saves\nrestart {node}\nremove tea"))
+    == [1, 1]
+}
+
+test "a fault is recorded once, however often it's asked for" {
+  journal = play("crash 2\ncrash 2\ndisconnect 3\ndisconnect 3").journal
+  expect journal.map(timed => timed.event) == [:fault(2, :crashed), :fault(3, :disconnected)]
+}
