@@ -123,7 +123,6 @@ pub proof fn applied_writes_outlast_half_the_nodes(cluster: Cluster, is_lost: [B
       and every replica in replicas { replica.disk.confirmed <= survivor.disk.log.last() }
   }
 
-  prove log_ends(replicas) == [cluster.leader.replica.disk.log.last()] + log_ends(cluster.followers)
   one_holder_is_left(cluster.leader.replica.disk.confirmed, log_ends(replicas), is_lost)
 }
 

@@ -16,16 +16,7 @@ proof fn majority_lasts(ends: [Int], further: [Int]) {
   require are_no_further(ends, further)
   claim every position: Int {
     ends.count(end => end >= position) <= further.count(end => end >= position)
-  } by {
-    count_grows(position, ends, further)
   }
-}
-
-proof fn count_grows(position: Int, ends: [Int], further: [Int]) {
-  require are_no_further(ends, further)
-  claim ends.count(end => end >= position) <= further.count(end => end >= position)
-
-  if ends.size > 0 { count_grows(position, ends[1..], further[1..]) }
 }
 
 proof fn one_holder_is_left(position: Int, ends: [Int], is_lost: [Bool]) {

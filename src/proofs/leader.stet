@@ -9,7 +9,4 @@ proof fn counts_around(ends: [Int], at: Int) {
 
   claim ends.count(end => end >= ends[at]) >= ends.size - at
   claim ends.count(end => end >= ends[at] + 1) < ends.size - at
-
-  prove ends[at..].count(end => end >= ends[at]) == ends.size - at
-  prove ends[..at + 1].count(end => end >= ends[at] + 1) == 0
 }
