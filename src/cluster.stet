@@ -49,12 +49,13 @@ pub type Cluster {
   claim every replica in @followers { replica.matches(@writes) }
   claim @network.matches(@writes)
 
+  claim @machines.size == @settings.node_count
+
   // Every log has the budget that the scenario set.
   claim @leader.replica.disk.budget == @settings.budget
   claim every replica in @followers { replica.disk.budget == @settings.budget }
 
-  // A majority has saved all that the leader has confirmed, and no follower's catalog is ahead of
-  // it.
+  // A majority has saved all that the leader has confirmed, and no follower is ahead of the leader.
   claim majority_has(
     @leader.replica.disk.confirmed,
     @leader.replica.disk.log.last(),
@@ -72,8 +73,8 @@ pub type Cluster {
   // No catalog or log returns to an earlier position, and no node loses chunks that it still needs.
   claim every method { @takes_nothing_back_from(old self) }
 
-  // A cluster starts with work in hand, and never stops short of its goal.
-  claim @machines.size == @settings.node_count
+  // A new cluster isn't stalled, and nothing stalls it. The one exception is a helper of
+  // `run_leader`, which claims that it never ends in a stall.
   claim every method except [append_waiting_writes] { (old self).is_stalled() or not @is_stalled() }
 
 // True if the leader is up and has nothing to wait for, and yet some catalog lacks a write.
@@ -226,6 +227,10 @@ pub fn Cluster.restart(edit self, node: NodeId) {
 
 // When the next message arrives or the next request times out.
 pub fn Cluster.next_due(self) -> Duration? {
+  claim if result is none and not @is_stalled() and @can_take_every_write() {
+    not @machines[0].is_up or @has_every_write_everywhere()
+  }
+
   deadline = if @machine(leader_id).is_up { @leader.next_deadline() } else { none }
   arrival = @network.next_due() else return deadline
   min(arrival, deadline else arrival)

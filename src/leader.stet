@@ -171,6 +171,8 @@ pub fn Leader.act(
 }
 
 pub fn Leader.next_deadline(self) -> Duration? {
+  claim (result is none) == @is_idle()
+
   @peers.filter_map(peer => peer.pending?.deadline()).min()
 }
 
