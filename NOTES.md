@@ -31,6 +31,8 @@
 - A transfer keeps its snapshot even after a newer one is saved. It's abandoned only if there is a
   newer one and the follower has been silent for the `patience`, which starts again if the leader
   crashes.
+- A transfer is dropped if a late copy of some entries brings the follower to the snapshot's position
+  first.
 - The leader has one request out to each follower at a time. After twice the longest delay with no
   answer, it probes, and doubles the wait up to 10 seconds. So a node that comes back may take that
   long to be noticed.

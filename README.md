@@ -8,6 +8,7 @@ command plays a scenario, and reports each transfer, the space used and the fina
     stet build
     tmp/main examples/straggler.txt --brief
     tmp/main examples/choices.txt --seed 7
+    tmp/main examples/overtaken.txt
     echo 'put tea 450 12 Green tea' | tmp/main
 
 The first run prints this. Without `--brief`, it lists every record too.
@@ -68,27 +69,52 @@ After the last line, the run goes on until the traffic has ended and the leader 
 can for the nodes that it can reach. NOTES.md has the finer rules.
 
 ## What's proved
-These hold for any order of writes, losses, repeats, crashes and restarts. They're proved of the
-simulated disk, on which each save, including the install of a snapshot, happens whole or not at all.
-- Every node's working catalog, restored or not, equals record for record a replay of the client's
-  writes up to that node's position. So does every saved snapshot, at its own position.
-- A partly received snapshot never replaces a working catalog.
-- An entry is trimmed only when the node's saved snapshot covers it.
-- No log takes more than the budget.
-- No catalog returns to an earlier position. Saved chunks survive a crash, and go only for a newer
-  snapshot or once the node has reached their position.
+These hold for a whole cluster of any size, in any order of writes, losses, repeats, crashes and
+restarts. The numbers are those of the rules in NOTES.md.
+1. A partly received snapshot never replaces a working catalog.
+2. An entry is trimmed only when the node's saved snapshot covers it.
+3. Every node's working catalog, restored or not, equals record for record a replay of the client's
+   writes up to that node's position. So does every saved snapshot, at its own position.
+4. No log takes more than the budget.
+5. A crash leaves every disk as it was, with its chunks and the snapshots that it keeps for
+   transfers. No catalog or log returns to an earlier position, and saved chunks go only for a newer
+   snapshot or once the node has reached their position.
+6. A write reaches a catalog only after a majority has saved it, as an entry or in a snapshot. If any
+   half of the nodes were lost, one of the rest would still have every write that was applied.
+7. While the leader is up and some catalog lacks a write, a message or a timeout is always due. A
+   cluster that has settled with all its nodes up and connected has every write in every catalog.
+   Both suppose that no write is larger than half the budget. That a cluster does settle is only
+   tested.
+
+These are proved of each decision by itself. How the leader strings them together is only tested.
+- Trimming can always make room. A node refuses an entry only if that would take its unconfirmed
+  entries past half the budget, and the leader only until it knows that a majority has its whole log.
+- A snapshot is saved when NOTES.md says, and no more is trimmed than the new entry needs.
+- The leader chooses between entries and a snapshot as NOTES.md says, by the true sums of their sizes.
+- A follower reports the chunks that it has saved. The leader's next chunk starts there, from the same
+  snapshot, and the follower's disk never ignores the chunk that it needs next.
+- A batch or a chunk keeps to the `chunk` size unless it has just one item, and is never empty while
+  there's something left to send.
+- The test behind exit code 0 passes just when every node has applied every write.
+
+The proofs stop at the simulated disk, on which each save, including the install of a snapshot,
+happens whole or not at all. Messages are never damaged. The size of one entry or record is taken as
+the code gives it, and the proofs say nothing of a run that panics.
 
 ## What's only tested
-- That nodes do catch up once the faults are mended, and that a write is applied only after a majority
-  has saved it. Clusters of 1 to 5 nodes are checked after every step of runs with random faults.
-- The leader's choice between entries and a snapshot, and that it resumes from the saved chunks.
-- Reading scenarios, the sizes of entries and records, and the report with its statistics.
+- That nodes do catch up once the faults are mended, with or without a restart. Clusters of 1 to 5
+  nodes are checked after every step of runs with random faults. Other runs race late entries against
+  snapshots, and reach transfers that end either way.
+- Probes, timeouts and the patience, and what each fault command does.
+- Reading scenarios, which includes refusing a write that's too large.
+- The size of one entry or record, and the report with its transfers, its space and its exit codes.
 - A run of 500,000 writes to 50,000 products, whose final catalog is compared with one from awk.
 
-Indexes, arithmetic and log positions that the compiler can't show to be in range are checked at run
-time.
+## What's checked at run time
+Indexes, arithmetic and log positions that the compiler can't show to be in range.
 
 ## The code
 The nodes' rules are in src/leader.stet, follower.stet and replica.stet, which build on disk.stet,
 log.stet, snapshot.stet and catalog.stet. cluster.stet joins the nodes by network.stet, and
-simulation.stet drives them.
+simulation.stet drives them. The claims about a whole cluster are at the top of cluster.stet, and
+the lemmas are in src/proofs/.
