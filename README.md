@@ -88,7 +88,8 @@ restarts. The numbers are those of the rules in NOTES.md.
 
 These are proved of each decision by itself. How the leader strings them together is only tested.
 - Trimming can always make room. A node refuses an entry only if that would take its unconfirmed
-  entries past half the budget, and the leader only until it knows that a majority has its whole log.
+  entries past half the budget. The leader holds up a write that fits in that half only until it
+  knows that a majority has its whole log.
 - A snapshot is saved when NOTES.md says, and no more is trimmed than the new entry needs.
 - The leader chooses between entries and a snapshot as NOTES.md says, by the true sums of their sizes.
 - A follower reports the chunks that it has saved. The leader's next chunk starts there, from the same
