@@ -13,3 +13,23 @@ play_within() {
 
 echo 'traffic 500000 writes to 50000 products over 3d' > scenario
 play_within 30
+
+# The time that a write takes mustn't grow with the rest of the scenario. So each run below has the
+# same number of writes as this plain one, and gets ten times as long, and a second to spare.
+writes=100000
+echo "traffic $writes writes to 10 products over 1d" > scenario
+("$PROGRAM" scenario > out && times > times)
+limit=$(awk -F '[ms ]+' 'NR == 2 { print int(($1 * 60 + $2) * 10) + 2 }' times)
+
+# Catalogs and logs of each size. The straggler leaves in the middle of a transfer, so that the
+# leader keeps an old snapshot for it, and comes back when the writes have ended.
+for products in 1000 1000000; do
+  for budget in 100 4000 1000000; do
+    traffic="budget $budget\npatience 1d\ntraffic $writes writes to $products products over 1d"
+    straggler='crash 3\nwait 12h\nrestart 3\nwait until 3 has 50%\ncrash 3\nwait 12h\nrestart 3'
+    for faults in '' "$straggler"; do
+      printf '%b\n' "$traffic" "$faults" > scenario
+      play_within "$limit"
+    done
+  done
+done
