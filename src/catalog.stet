@@ -16,20 +16,21 @@ pub type Write =
 // The bytes that a record or a log entry takes apart from its texts: numbers, lengths and a tag.
 const fixed_bytes = 16
 
-pub fn record_bytes(record: Record) -> Int {
-  fixed_bytes + record.key.size + record.value.name.size
-}
+fn product_bytes(sku: Str, product: Product) -> Int { fixed_bytes + sku.size + product.name.size }
+
+pub fn record_bytes(record: Record) -> Int { product_bytes(record.key, record.value) }
 
 // The bytes that the write takes as a log entry.
 pub fn Write.bytes(self) -> Int {
   match self {
-    :put(sku, product) => fixed_bytes + sku.size + product.name.size
+    :put(sku, product) => product_bytes(sku, product)
     :adjust(sku, _) | :remove(sku) => fixed_bytes + sku.size
   }
 }
 
-pub type Catalog { products: sorted.SortedMap<Text, Product> }
+pub type Catalog { products: sorted.SortedMap<Text, Product>, pub readonly bytes: Int }
   claim @products.is_valid()
+  claim @bytes == @products.entries().sum(record_bytes)
 
 pub spec fn Catalog.contents(self) -> List<Record> { @products.entries() }
 
@@ -66,7 +67,14 @@ pub fn Catalog.of(records: [Record]) -> Catalog {
     _ = products.put(record.key, record.value)
   }
 
-  Catalog { products }
+  var bytes = 0
+  for record in products.iter() {
+    invariant bytes + _rest.entries().sum(record_bytes) == products.entries().sum(record_bytes)
+
+    bytes += record_bytes(record)
+  }
+
+  Catalog { products, bytes }
 }
 
 // Returns a copy of every record, in order of SKU.
@@ -84,8 +92,13 @@ pub fn Catalog.apply(edit self, write: Write) {
   claim @contents() == after_write(old @contents(), write)
 
   match write {
-    :put(sku, product) => _ = @products.put(sku, product)
-    :remove(sku) => _ = @products.remove(sku)
+    :put(sku, product) => {
+      if @products.put(sku, product) is some(replaced) { @bytes -= product_bytes(sku, replaced) }
+      @bytes += product_bytes(sku, product)
+    }
+    :remove(sku) => if @products.remove(sku) is some(removed) {
+      @bytes -= product_bytes(sku, removed)
+    }
     :adjust(sku, change) => {
       edit product = @products.get(sku) else return
       product.stock = u32.of(Int(product.stock) + change) else return

@@ -21,6 +21,7 @@ test "an adjustment changes the stock only if the result is in range" {
 test "a catalog agrees with a plain list" (edits: List<Edit>) {
   writes = edits.map(each_edit => each_edit.write())
   expect after(writes).records() == replay(writes)
+  expect after(writes).bytes == replay(writes).sum(record_bytes)
 }
 
 test "a catalog can be rebuilt from its records" (edits: List<Edit>) {

@@ -2,10 +2,10 @@
 //
 // Each change is one save, which happens whole or not at all. The power can fail between any two
 // saves, and so in the middle of whatever the node was doing.
-import ./catalog { Record, Write, record_bytes, replayed }
+import ./catalog { Catalog, Write, record_bytes }
 import ./log { Log }
 import ./messages { NodeId }
-import ./snapshot { Chunk, Partial, Snapshot }
+import ./snapshot { Chunk, Outgoing, Partial, Snapshot }
 
 pub type PowerCut {}
 
@@ -18,7 +18,7 @@ pub type Disk {
 
   // The snapshot that's being sent to each follower. It outlasts newer snapshots and crashes, so
   // that its transfer can be finished.
-  pub readonly outgoing: Map<NodeId, Snapshot> = Map(),
+  pub readonly outgoing: Map<NodeId, Outgoing> = Map(),
   pub readonly usage: Usage = Usage {},
   power: Power = Power {},
 }
@@ -82,14 +82,18 @@ fn Power.spend_save(edit self) {
 pub fn Disk.new(budget: Size) -> Disk {
   claim every history: List<Write> { result.matches(history) }
 
-  Disk { budget, log: Log.empty_after(0), snapshot: Snapshot.of(0, []) }
+  Disk {
+    budget,
+    log: Log.empty_after(0),
+    snapshot: Snapshot { position: 0, catalog: Catalog.of([]) },
+  }
 }
 
 // Lets `saves` more saves through, and fails the rest. With none, the power stays on.
 pub fn Disk.cut_power_after(edit self, saves: Size?) { @power.saves_left = saves }
 
 pub fn Disk.bytes(self) -> Int {
-  var bytes = @log.bytes + @snapshot.bytes + (@partial?.bytes else 0)
+  var bytes = @log.bytes + @snapshot.catalog.bytes + (@partial?.bytes else 0)
 
   // A snapshot is stored once, however many followers it's being sent to.
   var counted = Set<Int>()
@@ -100,9 +104,9 @@ pub fn Disk.bytes(self) -> Int {
   bytes
 }
 
-fn Disk.measure(edit self, extra_bytes: Int = 0) {
+fn Disk.measure(edit self) {
   @usage.peak_log_bytes = max(@usage.peak_log_bytes, @log.bytes)
-  @usage.peak_bytes = max(@usage.peak_bytes, @bytes() + extra_bytes)
+  @usage.peak_bytes = max(@usage.peak_bytes, @bytes())
 }
 
 // Returns false if there's no room, even after trimming all that the snapshot covers. It trims no
@@ -146,18 +150,20 @@ pub fn Disk.confirm(edit self, position: Size) {
   @confirmed = position
 }
 
-// Saves the records of the catalog at the confirmed position.
-pub fn Disk.save_snapshot(edit self, take records: List<Record>) {
+// Saves a snapshot at the confirmed position. A catalog can be far larger than a log, so this
+// brings the old snapshot up to date and doesn't copy every record.
+pub fn Disk.save_snapshot(edit self) {
   claim every history: List<Write> {
-    if (old self).matches(history) and old records == replayed(history, @confirmed) {
-      @matches(history)
-    }
+    if (old self).matches(history) { @matches(history) }
   }
 
   @power.spend_save()
-  newer = Snapshot.of(@confirmed, records)
-  @measure(extra_bytes: newer.bytes)  // The old snapshot stays until the new one is whole.
-  @snapshot = newer
+  bytes_before = @bytes()
+  @log.apply_to(edit @snapshot.catalog, @snapshot.position, @confirmed)
+  @snapshot.position = @confirmed
+
+  // The space is that of a real disk, where the old snapshot stays until the new one is whole.
+  @usage.peak_bytes = max(@usage.peak_bytes, bytes_before + @snapshot.catalog.bytes)
   @usage.snapshots_taken += 1
 }
 
@@ -167,7 +173,7 @@ pub fn Disk.keep_snapshot_for(edit self, node: NodeId) {
   }
 
   @power.spend_save()
-  @outgoing[node] = @snapshot
+  @outgoing[node] = Outgoing.of(@snapshot)
 }
 
 pub fn Disk.release_snapshot_for(edit self, node: NodeId) {
@@ -230,7 +236,7 @@ pub fn Disk.install_if_whole(edit self) -> Bool {
   whole = @partial.take() else panic("there's a whole snapshot")
   @log = Log.empty_after(whole.position)
   @confirmed = whole.position
-  @snapshot = Snapshot.of(whole.position, take whole.records)
+  @snapshot = Snapshot { position: whole.position, catalog: Catalog.of(whole.records) }
   @usage.snapshots_installed += 1
   true
 }

@@ -1,5 +1,6 @@
 // These tests follow the space that a disk takes. Each entry or record in them takes 20 bytes.
-import ./samples { put, replay }
+import ./catalog { Record }
+import ./samples { outgoing, put, replay }
 
 fn records(count: Int) -> List<Record> { replay(List.filled_by(count, index => put("{index}"))) }
 
@@ -7,7 +8,7 @@ fn records(count: Int) -> List<Record> { replay(List.filled_by(count, index => p
 fn Disk.grow(edit self) {
   expect @append(put("{@confirmed}"))
   @confirm(@confirmed + 1)
-  @save_snapshot(records(@confirmed))
+  @save_snapshot()
 }
 
 test "a snapshot is counted once, for as long as any transfer keeps it" {
@@ -27,7 +28,7 @@ test "a snapshot is counted once, for as long as any transfer keeps it" {
 test "chunks take space as they arrive, and the peaks outlast the install" {
   var disk = Disk.new(100)
   disk.grow()
-  incoming = Snapshot.of(9, records(4))
+  incoming = outgoing(9, records(4))
   disk.save_chunk(incoming.chunk_at(0, 40))
   expect disk.bytes() == 20 + 20 + 40
   disk.save_chunk(incoming.chunk_at(2, 40))

@@ -1,9 +1,9 @@
 import ./disk { Disk }
 import ./messages { Payload }
-import ./snapshot { Snapshot }
+import ./samples { outgoing }
 
 fn only_chunk_of(position: Size) -> Request {
-  payload = Payload.chunk(Snapshot.of(position, []).chunk_at(0, 40))
+  payload = Payload.chunk(outgoing(position, []).chunk_at(0, 40))
   Request { to: 2, sent_at: 0s, confirmed: position, payload }
 }
 

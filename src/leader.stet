@@ -203,7 +203,8 @@ fn Leader.saved_by_majority(self) -> Int {
 spec fn is_snapshot_better(disk: Disk, last: Int, policy: Policy) -> Bool {
   missing = disk.log.size_of(last, disk.snapshot.position)
   last < disk.log.trimmed
-    or (missing > disk.snapshot.records.value.sum(record_bytes) and missing > policy.message_bytes)
+    or (missing > disk.snapshot.catalog.contents().sum(record_bytes)
+      and missing > policy.message_bytes)
 }
 
 // Says why a follower whose log ends at `last` should get the snapshot, or returns none if it
@@ -216,7 +217,10 @@ fn reason_for_snapshot(disk: Disk, last: Int, policy: Policy) -> Reason? {
 
   // Entries that fit in one message can't be beaten.
   entry_bytes = disk.log.bytes_between(last, disk.snapshot.position)
-  if entry_bytes > max(disk.snapshot.bytes, policy.message_bytes) { return :smaller(entry_bytes) }
+  if entry_bytes > max(disk.snapshot.catalog.bytes, policy.message_bytes) {
+    return :smaller(entry_bytes)
+  }
+
   none
 }
 
@@ -239,7 +243,7 @@ fn plan_transfer(
     if disk.outgoing.get(status.node) is some(kept) and status.last < kept.position {
       planned == kept
     } else if is_snapshot_better(disk, status.last, policy) {
-      planned == disk.snapshot
+      planned is some(started) and started.is_copy_of(disk.snapshot)
     } else {
       planned is none
     }
@@ -266,7 +270,7 @@ fn plan_transfer(
 
   reason = reason_for_snapshot(replica.disk, status.last, policy) else return
   replica.keep_snapshot_for(node)
-  snapshot = replica.disk.snapshot
+  snapshot = replica.disk.outgoing[node]
   start = Start { reason, records: snapshot.records.size, bytes: snapshot.bytes }
   events.push(:transfer(node, snapshot.position, :started(start)))
 }

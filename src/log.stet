@@ -1,5 +1,5 @@
 // A replica's log. Positions count writes from 1, and 0 is the position of an empty catalog.
-import ./catalog { Write }
+import ./catalog { Catalog, Write, replayed }
 
 // `offset` is how many bytes were appended before this entry, so that any stretch of the log can be
 // measured without a walk through it.
@@ -67,6 +67,18 @@ pub fn Log.trim_first(edit self) {
   entry = @entries.pop_front() else panic("an empty log can't be trimmed")
   @trimmed += 1
   @bytes -= entry.write.bytes()
+}
+
+// Brings a catalog from the position `after` to the position `through`.
+pub fn Log.apply_to(self, edit catalog: Catalog, after: Size, through: Size) {
+  proved require after <= through
+  claim every history: List<Write> {
+    if @matches(history) and (old catalog).contents() == replayed(history, after) {
+      catalog.contents() == replayed(history, through)
+    }
+  }
+
+  for done in after..through { catalog.apply(@at(done + 1)) }
 }
 
 // The size of the entries after `after`, up to and including `through`.

@@ -28,21 +28,9 @@ pub fn Replica.recover(take disk: Disk) -> Replica {
   }
 
   disk.cut_power_after(none)
-  var catalog = Catalog.of(disk.snapshot.records.value)
-  apply_entries(edit catalog, disk, disk.snapshot.position)
+  var catalog = disk.snapshot.catalog
+  disk.log.apply_to(edit catalog, disk.snapshot.position, disk.confirmed)
   Replica { disk, catalog }
-}
-
-// Brings a catalog from `position` to the disk's confirmed position.
-fn apply_entries(edit catalog: Catalog, disk: Disk, position: Size) {
-  proved require position <= disk.confirmed
-  claim every history: List<Write> {
-    if disk.log.matches(history) and (old catalog).contents() == replayed(history, position) {
-      catalog.contents() == replayed(history, disk.confirmed)
-    }
-  }
-
-  for done in position..disk.confirmed { catalog.apply(disk.log.at(done + 1)) }
 }
 
 pub fn Replica.cut_power_after(edit self, saves: Size) { @disk.cut_power_after(saves) }
@@ -87,7 +75,7 @@ pub fn Replica.append(edit self, write: Write) -> Bool {
 
   unconfirmed_bytes = @disk.log.bytes_between(@disk.confirmed, @disk.log.last())
   if unconfirmed_bytes + write.bytes() > max_write_bytes(@disk.budget) { return false }
-  if @is_snapshot_due() { @disk.save_snapshot(@catalog.records()) }
+  if @is_snapshot_due() { @disk.save_snapshot() }
   @disk.append(write)
 }
 
@@ -109,7 +97,7 @@ pub fn Replica.confirm(edit self, position: Int) {
   target = min(position, @disk.log.last())
   if target <= applied { return }
   @disk.confirm(target)
-  apply_entries(edit @catalog, @disk, applied)
+  @disk.log.apply_to(edit @catalog, applied, @disk.confirmed)
 }
 
 // Returns true if the chunk completed a snapshot, which has now replaced the catalog.
@@ -122,6 +110,6 @@ pub fn Replica.receive_chunk(edit self, chunk: Chunk) -> Bool {
 
   @disk.save_chunk(chunk)
   if not @disk.install_if_whole() { return false }
-  @catalog = Catalog.of(@disk.snapshot.records.value)
+  @catalog = @disk.snapshot.catalog
   true
 }

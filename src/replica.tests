@@ -1,5 +1,5 @@
-import ./samples { Edit, put, replay }
-import ./snapshot { Snapshot }
+import ./samples { Edit, outgoing, put, replay }
+import ./snapshot { Outgoing }
 
 // Appends and confirms `count` writes of 20 bytes each.
 fn fill(edit replica: Replica, count: Int) {
@@ -64,8 +64,8 @@ test "a power cut at any save loses nothing" (edits: List<Edit>, budget: Budget,
 }
 
 // A snapshot of four records, which goes in two chunks of 40 bytes.
-fn snapshot_at(position: Size) -> Snapshot {
-  Snapshot.of(position, replay(["p", "q", "r", "s"].map(sku => put(sku, u32(position)))))
+fn snapshot_at(position: Size) -> Outgoing {
+  outgoing(position, replay(["p", "q", "r", "s"].map(sku => put(sku, u32(position)))))
 }
 
 fn chunk(position: Size, offset: Size) -> Chunk { snapshot_at(position).chunk_at(offset, 40) }
@@ -92,7 +92,7 @@ test "the old catalog serves until the last chunk, wherever the power fails" {
   saved = replica.disk.partial?.records.size else 0
   if saved == 0 { expect not replica.receive_chunk(chunk(9, 0)) }
   expect replica.receive_chunk(chunk(9, max(saved, 2)))
-  expect replica.catalog.records() == snapshot_at(9).records.value
+  expect replica.catalog.records() == snapshot_at(9).records
   expect replica.disk.confirmed == 9 and replica.disk.bytes() == 80
 }
 
@@ -103,7 +103,7 @@ test "chunks of two snapshots are never mixed" {
   }
 
   expect replica.receive_chunk(chunk(9, 2))
-  expect replica.catalog.records() == snapshot_at(9).records.value
+  expect replica.catalog.records() == snapshot_at(9).records
   expect not replica.receive_chunk(chunk(9, 0)) and replica.disk.partial is none
 }
 
@@ -117,6 +117,6 @@ test "a partial snapshot is dropped once the log overtakes it" {
 test "an empty snapshot empties the catalog" {
   var replica = Replica.recover(Disk.new(100))
   fill(edit replica, 2)
-  expect replica.receive_chunk(Snapshot.of(9, []).chunk_at(0, 40))
+  expect replica.receive_chunk(outgoing(9, []).chunk_at(0, 40))
   expect replica.catalog.records().is_empty()
 }

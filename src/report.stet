@@ -90,7 +90,7 @@ fn space(cluster: Cluster) -> Text {
       disk.log.last() - disk.log.trimmed,
       disk.log.bytes,
       disk.usage.peak_log_bytes,
-      disk.snapshot.bytes,
+      disk.snapshot.catalog.bytes,
       disk.snapshot.position,
       disk.usage.snapshots_taken,
       disk.usage.snapshots_installed,

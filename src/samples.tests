@@ -1,5 +1,6 @@
 // Sample writes for the tests, and a plain model of what they do.
-import ./catalog { Product, Record, Write }
+import ./catalog { Product, Record, Write, record_bytes }
+import ./snapshot { Outgoing }
 
 // With only a few SKUs, generated writes often name the same one.
 pub type Sku = apple | bolt | cup | drum
@@ -17,6 +18,10 @@ pub fn Edit.write(self) -> Write {
 // As an entry or a record, this takes 19 bytes and those of the SKU.
 pub fn put(sku: Str, stock: u32 = 1) -> Write {
   :put(sku, Product { name: "Toy", cents: 100, stock })
+}
+
+pub fn outgoing(position: Size, records: [Record]) -> Outgoing {
+  Outgoing { position, records, bytes: records.sum(record_bytes) }
 }
 
 // The records that the writes leave, worked out without the catalog's own code.

@@ -1,20 +1,30 @@
 // Snapshots, which are full copies of the catalog at a log position, and the chunks they travel in.
-import ./catalog { Record, Write, record_bytes, replayed }
+import ./catalog { Catalog, Record, Write, record_bytes, replayed }
 
-// A copy shares the records, as a second link to a file would.
-pub type Snapshot {
-  pub readonly position: Size,
-  pub readonly records: Frozen<List<Record>>,
-  pub readonly bytes: Int,
-}
-  claim @bytes == @records.value.sum(record_bytes)
+pub data Snapshot { position: Size, catalog: Catalog }
 
 pub spec fn Snapshot.matches(self, history: [Write]) -> Bool {
-  @position <= history.size and @records.value == replayed(history, @position)
+  @position <= history.size and @catalog.contents() == replayed(history, @position)
 }
 
-pub fn Snapshot.of(position: Size, take records: List<Record>) -> Snapshot {
-  Snapshot { position, bytes: records.sum(record_bytes), records: Frozen.of(records) }
+// A snapshot that's being sent, with its records in a row so that a chunk can start at any of them.
+pub data Outgoing { position: Size, records: List<Record>, bytes: Int }
+
+pub spec fn Outgoing.matches(self, history: [Write]) -> Bool {
+  @position <= history.size and @records == replayed(history, @position)
+}
+
+pub spec fn Outgoing.is_copy_of(self, snapshot: Snapshot) -> Bool {
+  @position == snapshot.position
+    and @records == snapshot.catalog.contents()
+    and @bytes == @records.sum(record_bytes)
+}
+
+pub fn Outgoing.of(snapshot: Snapshot) -> Outgoing {
+  claim result.is_copy_of(snapshot)
+
+  catalog = snapshot.catalog
+  Outgoing { position: snapshot.position, records: catalog.records(), bytes: catalog.bytes }
 }
 
 // A run of a snapshot's records, which starts after the first `offset` of its `total`.
@@ -30,7 +40,7 @@ pub spec fn Chunk.matches(self, history: [Write]) -> Bool {
 }
 
 // The records from `offset` on that fit in `max_bytes`. The first is included whatever its size.
-pub fn Snapshot.chunk_at(self, offset: Size, max_bytes: Int) -> Chunk {
+pub fn Outgoing.chunk_at(self, offset: Size, max_bytes: Int) -> Chunk {
   require offset <= @records.size
   claim every history: List<Write> {
     if @matches(history) { result.matches(history) }
@@ -42,17 +52,12 @@ pub fn Snapshot.chunk_at(self, offset: Size, max_bytes: Int) -> Chunk {
 
   var end = offset, bytes = 0
   while end < @records.size {
-    bytes += record_bytes(@records.value[end])
+    bytes += record_bytes(@records[end])
     if end > offset and bytes > max_bytes { break }
     end += 1
   }
 
-  Chunk {
-    position: @position,
-    total: @records.size,
-    offset,
-    records: copy @records.value[offset..end],
-  }
+  Chunk { position: @position, total: @records.size, offset, records: copy @records[offset..end] }
 }
 
 // The start of a snapshot that's being received.
