@@ -14,6 +14,12 @@ play_within() {
 echo 'traffic 500000 writes to 50000 products over 3d' > scenario
 play_within 30
 
+# A year of traffic, an hour to a line.
+awk 'BEGIN {
+  for (hour = 0; hour < 8760; hour++) print "traffic 50 writes to 20 products over 1h\nwait 1h"
+}' > scenario
+play_within 30
+
 # The time that a write takes mustn't grow with the rest of the scenario. So each run below has the
 # same number of writes as this plain one, and gets ten times as long, and a second to spare.
 writes=100000
