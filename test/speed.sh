@@ -39,3 +39,13 @@ for products in 1000 1000000; do
     done
   done
 done
+
+# The writes are split over many lines, whose traffic has ended by the next line, overlaps with a few
+# others, or all goes on at once.
+for lines in 100 20000; do
+  for duration in 0s 1m 1h 1y; do
+    awk -v lines=$lines -v line="traffic $((writes / lines)) writes to 10 products over $duration" \
+      'BEGIN { while (lines--) print line "\nwait 1m" }' > scenario
+    play_within "$limit"
+  done
+done
