@@ -1,10 +1,9 @@
 // Plays a scenario on a cluster.
-import random
 import ./cluster { Cluster }
 import ./messages { NodeId }
 import ./network { Percent }
 import ./scenario { Command, Scenario, ScenarioError }
-import ./traffic { Stream }
+import ./traffic { Schedule }
 
 // A Duration stops growing at about 36,000 years, and a clock that stood still would never time
 // out.
@@ -15,11 +14,16 @@ table Problem | message: Str {
   no_transfer | "everything has settled, and the node isn't receiving a snapshot"
 }
 
-type Simulation { cluster: Cluster, seed: Int, streams: List<Stream> = [] }
+type Simulation { cluster: Cluster, schedule: Schedule }
 
 // After the last line, the run goes on until the traffic has ended and the cluster has settled.
 pub fn run(scenario: Scenario, seed: Int) -> Cluster {
-  var simulation = Simulation { cluster: Cluster(scenario.settings, seed), seed }, line_number = 1
+  var simulation = Simulation {
+    cluster: Cluster(scenario.settings, seed),
+    schedule: Schedule(seed),
+  }
+
+  var line_number = 1
   {
     for line in scenario.lines {
       line_number = line.number
@@ -38,7 +42,7 @@ fn Simulation.perform(edit self, command: Command) {
   match command {
     :write(write) => @cluster.submit(write)
     :traffic(traffic) => {
-      @streams.push(Stream(traffic, @cluster.now, random.stream(@seed, @streams.size + 1)))
+      @schedule.start(traffic, @cluster.now)
       @wait(0s)  // The writes that are due now come before the next line's.
     }
     :wait(duration) => @wait(duration)
@@ -74,21 +78,16 @@ fn Simulation.wait_for_transfer(edit self, node: NodeId, percent: Percent) {
   }
 }
 
-fn Simulation.is_finished(self) -> Bool {
-  @streams.all(stream => stream.next_due() is none) and @cluster.is_settled()
-}
+fn Simulation.is_finished(self) -> Bool { @schedule.next_due() is none and @cluster.is_settled() }
 
 fn Simulation.next_due(self) -> Duration? {
-  var times = @streams.filter_map(stream => stream.next_due())
-  if @cluster.next_due() is some(due) { times.push(due) }
-  times.min()
+  next_write = @schedule.next_due() else return @cluster.next_due()
+  min(next_write, @cluster.next_due() else next_write)
 }
 
 fn Simulation.step(edit self) {
   now = @next_due() else panic("there's a write or a timeout to come")
   if now > end_of_time { fail Problem.out_of_time }
   @cluster.step(now)
-  for edit stream in @streams {
-    while stream.next_due() == now { @cluster.submit(stream.next_write()) }
-  }
+  while @schedule.take_arrived(now) is some(write) { @cluster.submit(write) }
 }

@@ -1,5 +1,6 @@
 // Made-up writes that keep arriving in the background of a scenario.
 import random
+import sorted
 import ./catalog { Product, Write }
 
 pub type ProductCount = u32 where it >= 1
@@ -23,19 +24,19 @@ pub fn Traffic.max_write_bytes(self) -> Int {
   Write.put(sku_of(@products), Product { name, cents: 0, stock: 0 }).bytes()
 }
 
-pub type Stream { traffic: Traffic, start: Duration, rng: random.Rng, made: Int = 0 }
+type Stream { traffic: Traffic, start: Duration, rng: random.Rng, made: Int = 0 }
 
-pub fn Stream.new(traffic: Traffic, start: Duration, rng: random.Rng) -> Stream {
+fn Stream.new(traffic: Traffic, start: Duration, rng: random.Rng) -> Stream {
   Stream { traffic, start, rng }
 }
 
 // When the next write arrives, or none if they all have.
-pub fn Stream.next_due(self) -> Duration? {
+fn Stream.next_due(self) -> Duration? {
   if @made >= @traffic.writes { return none }
   @start + Duration.from_ms(Int(i128(@traffic.duration.ms()) * @made / @traffic.writes))
 }
 
-pub fn Stream.next_write(edit self) -> Write {
+fn Stream.next_write(edit self) -> Write {
   @made += 1
   number = @rng.between(1, @traffic.products)
   sku = sku_of(number)
@@ -49,6 +50,41 @@ pub fn Stream.next_write(edit self) -> Write {
   }
 }
 
+// All the traffic that has writes to come.
+pub type Schedule {
+  seed: Int,
+  started_count: Int = 0,
+
+  // Each stream is under the time of its next write and its number, so ties go to the earliest
+  // line.
+  streams: sorted.SortedMap<(Duration, Int), Stream>,
+}
+
+pub fn Schedule.new(seed: Int) -> Schedule { Schedule { seed, streams: sorted.SortedMap.new() } }
+
+pub fn Schedule.start(edit self, traffic: Traffic, now: Duration) {
+  @started_count += 1
+  @enqueue(@started_count, Stream(traffic, now, random.stream(@seed, @started_count)))
+}
+
+fn Schedule.enqueue(edit self, number: Int, take stream: Stream) {
+  due = stream.next_due() else return
+  _ = @streams.put((due, number), stream)
+}
+
+// When the next write arrives, or none if they all have.
+pub fn Schedule.next_due(self) -> Duration? { @streams.first()?.key.0 }
+
+// Makes the next write, if it has arrived by `now`.
+pub fn Schedule.take_arrived(edit self, now: Duration) -> Write? {
+  due = try @next_due()
+  if due > now { return none }
+  var first = @streams.pop_first() else panic("a write is due")
+  write = first.value.next_write()
+  @enqueue(first.key.1, take first.value)
+  write
+}
+
 test "writes are evenly spaced, and within their limit" (products: ProductCount, seed: Int) {
   traffic = Traffic { writes: 3, products, duration: 1s }
   var stream = Stream(traffic, 5s, random.new(seed)), times = List<Duration>()
@@ -58,4 +94,27 @@ test "writes are evenly spaced, and within their limit" (products: ProductCount,
   }
 
   expect times == [5s, 5333ms, 5666ms]
+}
+
+// With short lines that all start at once, many writes are due at the same time.
+type FewWrites = u32 where it <= 6
+
+test "a schedule has every line's writes, in order of time and then of line" (
+  counts: List<FewWrites>,
+  seed: Int,
+) {
+  var schedule = Schedule(seed), expected = List<(Duration, Write)>()
+  for index, writes in counts {
+    traffic = Traffic { writes, products: 1000, duration: 4ms }
+    schedule.start(traffic, 1s)
+    var alone = Stream(traffic, 1s, random.stream(seed, index + 1))
+    while alone.next_due() is some(due) { expected.push((due, alone.next_write())) }
+  }
+
+  for (due, write) in expected.sorted_by(timed => timed.0) {
+    expect schedule.next_due() == due and schedule.take_arrived(due - 1ms) is none
+    expect schedule.take_arrived(due) == write
+  }
+
+  expect schedule.next_due() is none
 }
