@@ -58,7 +58,7 @@ A scenario has a setting or a command on each line, with the settings first. A l
 | `adjust tea -3`, `remove tea` | Changes a product's stock, or removes the product |
 | `traffic 5000 writes to 24 products over 4d` | Starts random writes, which go on in the background |
 | `wait 3d` | Lets time pass. Only waits do |
-| `wait until 3 has 40%` | Waits until node 3 has that much of a snapshot, or has installed one |
+| `wait until 3 has 40%` | Waits until node 3 has that much of a partly received snapshot, or installs one during the wait |
 | `crash 3` | Stops a node, which keeps only its disk |
 | `crash 3 after 5 saves` | Cuts its power in the middle of its work, just before its sixth save from now |
 | `restart 3` | Starts a node, after crashing it if it's up |
@@ -86,7 +86,8 @@ restarts. The numbers are those of the rules in NOTES.md.
    Both suppose that no write is larger than half the budget. That a cluster does settle is only
    tested.
 
-These are proved of each decision by itself. How the leader strings them together is only tested.
+These are proved of each decision by itself. How the leader and the followers string them together is
+only tested. That includes a follower's acting on the entries and chunks that reach it.
 - Trimming can always make room. A node refuses an entry only if that would take its unconfirmed
   entries past half the budget. The leader holds up a write that fits in that half only until it
   knows that a majority has its whole log.
@@ -94,8 +95,9 @@ These are proved of each decision by itself. How the leader strings them togethe
 - The leader chooses between entries and a snapshot as NOTES.md says, by the true sums of their sizes.
 - A follower reports the chunks that it has saved. The leader's next chunk starts there, from the same
   snapshot, and the follower's disk never ignores the chunk that it needs next.
-- A batch or a chunk keeps to the `chunk` size unless it has just one item, and is never empty while
-  there's something left to send.
+- A batch or a chunk keeps to the size that's asked for unless it has just one item, and is never
+  empty while there's something left to send. That the leader asks for the scenario's `chunk` size is
+  only tested.
 - The test behind exit code 0 passes just when every node has applied every write.
 
 The proofs stop at the simulated disk, on which each save, including the install of a snapshot,
@@ -107,9 +109,11 @@ the code gives it, and the proofs say nothing of a run that panics.
   nodes are checked after every step of runs with random faults. Other runs race late entries against
   snapshots, and reach transfers that end either way.
 - Probes, timeouts and the patience, and what each fault command does.
-- Reading scenarios, which includes refusing a write that's too large.
-- The size of one entry or record, and the report with its transfers, its space and its exit codes.
+- Reading scenarios, refusing a write that's too large, and making their writes in order.
+- The size of one entry or record, and the report with its transfers, space, catalogs and exit codes.
 - A run of 500,000 writes to 50,000 products, whose final catalog is compared with one from awk.
+- That a write takes about as long whatever the catalog's size, the budget or the number of `traffic`
+  lines.
 
 ## What's checked at run time
 Indexes, arithmetic and log positions that the compiler can't show to be in range.

@@ -12,7 +12,10 @@ pub const first_follower_id = 2
 
 pub data Request {
   to: NodeId,
-  sent_at: Duration,  // This identifies the request, even if the leader has since restarted.
+
+  // This matches an answer to its request. A leader that restarts at that very time uses it again,
+  // which does no harm, since either answer is newer than any that it has heard.
+  sent_at: Duration,
   confirmed: Size,
   payload: Payload,
 }
