@@ -4,10 +4,23 @@
 - **Who leads?** The spec speaks of "the leader" and never of elections, so node 1 always leads. It
   can crash and restart like any other node, and writes wait while it's down.
 - **What does the space budget cover?** It's taken to cover the log alone, since a snapshot has to
-  be as large as the catalog. The report gives the space of the whole disk beside it.
+  be as large as the catalog. The report gives the space of the whole disk beside it. Nothing limits
+  that: a leader with two stalled transfers holds four copies of the catalog as it saves a snapshot.
 - **May a straggler hold up new writes?** It's taken that it may not, unless a majority needs it.
   So if the log is trimmed past a snapshot while that is being sent, the straggler finishes it and
-  then needs a newer one. It gets back to following entries once a transfer outruns the trimming.
+  then needs a newer one. It gets back to following entries once a transfer outruns the trimming, which
+  may be never while writes go on. With the default settings and 28 writes a second to 5,000
+  products, a node that's cut off for 10 seconds is sent one snapshot after another until the writes
+  end. The alternatives are to slow the writes, or to let the leader's log pass its budget meanwhile.
+- **Should the chunks of an abandoned transfer count toward a `wait until`?** They do, as the node
+  still has them. So if node 3 left with 60% and comes back days later, `wait until 3 has 30%` ends at
+  once, and a crash on the next line misses the new transfer. It could count only the current one.
+- **Should an adjustment that changes nothing be reported?** It isn't. One that oversells a product or
+  misspells its SKU counts as confirmed, like any other write.
+- **How large a cluster, and how long an absence?** The spec says "several nodes" and "days", and
+  nothing stops a scenario from going far past both. A run's time grows with the square of the number
+  of nodes: 1,000 writes take a second on 100 nodes, and over a minute on 1,000. Each year that a node
+  is away takes about a second, as every probe of it is played.
 
 ## Rules that must always hold
 1. A partly received snapshot never replaces a working catalog.
