@@ -176,3 +176,231 @@ test "the report tells of transfers that didn't finish" with scenarios {
       .contains("abandoned, as the node was silent and there's a newer snapshot\n")
   })
 }
+
+// A scenario in which the leader has saved a snapshot of 16 of its 20 mugs and trimmed its log.
+// `absence` comes before those writes, and `rest` after them.
+fn mugs(absence: Str, rest: Str) -> Text {
+  puts = List.filled_by(20, index => "put a{(index + 1).zero_pad(2)} {(index + 1) * 100} 50 Mug")
+  "budget 120\nchunk 50\ndelay 10ms 10ms\n{absence}\n{puts.join("\n")}\nwait 1s\n{rest}"
+}
+
+// Sells one of each mug in turn. Each of these entries takes 19 bytes.
+fn sales(count: Size) -> Text {
+  List.filled_by(count, index => "adjust a{(index % 20 + 1).zero_pad(2)} -1\nwait 33ms").join("\n")
+}
+
+test "a straggler gets one snapshot and then entries, while the writes go on" with scenarios {
+  input = mugs("crash 3", "restart 3\nwait until 3 has 10%\n{sales(30)}")
+  stdout = """
+    Ended at 0d 00:00:02.363
+    Writes: 50 made, 50 confirmed
+    Messages: 234 sent, 0 lost, 0 repeated
+
+    Transfer 1: snapshot at 16 (16 records, 352 bytes) to node 3
+      0d 00:00:01.343  started, as entry 1 was trimmed
+      0d 00:00:01.493  installed
+      sent 352 bytes in 8 chunks, resumed 0 times
+
+    Space in bytes, with a budget of 120 for each log
+      node  entries  log  peak log  snapshot  at  taken  installed  disk  peak disk
+         1        6  114       120       440  48     12          0   554      1,396
+         2        6  114       120       440  48     12          0   554      1,000
+         3        6  114       120       440  47      8          1   554        994
+
+    Catalog of nodes 1, 2, 3: 20 products at position 50
+      SKU  price  stock  name
+      a01   1.00     48  Mug
+      a02   2.00     48  Mug
+      a03   3.00     48  Mug
+      a04   4.00     48  Mug
+      a05   5.00     48  Mug
+      a06   6.00     48  Mug
+      a07   7.00     48  Mug
+      a08   8.00     48  Mug
+      a09   9.00     48  Mug
+      a10  10.00     48  Mug
+      a11  11.00     49  Mug
+      a12  12.00     49  Mug
+      a13  13.00     49  Mug
+      a14  14.00     49  Mug
+      a15  15.00     49  Mug
+      a16  16.00     49  Mug
+      a17  17.00     49  Mug
+      a18  18.00     49  Mug
+      a19  19.00     49  Mug
+      a20  20.00     49  Mug
+
+    """
+
+  with_tool(() => {
+    expect run_command("", input: input) == CommandResult { exit_code: 0, stdout }
+  })
+}
+
+test "kept entries outlast a crash of the leader" with scenarios {
+  input = mugs(
+    "crash 3",
+    "restart 3\nwait until 3 has 30%\ndisconnect 3\n{sales(11)}\nwait 1s\ncrash 1\nwait 1m\nreconnect 3\nrestart 1",
+  )
+  stdout = """
+    Ended at 0d 00:01:03.036
+    Writes: 31 made, 31 confirmed
+    Messages: 112 sent, 0 lost, 0 repeated
+
+    Transfer 1: snapshot at 16 (16 records, 352 bytes) to node 3
+      0d 00:00:01.343  started, as entry 1 was trimmed
+      0d 00:00:01.393  node 3 disconnected
+      0d 00:00:02.756  node 1 crashed
+      0d 00:01:02.776  resumed with 6 records already saved
+      0d 00:01:02.866  installed
+      sent 352 bytes in 8 chunks, resumed 1 time
+
+    Space in bytes, with a budget of 120 for each log
+      node  entries  log  peak log  snapshot  at  taken  installed  disk  peak disk
+         1        6  114       120       440  28      7          0   554      1,472
+         2        6  114       120       440  28      7          0   554      1,000
+         3        6  114       120       440  27      3          1   554        994
+
+    Catalog of nodes 1, 2, 3: 20 products at position 31
+
+    """
+
+  with_tool(() => {
+    expect run_command("--brief", input: input) == CommandResult { exit_code: 0, stdout }
+  })
+}
+
+test "an entry that's kept for two followers is counted once" with scenarios {
+  input = mugs(
+    "nodes 5\ncrash 4\ncrash 5",
+    "restart 4\nrestart 5\nwait until 5 has 30%\ncrash 4\ncrash 5\n{sales(12)}",
+  )
+  stdout = """
+    Ended at 0d 00:00:01.813
+    Writes: 32 made, 32 confirmed
+    Messages: 168 sent, 0 lost, 0 repeated
+
+    Transfer 1: snapshot at 16 (16 records, 352 bytes) to node 4
+      0d 00:00:01.343  started, as entry 1 was trimmed
+      0d 00:00:01.393  node 4 crashed
+      unfinished at the end of the run
+      sent 132 bytes in 3 chunks, resumed 0 times
+
+    Transfer 2: snapshot at 16 (16 records, 352 bytes) to node 5
+      0d 00:00:01.343  started, as entry 1 was trimmed
+      0d 00:00:01.393  node 5 crashed
+      unfinished at the end of the run
+      sent 132 bytes in 3 chunks, resumed 0 times
+
+    Space in bytes, with a budget of 120 for each log
+      node  entries  log  peak log  snapshot  at  taken  installed   disk  peak disk
+         1        6  114       120       440  28      7          0  1,108      1,472
+         2        6  114       120       440  28      7          0    554      1,000
+         3        6  114       120       440  28      7          0    554      1,000
+         4        0    0         0         0   0      0          0    132        132
+         5        0    0         0         0   0      0          0    132        132
+
+    Catalog of nodes 1, 2, 3: 20 products at position 32
+
+    Catalog of nodes 4 (down), 5 (down): 0 products at position 0, 32 writes behind
+
+    """
+
+  with_tool(() => {
+    expect run_command("--brief", input: input) == CommandResult { exit_code: 1, stdout }
+  })
+}
+
+test "past the limit on kept entries, a transfer finishes and a newer one follows" with scenarios {
+  input = mugs("crash 3", "restart 3\nwait until 3 has 30%\ncrash 3\n{sales(40)}\nrestart 3")
+  stdout = """
+    Ended at 0d 00:00:03.066
+    Writes: 60 made, 60 confirmed
+    Messages: 213 sent, 0 lost, 0 repeated
+
+    Transfer 1: snapshot at 16 (16 records, 352 bytes) to node 3
+      0d 00:00:01.343  started, as entry 1 was trimmed
+      0d 00:00:01.393  node 3 crashed
+      0d 00:00:02.726  resumed with 6 records already saved
+      0d 00:00:02.816  installed
+      sent 352 bytes in 8 chunks, resumed 1 time
+
+    Transfer 2: snapshot at 56 (20 records, 440 bytes) to node 3
+      0d 00:00:02.826  started, as entry 17 was trimmed
+      0d 00:00:03.016  installed
+      sent 440 bytes in 10 chunks, resumed 0 times
+
+    Space in bytes, with a budget of 120 for each log
+      node  entries  log  peak log  snapshot  at  taken  installed  disk  peak disk
+         1        6  114       120       440  56     13          0   554      1,738
+         2        6  114       120       440  56     14          0   554      1,000
+         3        4   76        76       440  56      0          2   516        792
+
+    Catalog of nodes 1, 2, 3: 20 products at position 60
+
+    """
+
+  with_tool(() => {
+    expect run_command("--brief", input: input) == CommandResult { exit_code: 0, stdout }
+  })
+}
+
+test "kept entries go when the follower has been silent for the patience" with scenarios {
+  input =
+    mugs("patience 1m\ncrash 3", "restart 3\nwait until 3 has 100%\ncrash 3\n{sales(12)}\nwait 5m")
+  stdout = """
+    Ended at 0d 00:05:01.889
+    Writes: 32 made, 32 confirmed
+    Messages: 127 sent, 0 lost, 0 repeated
+
+    Transfer 1: snapshot at 16 (16 records, 352 bytes) to node 3
+      0d 00:00:01.343  started, as entry 1 was trimmed
+      0d 00:00:01.493  installed
+      sent 352 bytes in 8 chunks, resumed 0 times
+
+    Space in bytes, with a budget of 120 for each log
+      node  entries  log  peak log  snapshot  at  taken  installed  disk  peak disk
+         1        6  114       120       440  28      7          0   554      1,472
+         2        6  114       120       440  28      7          0   554      1,000
+         3        0    0         0       352  16      0          1   352        352
+
+    Catalog of nodes 1, 2: 20 products at position 32
+
+    Catalog of node 3 (down): 16 products at position 16, 16 writes behind
+
+    """
+
+  with_tool(() => {
+    expect run_command("--brief", input: input) == CommandResult { exit_code: 1, stdout }
+  })
+}
+
+test "a follower that's back within the patience gets the kept entries" with scenarios {
+  input = mugs(
+    "patience 1m\ncrash 3",
+    "restart 3\nwait until 3 has 100%\ncrash 3\n{sales(12)}\nwait 20s\nrestart 3",
+  )
+  stdout = """
+    Ended at 0d 00:00:22.394
+    Writes: 32 made, 32 confirmed
+    Messages: 117 sent, 0 lost, 0 repeated
+
+    Transfer 1: snapshot at 16 (16 records, 352 bytes) to node 3
+      0d 00:00:01.343  started, as entry 1 was trimmed
+      0d 00:00:01.493  installed
+      sent 352 bytes in 8 chunks, resumed 0 times
+
+    Space in bytes, with a budget of 120 for each log
+      node  entries  log  peak log  snapshot  at  taken  installed  disk  peak disk
+         1        6  114       120       440  28      7          0   554      1,472
+         2        6  114       120       440  28      7          0   554      1,000
+         3        6  114       120       440  31      4          1   554        994
+
+    Catalog of nodes 1, 2, 3: 20 products at position 32
+
+    """
+
+  with_tool(() => {
+    expect run_command("--brief", input: input) == CommandResult { exit_code: 0, stdout }
+  })
+}
