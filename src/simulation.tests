@@ -107,3 +107,38 @@ test "a fault is recorded once, however often it's asked for" {
   journal = play("crash 2\ncrash 2\ndisconnect 3\ndisconnect 3").journal
   expect journal.map(timed => timed.event) == [:fault(2, :crashed), :fault(3, :disconnected)]
 }
+
+type Budget = Int where 200 <= it <= 1000
+type ChunkBytes = Int where 300 <= it <= 600
+type Products = Int where 150 <= it <= 300
+type Seconds = Int where 1 <= it <= 5
+
+// A message has room for several times the writes of one round trip, so entries can catch up.
+test "one snapshot brings a straggler back while the writes go on" (
+  seed: Int,
+  budget: Budget,
+  chunk: ChunkBytes,
+  products: Products,
+  absence: Seconds,
+  has_crashed: Bool,
+) {
+  (leave, come_back) = if has_crashed { ("crash", "restart") } else { ("disconnect", "reconnect") }
+  cluster = play(
+    """
+      budget {budget}
+      chunk {chunk}
+      traffic 1000 writes to {products} products over 20s
+      wait 6s
+      {leave} 3
+      wait {absence}s
+      {come_back} 3
+      wait 8s
+      crash 3
+      """,
+    seed,
+  )
+
+  // It's stopped at 14 seconds plus its absence, and should have all but the last half second.
+  expect cluster.replica(3).disk.confirmed >= (14 + absence) * 50 - 25
+  expect cluster.replica(3).disk.usage.snapshots_installed <= 1
+}
