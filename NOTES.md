@@ -6,12 +6,6 @@
 - **What does the space budget cover?** It's taken to cover the log alone, since a snapshot has to
   be as large as the catalog. The report gives the space of the whole disk beside it. Nothing limits
   that: a leader with two stalled transfers holds four copies of the catalog as it saves a snapshot.
-- **May a straggler hold up new writes?** It's taken that it may not, unless a majority needs it.
-  So if the log is trimmed past a snapshot while that is being sent, the straggler finishes it and
-  then needs a newer one. It gets back to following entries once a transfer outruns the trimming, which
-  may be never while writes go on. With the default settings and 28 writes a second to 5,000
-  products, a node that's cut off for 10 seconds is sent one snapshot after another until the writes
-  end. The alternatives are to slow the writes, or to let the leader's log pass its budget meanwhile.
 - **Should the chunks of an abandoned transfer count toward a `wait until`?** They do, as the node
   still has them. So if node 3 left with 60% and comes back days later, `wait until 3 has 30%` ends at
   once, and a crash on the next line misses the new transfer. It could count only the current one.
@@ -25,13 +19,39 @@
 ## Rules that must always hold
 1. A partly received snapshot never replaces a working catalog.
 2. An entry is trimmed only when a saved snapshot covers it.
-3. A replica, restored or not, matches record for record one that applied the whole log to the same
-   position.
+3. A replica matches record for record one that applied the whole log to the same position, even if
+   it was restored by a snapshot and kept entries.
 4. No log ever takes more than its budget.
 5. A crash takes nothing back: a catalog never returns to an earlier position, and a transfer goes
    on from the chunks that were saved.
 6. A write reaches a catalog only after a majority of the nodes have saved it.
 7. Once all the nodes are up and connected, every write reaches every catalog, once and in order.
+8. A follower that has installed a snapshot needs no second one for want of a trimmed entry, unless
+   the keeping of its entries ended in one of the ways below.
+9. The leader never keeps an entry that takes a follower's kept entries past their limit, and keeps
+   none once every follower has answered that it's up to date.
+
+## Entries kept for a straggler
+- A straggler never holds up a write, unless a majority needs it. Instead, from the start of a
+  transfer, the leader keeps for that follower every entry after the transfer's snapshot that the log
+  trims.
+- In choosing between entries and a snapshot, and in filling a batch, they count as part of the log
+  for that follower, and for no other. One batch may hold both kinds.
+- A kept entry goes once the follower's answer shows that it has it, and one that it has shown already
+  isn't kept. Keeping ends when an answer shows that its log has reached the latest snapshot.
+- Keeping also ends, and all that's kept for that follower goes, in three cases:
+  - Its transfer is abandoned.
+  - Its transfer is over, and it has been silent for the `patience`. The leader looks as it probes,
+    and takes a transfer to be over only when an answer has shown that.
+  - One more entry would make its kept entries take more bytes than both the latest snapshot and one
+    message. That's their limit. A transfer under way still finishes, and a newer one follows.
+- Once keeping has ended, only a new transfer starts it again. A new transfer always starts it afresh,
+  so entries that were kept for an earlier one go.
+- Kept entries, and the keeping itself, outlast a crash of the leader.
+- They count in the leader's `disk` and `peak disk`, each once however many followers it's kept for.
+  They don't count in `entries`, `log` or `peak log`.
+- For `crash … after`, keeping starts in the same save as its transfer, and an entry is kept in the
+  save that trims it. All that one answer or silence frees goes in one save.
 
 ## Other rules
 - An entry or a record counts as 16 bytes, and those of its SKU and any name.

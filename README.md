@@ -2,8 +2,10 @@
 
 `catchup` simulates replicas of a product catalog. Each one saves snapshots and trims its log to stay
 within a space budget. The leader brings a straggler back with entries or with a snapshot, which it
-sends in chunks and resumes after lost messages and crashes, while new writes keep arriving. The
-command plays a scenario, and reports each transfer, the space used and the final catalogs.
+sends in chunks and resumes after lost messages and crashes, while new writes keep arriving. It
+keeps the entries that are trimmed meanwhile, up to a limit, so that the straggler can go on from that
+one snapshot. The command plays a scenario, and reports each transfer, the space used and the final
+catalogs.
 
     stet build
     tmp/main examples/straggler.txt --brief
@@ -35,7 +37,8 @@ The first run prints this. Without `--brief`, it lists every record too.
     Catalog of nodes 1, 2, 3: 24 products at position 5,000
 
 `at` is the position of the node's snapshot, and `taken` and `installed` count snapshots. `disk` adds
-up the log, that snapshot, a partly received one, and older ones that are still being sent.
+up the log, that snapshot, a partly received one, older ones that are still being sent, and the
+entries that are kept for stragglers.
 
 The same scenario and `--seed` always give the same run. The exit code is 0 if every node has applied
 every write, 1 if not, 2 if the scenario can't be read or played, and 3 if output was lost.
@@ -50,7 +53,7 @@ A scenario has a setting or a command on each line, with the settings first. A l
 | `budget 4000` | The most bytes that each log may take |
 | `chunk 500` | The most bytes of records or entries in a message, which always has room for one |
 | `delay 5ms 20ms` | The shortest and longest time that a message takes |
-| `patience 1h` | How long the leader keeps an old snapshot for a follower that has gone silent |
+| `patience 1h` | How long the leader keeps an old snapshot, and trimmed entries, for a follower that has gone silent |
 
 | Command | What it does |
 |-|-|

@@ -99,7 +99,9 @@ fn Watched.heal(edit self) {
   }
 
   expect @cluster.is_settled() and @cluster.next_due() is none
-  expect @cluster.replica(leader_id).disk.outgoing.is_empty()
+  leader_disk = @cluster.replica(leader_id).disk
+  expect leader_disk.outgoing.is_empty() and leader_disk.keeping.is_empty()
+  expect leader_disk.bytes() == leader_disk.log.bytes + leader_disk.snapshot.catalog.bytes
   for node in @nodes() {
     replica = @cluster.replica(node)
     expect replica.disk.confirmed == @cluster.writes.size and replica.disk.partial is none

@@ -9,6 +9,10 @@ import ./snapshot { Chunk, Outgoing, Partial, Snapshot }
 
 pub type PowerCut {}
 
+// The trimmed entries past `after` are kept for a follower, so that it can go on from its snapshot.
+// They may take as many bytes as the latest snapshot or one message, whichever is larger.
+pub data Keeping { after: Size, message_bytes: Size }
+
 pub type Disk {
   pub readonly budget: Size,  // the most bytes that the log may take
   pub readonly log: Log,
@@ -19,6 +23,7 @@ pub type Disk {
   // The snapshot that's being sent to each follower. It outlasts newer snapshots and crashes, so
   // that its transfer can be finished.
   pub readonly outgoing: Map<NodeId, Outgoing> = Map(),
+  pub readonly keeping: Map<NodeId, Keeping> = Map(),
   pub readonly usage: Usage = Usage {},
   power: Power = Power {},
 }
@@ -93,7 +98,8 @@ pub fn Disk.new(budget: Size) -> Disk {
 pub fn Disk.cut_power_after(edit self, saves: Size?) { @power.saves_left = saves }
 
 pub fn Disk.bytes(self) -> Int {
-  var bytes = @log.bytes + @snapshot.catalog.bytes + (@partial?.bytes else 0)
+  kept_bytes = @log.bytes_between(@log.dropped, @log.trimmed)
+  var bytes = @log.bytes + kept_bytes + @snapshot.catalog.bytes + (@partial?.bytes else 0)
 
   // A snapshot is stored once, however many followers it's being sent to.
   var counted = Set<Int>()
@@ -102,6 +108,12 @@ pub fn Disk.bytes(self) -> Int {
   }
 
   bytes
+}
+
+// The position just before the first entry that the follower may be sent. Entries that are kept for
+// another follower don't count.
+pub fn Disk.trimmed_for(self, node: NodeId) -> Int {
+  min(@log.trimmed, @keeping.get(node)?.after else @log.trimmed)
 }
 
 fn Disk.measure(edit self) {
@@ -132,8 +144,7 @@ pub fn Disk.append(edit self, write: Write) -> Bool {
       or before.size_of(@log.trimmed - 1, before.last()) + write.bytes() > @budget
 
     if @log.trimmed == @snapshot.position { return false }
-    @power.spend_save()
-    @log.trim_first()
+    @trim_first()
   }
 
   @power.spend_save()
@@ -141,6 +152,26 @@ pub fn Disk.append(edit self, write: Write) -> Bool {
   if @partial?.position == @log.last() { @partial = none }  // The log has overtaken it.
   @measure()
   true
+}
+
+// Keeping ends for each follower whose kept entries this one would take past their limit.
+fn Disk.trim_first(edit self) {
+  @power.spend_save()
+  @log.trim_first()
+  @keeping.retain((_, keeping) => {
+    keeping.after >= @log.trimmed
+      or @log.bytes_between(keeping.after, @log.trimmed)
+        <= max(@snapshot.catalog.bytes, keeping.message_bytes)
+  })
+
+  drop_unkept(edit @log, @keeping)
+}
+
+// Drops the trimmed entries that aren't kept for any follower.
+fn drop_unkept(edit log: Log, keeping: Map<NodeId, Keeping>) {
+  var position = log.trimmed
+  for _, kept in keeping { position = min(position, kept.after) }
+  log.drop_through(position)
 }
 
 pub fn Disk.confirm(edit self, position: Size) {
@@ -167,22 +198,46 @@ pub fn Disk.save_snapshot(edit self) {
   @usage.snapshots_taken += 1
 }
 
-pub fn Disk.keep_snapshot_for(edit self, node: NodeId) {
+// Keeps the latest snapshot for a follower, and from now on the entries after it, in place of any
+// that were kept for it before.
+pub fn Disk.keep_for(edit self, node: NodeId, message_bytes: Size) {
   claim every history: List<Write> {
     if (old self).matches(history) { @matches(history) }
   }
 
   @power.spend_save()
   @outgoing[node] = Outgoing.of(@snapshot)
+  @keeping[node] = Keeping { after: @snapshot.position, message_bytes }
+  drop_unkept(edit @log, @keeping)
 }
 
-pub fn Disk.release_snapshot_for(edit self, node: NodeId) {
+// Frees what a follower no longer needs, now that its log ends at `last`.
+pub fn Disk.release_through(edit self, node: NodeId, last: Int) {
   claim every history: List<Write> {
     if (old self).matches(history) { @matches(history) }
   }
 
+  if last >= @snapshot.position { return @release_all_for(node) }
+  has_snapshot = @outgoing.get(node) is some(snapshot) and last >= snapshot.position
+  has_more_entries = @keeping.get(node) is some(keeping) and last > keeping.after
+  if not (has_snapshot or has_more_entries) { return }
+  @power.spend_save()
+  if has_snapshot { _ = @outgoing.swap_remove(node) }
+  if has_more_entries { @keeping[node].after = last }
+  drop_unkept(edit @log, @keeping)
+}
+
+// Ends a follower's transfer and the keeping of its entries. With neither, this takes no save.
+pub fn Disk.release_all_for(edit self, node: NodeId) {
+  claim every history: List<Write> {
+    if (old self).matches(history) { @matches(history) }
+  }
+
+  if not (@outgoing.has(node) or @keeping.has(node)) { return }
   @power.spend_save()
   _ = @outgoing.swap_remove(node)
+  _ = @keeping.swap_remove(node)
+  drop_unkept(edit @log, @keeping)
 }
 
 spec fn Disk.needs(self, chunk: Chunk) -> Bool {
@@ -235,6 +290,7 @@ pub fn Disk.install_if_whole(edit self) -> Bool {
   @power.spend_save()
   whole = @partial.take() else panic("there's a whole snapshot")
   @log = Log.empty_after(whole.position)
+  @keeping.clear()  // Any kept entries went with the log.
   @confirmed = whole.position
   @snapshot = Snapshot { position: whole.position, catalog: Catalog.of(whole.records) }
   @usage.snapshots_installed += 1

@@ -14,14 +14,14 @@ fn Disk.grow(edit self) {
 test "a snapshot is counted once, for as long as any transfer keeps it" {
   var disk = Disk.new(100)
   disk.grow()
-  disk.keep_snapshot_for(2)
-  disk.keep_snapshot_for(3)
+  disk.keep_for(2, 40)
+  disk.keep_for(3, 40)
   expect disk.bytes() == 20 + 20
   disk.grow()
   expect disk.bytes() == 40 + 40 + 20
-  disk.release_snapshot_for(2)
+  disk.release_all_for(2)
   expect disk.bytes() == 40 + 40 + 20
-  disk.release_snapshot_for(3)
+  disk.release_all_for(3)
   expect disk.bytes() == 40 + 40
 }
 

@@ -13,7 +13,7 @@ pub data Policy {
   node_count: Size,
   message_bytes: Size,  // the most entries or records that one message carries
   timeout: Duration,    // This has to be longer than a round trip.
-  patience: Duration,   // how long an old snapshot is kept for a silent follower
+  patience: Duration,   // how long an old snapshot and entries are kept for a silent follower
 }
 
 // Probes of a silent follower slow down until they're this far apart.
@@ -156,7 +156,7 @@ pub fn Leader.act(
       next.timeout = max(next.timeout, min(pending.timeout * 2, slowest_probe))
       next.silent_since = pending.silent_since
       if now - next.silent_since >= @policy.patience {
-        abandon_old_transfer(edit @replica, peer.node, edit events)
+        give_up_on(edit @replica, peer.node, edit events)
       }
     } else if peer.status is some(status) {
       plan_transfer(edit @replica, status, peer.was_probed, @policy, edit events)
@@ -199,20 +199,23 @@ fn Leader.saved_by_majority(self) -> Int {
 }
 
 // True if a follower's next entry is trimmed, or if the entries that it lacks and the snapshot
-// covers take more bytes than both the snapshot and one message.
-spec fn is_snapshot_better(disk: Disk, last: Int, policy: Policy) -> Bool {
-  missing = disk.log.size_of(last, disk.snapshot.position)
-  last < disk.log.trimmed
+// covers take more bytes than both the snapshot and one message. The entries that are kept for it
+// count as part of the log.
+spec fn is_snapshot_better(disk: Disk, status: Status, policy: Policy) -> Bool {
+  missing = disk.log.size_of(status.last, disk.snapshot.position)
+  is_kept = disk.keeping.get(status.node) is some(keeping) and keeping.after <= status.last
+  (status.last < disk.log.trimmed and not is_kept)
     or (missing > disk.snapshot.catalog.contents().sum(record_bytes)
       and missing > policy.message_bytes)
 }
 
-// Says why a follower whose log ends at `last` should get the snapshot, or returns none if it
-// should get entries.
-fn reason_for_snapshot(disk: Disk, last: Int, policy: Policy) -> Reason? {
-  claim (result is not none) == is_snapshot_better(disk, last, policy)
+// Says why the follower that sent `status` should get the snapshot, or returns none if it should
+// get entries.
+fn reason_for_snapshot(disk: Disk, status: Status, policy: Policy) -> Reason? {
+  claim (result is not none) == is_snapshot_better(disk, status, policy)
 
-  if last < disk.log.trimmed { return :trimmed(last + 1) }
+  last = status.last
+  if last < disk.trimmed_for(status.node) { return :trimmed(last + 1) }
   if last >= disk.snapshot.position { return none }
 
   // Entries that fit in one message can't be beaten.
@@ -242,20 +245,22 @@ fn plan_transfer(
     planned = replica.disk.outgoing.get(status.node)
     if disk.outgoing.get(status.node) is some(kept) and status.last < kept.position {
       planned == kept
-    } else if is_snapshot_better(disk, status.last, policy) {
+    } else if is_snapshot_better(disk, status, policy) {
       planned is some(started) and started.is_copy_of(disk.snapshot)
     } else {
       planned is none
     }
   }
 
-  // So the leader never needs an entry that it has trimmed.
+  // So the leader never needs an entry that it no longer has.
   claim if succeeds {
-    replica.disk.outgoing.has(status.node) or status.last >= replica.disk.log.trimmed
+    replica.disk.outgoing.has(status.node) or status.last >= replica.disk.trimmed_for(status.node)
   }
 
   node = status.node
-  if replica.disk.outgoing.get(node)?.position is some(position) {
+  sending = replica.disk.outgoing.get(node)?.position
+  replica.release_through(node, status.last)
+  if sending is some(position) {
     if status.last < position {
       if was_probed {
         events.push(:transfer(node, position, :resumed(status.records_of(position))))
@@ -264,27 +269,27 @@ fn plan_transfer(
       return
     }
 
-    replica.release_snapshot_for(node)
     events.push(:transfer(node, position, :released))
   }
 
-  reason = reason_for_snapshot(replica.disk, status.last, policy) else return
-  replica.keep_snapshot_for(node)
+  reason = reason_for_snapshot(replica.disk, status, policy) else return
+  replica.keep_for(node, policy.message_bytes)
   snapshot = replica.disk.outgoing[node]
   start = Start { reason, records: snapshot.records.size, bytes: snapshot.bytes }
   events.push(:transfer(node, snapshot.position, :started(start)))
 }
 
-// Frees the space of an old snapshot that was kept for a follower which has gone away.
-fn abandon_old_transfer(edit replica: Replica, node: NodeId, edit events: List<Event>) {
+// Frees what was kept for a follower that has gone away. A transfer of the latest snapshot takes no
+// extra space, so that one goes on.
+fn give_up_on(edit replica: Replica, node: NodeId, edit events: List<Event>) {
   claim every history: List<Write> {
     if (old replica).matches(history) { replica.matches(history) }
   }
 
-  position = replica.disk.outgoing.get(node)?.position else return
-  if position == replica.disk.snapshot.position { return }
-  replica.release_snapshot_for(node)
-  events.push(:transfer(node, position, :abandoned))
+  sending = replica.disk.outgoing.get(node)?.position
+  if sending == replica.disk.snapshot.position { return }
+  replica.release_all_for(node)
+  if sending is some(position) { events.push(:transfer(node, position, :abandoned)) }
 }
 
 // Returns none if the follower is up to date.

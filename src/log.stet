@@ -1,4 +1,7 @@
 // A replica's log. Positions count writes from 1, and 0 is the position of an empty catalog.
+//
+// A trimmed entry no longer counts toward the log's size, but can be read until it's dropped.
+// That's how the leader keeps entries for a straggler.
 import ./catalog { Catalog, Write, replayed }
 
 // `offset` is how many bytes were appended before this entry, so that any stretch of the log can be
@@ -8,42 +11,47 @@ type Entry { write: Write, offset: Int }
 pub type Log {
   entries: Deque<Entry>,
   end_offset: Int = 0,
-  pub readonly trimmed: Size,  // the position just before the first entry
+  pub readonly dropped: Size,  // the position just before the first entry
+  pub readonly trimmed: Size,  // the position just before the first entry that isn't trimmed
   pub readonly bytes: Int = 0,
 }
-  claim @bytes == @entries.items().sum(entry => entry.write.bytes())
+  claim @dropped <= @trimmed <= @dropped + @entries.size
+  claim @bytes == @entries.items()[@trimmed - @dropped..].sum(entry => entry.write.bytes())
   claim every index, entry in @entries.items() {
     entry.offset + @entries.items()[index..].sum(later => later.write.bytes()) == @end_offset
   }
 
 // The size of the entries after `after`, up to and including `through`, added up one by one.
 pub spec fn Log.size_of(self, after: Int, through: Int) -> Int {
-  if not (@trimmed <= after <= through <= @trimmed + @entries.size) { return 0 }
-  @entries.items()[after - @trimmed..through - @trimmed].sum(entry => entry.write.bytes())
+  if not (@dropped <= after <= through <= @dropped + @entries.size) { return 0 }
+  @entries.items()[after - @dropped..through - @dropped].sum(entry => entry.write.bytes())
 }
 
 pub spec fn Log.matches(self, history: [Write]) -> Bool {
-  @trimmed + @entries.size <= history.size
-    and every index, entry in @entries.items() { entry.write == history[@trimmed + index] }
+  @dropped + @entries.size <= history.size
+    and every index, entry in @entries.items() { entry.write == history[@dropped + index] }
 }
 
-// True if this is `longer` with none or more of its first entries trimmed.
+// True if this is `longer` with none or more of its first entries trimmed or dropped.
 pub spec fn Log.is_tail_of(self, longer: Log) -> Bool {
-  longer.trimmed <= @trimmed <= longer.last()
-    and @entries.items() == longer.entries.items()[@trimmed - longer.trimmed..]
+  longer.trimmed <= @trimmed
+    and longer.dropped <= @dropped <= longer.last()
+    and @entries.items() == longer.entries.items()[@dropped - longer.dropped..]
 }
 
-pub fn Log.empty_after(position: Size) -> Log { Log { entries: Deque.of([]), trimmed: position } }
+pub fn Log.empty_after(position: Size) -> Log {
+  Log { entries: Deque.of([]), dropped: position, trimmed: position }
+}
 
-pub fn Log.last(self) -> Int { @trimmed + @entries.size }
+pub fn Log.last(self) -> Int { @dropped + @entries.size }
 
 pub fn Log.at(self, position: Int) -> read Write {
-  require @trimmed < position <= @last()
+  require @dropped < position <= @last()
   claim every history: List<Write> {
     if @matches(history) { result == history[position - 1] }
   }
 
-  @entries[position - @trimmed - 1].write
+  @entries[position - @dropped - 1].write
 }
 
 pub fn Log.append(edit self, take write: Write) {
@@ -64,9 +72,21 @@ pub fn Log.trim_first(edit self) {
     if (old self).matches(history) { @matches(history) }
   }
 
-  entry = @entries.pop_front() else panic("an empty log can't be trimmed")
+  @bytes -= @at(@trimmed + 1).bytes()
   @trimmed += 1
-  @bytes -= entry.write.bytes()
+}
+
+pub fn Log.drop_through(edit self, position: Int) {
+  require @dropped <= position <= @trimmed
+  claim @dropped == position and @is_tail_of(old self)
+  claim every history: List<Write> {
+    if (old self).matches(history) { @matches(history) }
+  }
+
+  while @dropped < position {
+    _ = @entries.pop_front()
+    @dropped += 1
+  }
 }
 
 // Brings a catalog from the position `after` to the position `through`.
@@ -83,19 +103,19 @@ pub fn Log.apply_to(self, edit catalog: Catalog, after: Size, through: Size) {
 
 // The size of the entries after `after`, up to and including `through`.
 pub fn Log.bytes_between(self, after: Int, through: Int) -> Int {
-  require @trimmed <= after <= through <= @last()
+  require @dropped <= after <= through <= @last()
   claim result == @size_of(after, through)
 
   @offset_after(through) - @offset_after(after)
 }
 
 fn Log.offset_after(self, position: Int) -> Int {
-  if position == @last() { @end_offset } else { @entries[position - @trimmed].offset }
+  if position == @last() { @end_offset } else { @entries[position - @dropped].offset }
 }
 
 // The writes after `position` that fit in `max_bytes`. The first is included whatever its size.
 pub fn Log.batch_after(self, position: Int, max_bytes: Int) -> List<Write> {
-  require @trimmed <= position <= @last()
+  require @dropped <= position <= @last()
   claim position + result.size <= @last()
   claim every index, write in result { write == @at(position + index + 1) }
   claim result.is_empty() == (position == @last())

@@ -1,9 +1,9 @@
 import ./samples { Edit, put }
 
-type Step = append(Edit) | trim
+type Step = append(Edit) | trim | drop(count: u8)
 
 test "a log agrees with a list that's never trimmed" (steps: List<Step>) {
-  var log = Log.empty_after(0), all = List<Write>(), trimmed = 0
+  var log = Log.empty_after(0), all = List<Write>(), trimmed = 0, dropped = 0
   for step in steps {
     match step {
       :append(change) => {
@@ -14,13 +14,17 @@ test "a log agrees with a list that's never trimmed" (steps: List<Step>) {
         log.trim_first()
         trimmed += 1
       }
+      :drop(count) => {
+        dropped = min(dropped + count, trimmed)
+        log.drop_through(dropped)
+      }
     }
   }
 
-  expect log.trimmed == trimmed and log.last() == all.size
+  expect log.dropped == dropped and log.trimmed == trimmed and log.last() == all.size
   expect log.bytes == all[trimmed..].sum(write => write.bytes())
-  for at in trimmed..=all.size {
-    expect log.bytes_between(trimmed, at) == all[trimmed..at].sum(write => write.bytes())
+  for at in dropped..=all.size {
+    expect log.bytes_between(dropped, at) == all[dropped..at].sum(write => write.bytes())
     expect log.batch_after(at, Int.max_value()) == all[at..]
   }
 }

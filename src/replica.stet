@@ -35,8 +35,15 @@ pub fn Replica.recover(take disk: Disk) -> Replica {
 
 pub fn Replica.cut_power_after(edit self, saves: Size) { @disk.cut_power_after(saves) }
 
-pub fn Replica.keep_snapshot_for(edit self, node: NodeId) { @disk.keep_snapshot_for(node) }
-pub fn Replica.release_snapshot_for(edit self, node: NodeId) { @disk.release_snapshot_for(node) }
+pub fn Replica.keep_for(edit self, node: NodeId, message_bytes: Size) {
+  @disk.keep_for(node, message_bytes)
+}
+
+pub fn Replica.release_through(edit self, node: NodeId, last: Int) {
+  @disk.release_through(node, last)
+}
+
+pub fn Replica.release_all_for(edit self, node: NodeId) { @disk.release_all_for(node) }
 
 // The size of the entries that are saved but not yet applied.
 pub spec fn Replica.unconfirmed_size(self) -> Int {
