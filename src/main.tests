@@ -404,3 +404,51 @@ test "a follower that's back within the patience gets the kept entries" with sce
     expect run_command("--brief", input: input) == CommandResult { exit_code: 0, stdout }
   })
 }
+
+// Node 3 leaves with 60% of a snapshot, and stays away until that transfer is abandoned.
+fn after_abandoned_transfer(rest: Str) -> Text {
+  mugs("crash 3", "restart 3\nwait until 3 has 60%\ncrash 3\n{sales(8)}\nwait 2d\n{rest}")
+}
+
+test "a wait doesn't count the chunks of an abandoned transfer" with scenarios {
+  input = after_abandoned_transfer("restart 3\nwait until 3 has 30%\ncrash 3\nwait 1m\nrestart 3")
+  stdout = """
+    Ended at 2d 00:01:03.145
+    Writes: 28 made, 28 confirmed
+    Messages: 17,398 sent, 0 lost, 0 repeated
+
+    Transfer 1: snapshot at 16 (16 records, 352 bytes) to node 3
+      0d 00:00:01.343  started, as entry 1 was trimmed
+      0d 00:00:01.433  node 3 crashed
+      0d 01:00:02.154  abandoned, as the node was silent and there's a newer snapshot
+      sent 220 bytes in 5 chunks, resumed 0 times
+
+    Transfer 2: snapshot at 24 (20 records, 440 bytes) to node 3
+      2d 00:00:02.174  started, as entry 1 was trimmed
+      2d 00:00:02.224  node 3 crashed
+      2d 00:01:02.965  resumed with 6 records already saved
+      2d 00:01:03.095  installed
+      sent 440 bytes in 10 chunks, resumed 1 time
+
+    Space in bytes, with a budget of 120 for each log
+      node  entries  log  peak log  snapshot  at  taken  installed  disk  peak disk
+         1        6  114       120       440  24      6          0   554      1,396
+         2        6  114       120       440  24      6          0   554      1,000
+         3        4   76        76       440  24      0          1   516        516
+
+    Catalog of nodes 1, 2, 3: 20 products at position 28
+
+    """
+
+  with_tool(() => {
+    expect run_command("--brief", input: input) == CommandResult { exit_code: 0, stdout }
+  })
+}
+
+test "a wait for a node that has only abandoned chunks is an error" with scenarios {
+  stderr = "catchup: line 46: everything has settled, and the node isn't receiving a snapshot\n"
+  with_tool(() => {
+    expect run_command("--brief", input: after_abandoned_transfer("wait until 3 has 30%"))
+      == CommandResult { exit_code: 2, stderr }
+  })
+}
