@@ -1,6 +1,6 @@
 // Plays a scenario on a cluster.
 import ./cluster { Cluster }
-import ./messages { NodeId }
+import ./messages { NodeId, leader_id }
 import ./network { Percent }
 import ./scenario { Command, Scenario, ScenarioError }
 import ./traffic { Schedule }
@@ -65,6 +65,17 @@ fn Simulation.wait(edit self, duration: Duration) {
 
 // Waits until the node has that much of a snapshot, or has installed one.
 fn Simulation.wait_for_transfer(edit self, node: NodeId, percent: Percent) {
+  // It ends only with an install, or with enough of the snapshot that the leader is sending now.
+  spec disk_before = (old @cluster).replica(node).disk
+  claim if succeeds {
+    received = @cluster.replica(node).disk
+    received.usage.snapshots_installed > disk_before.usage.snapshots_installed
+      or (@cluster.replica(leader_id).disk.outgoing.get(node) is some(sending)
+        and received.partial is some(partial)
+        and partial.position == sending.position
+        and partial.records.size * 100 >= partial.total * percent)
+  }
+
   installed = @cluster.replica(node).disk.usage.snapshots_installed
   loop {
     disk = @cluster.replica(node).disk

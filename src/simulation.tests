@@ -142,3 +142,42 @@ test "one snapshot brings a straggler back while the writes go on" (
   expect cluster.replica(3).disk.confirmed >= (14 + absence) * 50 - 25
   expect cluster.replica(3).disk.usage.snapshots_installed <= 1
 }
+
+type Tenths = Int where 0 <= it <= 10
+
+// Node 3 leaves partway through a transfer, which may be abandoned before it's back. The crash
+// after the wait has to show in the story of the latest transfer. A chunk has at most 31 records.
+test "a wait ends in a transfer that's under way, as soon as it has got far enough" (
+  seed: Int,
+  before: Tenths,
+  wanted: Tenths,
+  has_newer_snapshot: Bool,
+  outlasts_patience: Bool,
+) {
+  away = """
+    patience 5m
+    crash 3
+    traffic 600 writes to 200 products over 1m
+    wait 2m
+    restart 3
+    wait until 3 has {min(before, 7) * 10}%
+    crash 3
+    traffic {if has_newer_snapshot { 100 } else { 0 }} writes to 200 products over 1m
+    wait {if outlasts_patience { "10m" } else { "2m" }}
+    restart 3
+    """
+
+  cluster = play("{away}\nwait until 3 has {wanted * 10}%\ncrash 3", seed)
+  story = transfers.from_journal(cluster.journal).last() else panic("there was a transfer")
+  if story.timeline.last() == (cluster.now, Milestone.installed) {
+    // No earlier chunk was enough.
+    expect (story.start.records - 31) * 10 < story.start.records * wanted
+    return
+  }
+
+  expect not story.has_ended
+  expect story.timeline.last() == (cluster.now, Milestone.fault(3, :crashed))
+  partial = cluster.replica(3).disk.partial else panic("the transfer has begun")
+  expect partial.position == story.position and partial.records.size * 10 >= partial.total * wanted
+  expect (partial.records.size - 31) * 10 < partial.total * max(wanted, before)
+}
