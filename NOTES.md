@@ -6,9 +6,6 @@
 - **What does the space budget cover?** It's taken to cover the log alone, since a snapshot has to
   be as large as the catalog. The report gives the space of the whole disk beside it. Nothing limits
   that: a leader with two stalled transfers holds four copies of the catalog as it saves a snapshot.
-- **Should the chunks of an abandoned transfer count toward a `wait until`?** They do, as the node
-  still has them. So if node 3 left with 60% and comes back days later, `wait until 3 has 30%` ends at
-  once, and a crash on the next line misses the new transfer. It could count only the current one.
 - **Should an adjustment that changes nothing be reported?** It isn't. One that oversells a product or
   misspells its SKU counts as confirmed, like any other write.
 - **How large a cluster, and how long an absence?** The spec says "several nodes" and "days", and
@@ -77,5 +74,7 @@
   counts only those that `loss` took. A repeated message may take 20 times the longest delay.
 - `loss` is at most 99%, since a run with more would never settle. A run stops with an error if its
   clock would pass 10,000 years, or if everything settles during a `wait until`.
+- The chunks of an abandoned transfer stay on the node's disk until a newer snapshot replaces them or
+  its log gets as far. A `wait until` doesn't count them. A transfer whose leader is down still counts.
 - A `crash … after` that hasn't happened yet is called off by any other crash of that node.
 - A node that's down is reported with the catalog that it would recover from its disk.

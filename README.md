@@ -61,7 +61,7 @@ A scenario has a setting or a command on each line, with the settings first. A l
 | `adjust tea -3`, `remove tea` | Changes a product's stock, or removes the product |
 | `traffic 5000 writes to 24 products over 4d` | Starts random writes, which go on in the background |
 | `wait 3d` | Lets time pass. Only waits do |
-| `wait until 3 has 40%` | Waits until node 3 has that much of a partly received snapshot, or installs one during the wait |
+| `wait until 3 has 40%` | Waits until node 3 has that much of a snapshot that the leader is still sending it, or installs one during the wait |
 | `crash 3` | Stops a node, which keeps only its disk |
 | `crash 3 after 5 saves` | Cuts its power in the middle of its work, just before its sixth save from now |
 | `restart 3` | Starts a node, after crashing it if it's up |

@@ -63,7 +63,7 @@ fn Simulation.wait(edit self, duration: Duration) {
   @cluster.step(end)
 }
 
-// Waits until the node has that much of a snapshot, or has installed one.
+// Waits until the node has that much of the snapshot that it's being sent, or has installed one.
 fn Simulation.wait_for_transfer(edit self, node: NodeId, percent: Percent) {
   // It ends only with an install, or with enough of the snapshot that the leader is sending now.
   spec disk_before = (old @cluster).replica(node).disk
@@ -80,7 +80,10 @@ fn Simulation.wait_for_transfer(edit self, node: NodeId, percent: Percent) {
   loop {
     disk = @cluster.replica(node).disk
     if disk.usage.snapshots_installed > installed { return }
-    if disk.partial is some(partial) and partial.records.size * 100 >= partial.total * percent {
+    sent_position = @cluster.replica(leader_id).disk.outgoing.get(node)?.position
+    if disk.partial is some(partial)
+        and partial.position == sent_position
+        and partial.records.size * 100 >= partial.total * percent {
       return
     }
 
