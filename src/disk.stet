@@ -211,8 +211,9 @@ pub fn Disk.keep_for(edit self, node: NodeId, message_bytes: Size) {
   drop_unkept(edit @log, @keeping)
 }
 
-// Frees what a follower no longer needs, now that its log ends at `last`.
+// Frees what was kept for a follower and isn't needed, now that its log ends at `last`.
 pub fn Disk.release_through(edit self, node: NodeId, last: Int) {
+  require @outgoing.has(node) or @keeping.has(node)
   claim every history: List<Write> {
     if (old self).matches(history) { @matches(history) }
   }
@@ -227,13 +228,12 @@ pub fn Disk.release_through(edit self, node: NodeId, last: Int) {
   drop_unkept(edit @log, @keeping)
 }
 
-// Ends a follower's transfer and the keeping of its entries. With neither, this takes no save.
+// Ends a follower's transfer and the keeping of its entries.
 pub fn Disk.release_all_for(edit self, node: NodeId) {
   claim every history: List<Write> {
     if (old self).matches(history) { @matches(history) }
   }
 
-  if not (@outgoing.has(node) or @keeping.has(node)) { return }
   @power.spend_save()
   _ = @outgoing.swap_remove(node)
   _ = @keeping.swap_remove(node)

@@ -259,7 +259,10 @@ fn plan_transfer(
 
   node = status.node
   sending = replica.disk.outgoing.get(node)?.position
-  replica.release_through(node, status.last)
+  if sending is not none or replica.disk.keeping.has(node) {
+    replica.release_through(node, status.last)
+  }
+
   if sending is some(position) {
     if status.last < position {
       if was_probed {
@@ -288,6 +291,7 @@ fn give_up_on(edit replica: Replica, node: NodeId, edit events: List<Event>) {
 
   sending = replica.disk.outgoing.get(node)?.position
   if sending == replica.disk.snapshot.position { return }
+  if sending is none and not replica.disk.keeping.has(node) { return }
   replica.release_all_for(node)
   if sending is some(position) { events.push(:transfer(node, position, :abandoned)) }
 }
