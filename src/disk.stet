@@ -34,6 +34,10 @@ pub type Disk {
   claim if @partial is some(partial) { partial.position > @log.last() }
   claim every _, kept in @outgoing { kept.position <= @snapshot.position }
 
+  // The trimmed entries that are stored are just those that are kept for some follower.
+  claim every _, keeping in @keeping { @log.dropped <= keeping.after <= @snapshot.position }
+  claim @log.dropped == @log.trimmed or any _, keeping in @keeping { keeping.after == @log.dropped }
+
   claim every method { @takes_nothing_back_from(old self) }
 
 // The catalog's position, the end of the log and a transfer's chunks only ever move on.
@@ -147,6 +151,9 @@ pub fn Disk.append(edit self, write: Write) -> Bool {
     @trim_first()
   }
 
+  prove @log.bytes == before.size_of(@log.trimmed, before.last())
+  prove before.size_of(@snapshot.position, before.last()) <= @log.bytes
+
   @power.spend_save()
   @log.append(write)
   if @partial?.position == @log.last() { @partial = none }  // The log has overtaken it.
@@ -156,6 +163,13 @@ pub fn Disk.append(edit self, write: Write) -> Bool {
 
 // Keeping ends for each follower whose kept entries this one would take past their limit.
 fn Disk.trim_first(edit self) {
+  proved require @log.trimmed < @snapshot.position
+  claim every history: List<Write> {
+    if (old self).matches(history) { @matches(history) }
+  }
+
+  claim @log.is_tail_of(old @log) and @log.trimmed == (old @log).trimmed + Int(succeeds)
+
   @power.spend_save()
   @log.trim_first()
   @keeping.retain((_, keeping) => {
@@ -169,6 +183,15 @@ fn Disk.trim_first(edit self) {
 
 // Drops the trimmed entries that aren't kept for any follower.
 fn drop_unkept(edit log: Log, keeping: Map<NodeId, Keeping>) {
+  proved require every _, kept in keeping { log.dropped <= kept.after }
+  claim log.has_same_entries_as(old log)
+  claim every history: List<Write> {
+    if (old log).matches(history) { log.matches(history) }
+  }
+
+  claim every _, kept in keeping { log.dropped <= kept.after }
+  claim log.dropped == log.trimmed or any _, kept in keeping { kept.after == log.dropped }
+
   var position = log.trimmed
   for _, kept in keeping { position = min(position, kept.after) }
   log.drop_through(position)
@@ -205,6 +228,8 @@ pub fn Disk.keep_for(edit self, node: NodeId, message_bytes: Size) {
     if (old self).matches(history) { @matches(history) }
   }
 
+  claim @log.has_same_entries_as(old @log)
+
   @power.spend_save()
   @outgoing[node] = Outgoing.of(@snapshot)
   @keeping[node] = Keeping { after: @snapshot.position, message_bytes }
@@ -217,6 +242,8 @@ pub fn Disk.release_through(edit self, node: NodeId, last: Int) {
   claim every history: List<Write> {
     if (old self).matches(history) { @matches(history) }
   }
+
+  claim @log.has_same_entries_as(old @log)
 
   if last >= @snapshot.position { return @release_all_for(node) }
   has_snapshot = @outgoing.get(node) is some(snapshot) and last >= snapshot.position
@@ -233,6 +260,8 @@ pub fn Disk.release_all_for(edit self, node: NodeId) {
   claim every history: List<Write> {
     if (old self).matches(history) { @matches(history) }
   }
+
+  claim @log.has_same_entries_as(old @log)
 
   @power.spend_save()
   _ = @outgoing.swap_remove(node)

@@ -138,7 +138,10 @@ pub fn Leader.act(
   }
 
   @replica.confirm(@saved_by_majority())
+  spec last = @replica.disk.log.last()
+  prove @replica.disk.confirmed == last or not majority_has(last, last, @known_ends())
   for index, edit peer in @peers {
+    invariant @replica.disk.log.last() == last
     invariant every done in 0..index {
       @peers[done].pending is not none or is_up_to_date(@peers[done].status, @replica.disk)
     }
@@ -240,6 +243,8 @@ fn plan_transfer(
     if (old replica).matches(history) { replica.matches(history) }
   }
 
+  claim replica.disk.log.last() == (old replica).disk.log.last()
+
   spec disk = (old replica).disk
   claim if succeeds {
     planned = replica.disk.outgoing.get(status.node)
@@ -288,6 +293,8 @@ fn give_up_on(edit replica: Replica, node: NodeId, edit events: List<Event>) {
   claim every history: List<Write> {
     if (old replica).matches(history) { replica.matches(history) }
   }
+
+  claim replica.disk.log.last() == (old replica).disk.log.last()
 
   sending = replica.disk.outgoing.get(node)?.position
   if sending == replica.disk.snapshot.position { return }

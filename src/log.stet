@@ -39,6 +39,14 @@ pub spec fn Log.is_tail_of(self, longer: Log) -> Bool {
     and @entries.items() == longer.entries.items()[@dropped - longer.dropped..]
 }
 
+// True if the two differ only in how many of their trimmed entries are dropped.
+pub spec fn Log.has_same_entries_as(self, longer: Log) -> Bool {
+  @is_tail_of(longer)
+    and @trimmed == longer.trimmed
+    and @last() == longer.last()
+    and @bytes == longer.bytes
+}
+
 pub fn Log.empty_after(position: Size) -> Log {
   Log { entries: Deque.of([]), dropped: position, trimmed: position }
 }
@@ -78,7 +86,7 @@ pub fn Log.trim_first(edit self) {
 
 pub fn Log.drop_through(edit self, position: Int) {
   require @dropped <= position <= @trimmed
-  claim @dropped == position and @is_tail_of(old self)
+  claim @dropped == position and @has_same_entries_as(old self)
   claim every history: List<Write> {
     if (old self).matches(history) { @matches(history) }
   }
