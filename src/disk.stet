@@ -66,6 +66,13 @@ pub spec fn Disk.matches(self, history: [Write]) -> Bool {
     and every _, kept in @outgoing { kept.matches(history) }
 }
 
+// True if trimming as far as `trimmed` would make a follower's kept entries take more bytes than
+// both the latest snapshot and one message.
+spec fn Disk.is_past_limit(self, keeping: Keeping, trimmed: Int) -> Bool {
+  kept = @log.size_of(keeping.after, trimmed)
+  kept > @snapshot.catalog.contents().sum(record_bytes) and kept > keeping.message_bytes
+}
+
 // The furthest position that the catalog has reached, or would by finishing its partial snapshot.
 pub spec fn Disk.reach(self) -> Int { max(@confirmed, @partial?.position else 0) }
 
@@ -169,6 +176,14 @@ fn Disk.trim_first(edit self) {
   }
 
   claim @log.is_tail_of(old @log) and @log.trimmed == (old @log).trimmed + Int(succeeds)
+  claim every node, _ in @keeping { (old @keeping).has(node) }
+  claim every node, keeping in old @keeping {
+    if succeeds and (old self).is_past_limit(keeping, @log.trimmed) {
+      not @keeping.has(node)
+    } else {
+      @keeping.get(node) == keeping
+    }
+  }
 
   @power.spend_save()
   @log.trim_first()

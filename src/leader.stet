@@ -262,6 +262,24 @@ fn plan_transfer(
     replica.disk.outgoing.has(status.node) or status.last >= replica.disk.trimmed_for(status.node)
   }
 
+  // Nothing is kept for a follower that has reached the latest snapshot.
+  claim if succeeds and status.last >= disk.snapshot.position {
+    not replica.disk.keeping.has(status.node)
+  }
+
+  // Until then, the entries are kept from the start of a transfer, and go only as it gets them.
+  claim if succeeds and status.last < disk.snapshot.position {
+    sent = replica.disk.outgoing.get(status.node)?.position
+    kept_after = replica.disk.keeping.get(status.node)?.after
+    if sent is not none and sent != disk.outgoing.get(status.node)?.position {
+      kept_after == sent
+    } else if disk.keeping.get(status.node) is some(keeping) {
+      kept_after is some(after) and after == max(keeping.after, status.last)
+    } else {
+      kept_after is none
+    }
+  }
+
   node = status.node
   sending = replica.disk.outgoing.get(node)?.position
   if sending is not none or replica.disk.keeping.has(node) {
