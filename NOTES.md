@@ -1,17 +1,7 @@
 # Notes
 
 ## Open questions about the spec
-- **Who leads?** The spec speaks of "the leader" and never of elections, so node 1 always leads. It
-  can crash and restart like any other node, and writes wait while it's down.
-- **What does the space budget cover?** It's taken to cover the log alone, since a snapshot has to
-  be as large as the catalog. The report gives the space of the whole disk beside it. Nothing limits
-  that: a leader with two stalled transfers holds four copies of the catalog as it saves a snapshot.
-- **Should an adjustment that changes nothing be reported?** It isn't. One that oversells a product or
-  misspells its SKU counts as confirmed, like any other write.
-- **How large a cluster, and how long an absence?** The spec says "several nodes" and "days", and
-  nothing stops a scenario from going far past both. A run's time grows with the square of the number
-  of nodes: 1,000 writes take a second on 100 nodes, and over a minute on 1,000. Each year that a node
-  is away takes about a second, as every probe of it is played.
+None.
 
 ## Rules that must always hold
 1. A partly received snapshot never replaces a working catalog.
@@ -51,6 +41,10 @@
   save that trims it. All that one answer or silence frees goes in one save.
 
 ## Other rules
+- Node 1 always leads. It can crash and restart like any other node, and writes wait while it's down.
+- The budget covers the log alone. The report gives the space of the whole disk beside it.
+- A scenario isn't refused for the time that it would take. It may have up to 65,535 nodes, and an
+  absence may last as long as the clock does.
 - An entry or a record counts as 16 bytes, and those of its SKU and any name.
 - A node saves a snapshot before its next entry, once the confirmed entries that no snapshot covers
   take more than half the budget. It trims no more than it needs to for that entry.
@@ -69,7 +63,7 @@
 - The report's transfers are those of snapshots. "Resumed" counts each time that one went on after a
   probe, whether for a crash or a lost message.
 - An adjustment changes nothing if the product is missing, or if the stock would go below 0 or past
-  4,294,967,295. It still takes a position in the log.
+  4,294,967,295. It's confirmed like any other write, at a position of its own, and isn't reported.
 - A message is dropped if either end is down or disconnected when it arrives. The report's "lost"
   counts only those that `loss` took. A repeated message may take 20 times the longest delay.
 - `loss` is at most 99%, since a run with more would never settle. A run stops with an error if its

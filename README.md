@@ -71,6 +71,10 @@ A scenario has a setting or a command on each line, with the settings first. A l
 After the last line, the run goes on until the traffic has ended and the leader has done all that it
 can for the nodes that it can reach. NOTES.md has the finer rules.
 
+A run's time grows with the square of the number of nodes: 1,000 writes take under a second on 100
+nodes, and about ten seconds on 400. It also grows in step with the length of an absence, since every
+probe of the missing node is played. In a cluster of three, each year away takes almost a second.
+
 ## What's proved
 These hold for a whole cluster of any size, in any order of writes, losses, repeats, crashes and
 restarts. The numbers are those of the rules in NOTES.md.
