@@ -32,6 +32,8 @@ None.
     and takes a transfer to be over only when an answer has shown that.
   - One more entry would make its kept entries take more bytes than both the latest snapshot and one
     message. That's their limit. A transfer under way still finishes, and a newer one follows.
+- The limit is looked at only as an entry is trimmed. So if the catalog shrinks, a smaller snapshot
+  frees nothing until the next trim.
 - Once keeping has ended, only a new transfer starts it again. A new transfer always starts it afresh,
   so entries that were kept for an earlier one go.
 - Kept entries, and the keeping itself, outlast a crash of the leader.

@@ -80,12 +80,13 @@ These hold for a whole cluster of any size, in any order of writes, losses, repe
 restarts. The numbers are those of the rules in NOTES.md.
 1. A partly received snapshot never replaces a working catalog.
 2. An entry is trimmed only when the node's saved snapshot covers it.
-3. Every node's working catalog, restored or not, equals record for record a replay of the client's
-   writes up to that node's position. So does every saved snapshot, at its own position.
+3. Every node's working catalog equals record for record a replay of the client's writes up to that
+   node's position, even if it was restored by a snapshot and kept entries. So does every saved
+   snapshot, at its own position.
 4. No log takes more than the budget.
-5. A crash leaves every disk as it was, with its chunks and the snapshots that it keeps for
-   transfers. No catalog or log returns to an earlier position, and saved chunks go only for a newer
-   snapshot or once the node has reached their position.
+5. A crash leaves every disk as it was, with its chunks and the snapshots and entries that it keeps
+   for followers. No catalog or log returns to an earlier position, and saved chunks go only for a
+   newer snapshot or once the node has reached their position.
 6. A write reaches a catalog only after a majority has saved it, as an entry or in a snapshot. If any
    half of the nodes were lost, one of the rest would still have every write that was applied.
 7. While the leader is up and some catalog lacks a write, a message or a timeout is always due. A
@@ -100,11 +101,18 @@ only tested. That includes a follower's acting on the entries and chunks that re
   knows that a majority has its whole log.
 - A snapshot is saved when NOTES.md says, and no more is trimmed than the new entry needs.
 - The leader chooses between entries and a snapshot as NOTES.md says, by the true sums of their sizes.
+  It counts the entries that are kept for that follower, and for no other.
+- Keeping starts with a transfer. An answer frees just the entries that the follower has, unless it
+  starts a new transfer, and ends the keeping if it has reached the latest snapshot.
+- Trimming an entry ends a follower's keeping just when that entry would take it past its limit.
+- A disk stores the trimmed entries that are kept for some follower, and no others.
 - A follower reports the chunks that it has saved. The leader's next chunk starts there, from the same
   snapshot, and the follower's disk never ignores the chunk that it needs next.
 - A batch or a chunk keeps to the size that's asked for unless it has just one item, and is never
   empty while there's something left to send. That the leader asks for the scenario's `chunk` size is
   only tested.
+- A `wait until` succeeds only after an install, or with enough of the snapshot that the leader is
+  sending to that node. That it waits no longer than that is only tested.
 - The test behind exit code 0 passes just when every node has applied every write.
 
 The proofs stop at the simulated disk, on which each save, including the install of a snapshot,
@@ -115,7 +123,11 @@ the code gives it, and the proofs say nothing of a run that panics.
 - That nodes do catch up once the faults are mended, with or without a restart. Clusters of 1 to 5
   nodes are checked after every step of runs with random faults. Other runs race late entries against
   snapshots, and reach transfers that end either way.
-- Probes, timeouts and the patience, and what each fault command does.
+- Rules 8 and 9 over a whole run: that one snapshot brings a straggler back while the writes go on, and
+  that nothing is kept once every follower is up to date. What two stragglers are sent, and the space
+  that's taken for them, are compared with a plain model.
+- Probes, timeouts and the patience, including the keeping that it ends, and what each fault command
+  does.
 - Reading scenarios, refusing a write that's too large, and making their writes in order.
 - The size of one entry or record, and the report with its transfers, space, catalogs and exit codes.
 - A run of 500,000 writes to 50,000 products, whose final catalog is compared with one from awk.

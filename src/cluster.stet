@@ -193,7 +193,7 @@ pub fn Cluster.set_connected(edit self, node: NodeId, is_connected: Bool) {
 
 // Stops the node, and keeps nothing but its disk.
 pub fn Cluster.crash(edit self, node: NodeId) {
-  // Every disk stays as it was, with its chunks and the snapshots that it keeps for transfers.
+  // Every disk stays as it was, with its chunks and all that it keeps for followers.
   claim @leader.replica.disk.holds_the_same_as((old @leader).replica.disk)
   claim every index, replica in @followers {
     replica.disk.holds_the_same_as((old @followers)[index].disk)
