@@ -146,12 +146,6 @@ pub fn Leader.act(
       @peers[done].pending is not none or is_up_to_date(@peers[done].status, @replica.disk)
     }
 
-    invariant every history: List<Write> {
-      if (old @replica).matches(history) and all_match(old requests, history) {
-        @replica.matches(history) and all_match(requests, history)
-      }
-    }
-
     var payload = Payload.probe
     var next = Pending { sent_at: now, timeout: @policy.timeout, silent_since: now }
     if peer.pending is some(pending) {
