@@ -1,7 +1,9 @@
 # Notes
 
 ## Open questions about the spec
-None.
+- Before any write is confirmed, is a member that hasn't answered "known to have every confirmed
+  write"? The program says yes, since there's none to have. So a `retire` is then allowed at once, even
+  if the other followers are down. A learner always has to answer before it becomes a member.
 
 ## Rules that must always hold
 1. A partly received snapshot never replaces a working catalog.
@@ -11,12 +13,41 @@ None.
 4. No log ever takes more than its budget.
 5. A crash takes nothing back: a catalog never returns to an earlier position, and a transfer goes
    on from the chunks that were saved.
-6. A write reaches a catalog only after a majority of the nodes have saved it.
-7. Once all the nodes are up and connected, every write reaches every catalog, once and in order.
+6. A write reaches a catalog only once it's confirmed. At every moment, a majority of the current
+   members have saved every confirmed write.
+7. Once the nodes that aren't retired are up and connected, every change of members finishes, and
+   every write reaches each of their catalogs, once and in order.
 8. A follower that has installed a snapshot needs no second one for want of a trimmed entry, unless
    the keeping of its entries ended in one of the ways below.
 9. The leader never keeps an entry that takes a follower's kept entries past their limit, and keeps
-   none once every follower has answered that it's up to date.
+   none once every follower that isn't retired has answered that it's up to date.
+10. A learner never holds up or confirms a write.
+
+## Joining and retiring
+- The nodes of the `nodes` setting start as members. A majority is always one of the current members.
+- A node that joins has an empty disk, and is up and connected. It's a learner: a follower in every
+  way, except that it neither counts toward a majority nor raises it. The leader probes it at once.
+- A learner becomes a member once its latest answer shows that its log has every confirmed write. One
+  that steady writes outrun stays a learner until it catches up.
+- A learner that's asked to retire does so straight away. A member retires once a majority of the
+  members that would remain are known to have every confirmed write, and until then counts as before.
+  The leader goes by its own log and their latest answers, which its crash loses. Neither the scenario
+  nor any write waits for a retirement.
+- A retired node stops, with its disk as it was. The leader sends it nothing more, messages on their
+  way to or from it are dropped, and all that's kept for it goes. A transfer that it hasn't installed
+  is abandoned. Crashing, restarting, disconnecting or reconnecting it does nothing.
+- The leader makes each change as soon as it may, before it confirms or sends anything more. Learners
+  become members first, in order of node. Then it makes the earliest requested retirement that's
+  allowed, and repeats until none is. One that must wait doesn't hold up later ones.
+- Nothing changes the members or retires a node while the leader is down. Requests wait for it, and
+  they and the members outlast its crash. A leader that's only disconnected goes by the answers that it
+  has.
+- For `crash … after`, becoming a member is one save of the leader's, and so is a retirement with all
+  that it frees. A `join` or a request to retire is no save, and the list of members takes no space.
+- A member that's waiting to retire ends a `wait until … is a member` at once. A retired node never
+  does, so that wait is an error once everything has settled.
+- A scenario is refused for a `join` of any number but the next that was never used, for naming a node
+  before its `join`, for `retire 1`, and for a second `retire` of one node.
 
 ## Entries kept for a straggler
 - A straggler never holds up a write, unless a majority needs it. Instead, from the start of a
@@ -26,7 +57,8 @@ None.
   for that follower, and for no other. One batch may hold both kinds.
 - A kept entry goes once the follower's answer shows that it has it, and one that it has shown already
   isn't kept. Keeping ends when an answer shows that its log has reached the latest snapshot.
-- Keeping also ends, and all that's kept for that follower goes, in three cases:
+- Keeping also ends, and all that's kept for that follower goes, in four cases:
+  - It retires.
   - Its transfer is abandoned.
   - Its transfer is over, and it has been silent for the `patience`. The leader looks as it probes,
     and takes a transfer to be over only when an answer has shown that.
@@ -45,8 +77,8 @@ None.
 ## Other rules
 - Node 1 always leads. It can crash and restart like any other node, and writes wait while it's down.
 - The budget covers the log alone. The report gives the space of the whole disk beside it.
-- A scenario isn't refused for the time that it would take. It may have up to 65,535 nodes, and an
-  absence may last as long as the clock does.
+- A scenario isn't refused for the time that it would take. It may have up to 65,535 nodes, counting
+  those that join or retire, and an absence may last as long as the clock does.
 - An entry or a record counts as 16 bytes, and those of its SKU and any name.
 - A node saves a snapshot before its next entry, once the confirmed entries that no snapshot covers
   take more than half the budget. It trims no more than it needs to for that entry.
@@ -54,9 +86,9 @@ None.
   scenario with a write larger than half the budget is refused.
 - The leader sends its latest snapshot if the follower's next entry is trimmed, or if the missing
   entries that the snapshot covers take more bytes than both the snapshot and one message.
-- A transfer keeps its snapshot even after a newer one is saved. It's abandoned only if there is a
-  newer one and the follower has been silent for the `patience`, which starts again if the leader
-  crashes.
+- A transfer keeps its snapshot even after a newer one is saved. It's abandoned only if the follower
+  retires, or if there is a newer one and the follower has been silent for the `patience`, which starts
+  again if the leader crashes.
 - A transfer is dropped if a late copy of some entries brings the follower to the snapshot's position
   first.
 - The leader has one request out to each follower at a time. After twice the longest delay with no
