@@ -3,10 +3,11 @@ import ./catalog { Write, replayed }
 import ./disk { Disk }
 import ./events { Event, TimedEvent }
 import ./follower
-import ./leader { Leader, Policy, majority_has }
+import ./leader { Leader, Policy }
 import ./messages { NodeId, Request, first_follower_id, leader_id }
 import ./network { Delay, LossPercent, Network, Percent }
 import ./replica { Replica }
+import ./roster { Roster }
 
 part proofs/cluster
 
@@ -21,12 +22,7 @@ pub data Settings {
 }
 
 fn Settings.policy(self) -> Policy {
-  Policy {
-    node_count: @node_count,
-    message_bytes: @message_bytes,
-    timeout: @delay.longest * 2 + 1ms,
-    patience: @patience,
-  }
+  Policy { message_bytes: @message_bytes, timeout: @delay.longest * 2 + 1ms, patience: @patience }
 }
 
 pub data Machine { is_up: Bool = true, is_connected: Bool = true }
@@ -55,8 +51,9 @@ pub type Cluster {
   claim @leader.replica.disk.budget == @settings.budget
   claim every replica in @followers { replica.disk.budget == @settings.budget }
 
-  // A majority has saved all that the leader has confirmed, and no follower is ahead of the leader.
-  claim majority_has(
+  // A majority of the members have saved all that the leader has confirmed, and no follower is
+  // ahead of the leader.
+  claim @leader.roster.majority_has(
     @leader.replica.disk.confirmed,
     @leader.replica.disk.log.last(),
     log_ends(@followers),
@@ -132,7 +129,11 @@ pub fn Cluster.new(settings: Settings, seed: Int) -> Cluster {
 
   var cluster = Cluster {
     settings,
-    leader: Leader.recover(Disk.new(settings.budget), settings.policy()),
+    leader: Leader.recover(
+      Disk.new(settings.budget),
+      Roster(settings.node_count),
+      settings.policy(),
+    ),
     followers: List.filled(settings.node_count - 1, Replica.recover(Disk.new(settings.budget))),
     machines: List.filled(settings.node_count, Machine {}),
     network: Network(seed, settings.delay),
@@ -148,8 +149,12 @@ pub fn Cluster.replica(self, node: NodeId) -> read Replica {
   claim result.catalog.contents() == replayed(@writes, result.disk.confirmed)
   claim result.disk.confirmed <= @writes.size
 
-  // A majority of the nodes have saved every write in it.
-  claim majority_has(result.disk.confirmed, @leader.replica.disk.log.last(), log_ends(@followers))
+  // A majority of the members have saved every write in it.
+  claim @leader.roster.majority_has(
+    result.disk.confirmed,
+    @leader.replica.disk.log.last(),
+    log_ends(@followers),
+  )
 
   if node == leader_id { @leader.replica } else { @followers[node - first_follower_id] }
 }
@@ -170,7 +175,7 @@ pub fn Cluster.is_settled(self) -> Bool {
   }
 
   if not @is_reachable(leader_id) { return true }
-  for node in first_follower_id..=@machines.size {
+  for node in @leader.roster.followers {
     if @is_reachable(node) and @leader.is_waiting_for(node) { return false }
   }
 
@@ -200,7 +205,7 @@ pub fn Cluster.crash(edit self, node: NodeId) {
   }
 
   if node == leader_id {
-    @leader = Leader.recover(@leader.replica.disk, @settings.policy())
+    @leader = Leader.recover(@leader.replica.disk, @leader.roster, @settings.policy())
   } else {
     @followers[node - first_follower_id] = Replica.recover(@replica(node).disk)
   }
@@ -276,7 +281,7 @@ fn Cluster.run_leader(edit self) {
 
   if not @machine(leader_id).is_up { return }
   var requests = List<Request>(), events = List<Event>(), has_lost_power = false
-  proof majority_lasts(@leader.known_ends(), log_ends(@followers))
+  proof majority_lasts(@leader.roster, @leader.known_ends(), log_ends(@followers))
   {
     @append_waiting_writes()
     @leader.act(@now, edit requests, edit events)
@@ -292,13 +297,13 @@ fn Cluster.run_leader(edit self) {
 fn Cluster.append_waiting_writes(edit self) {
   claim if succeeds and @can_take_every_write() {
     last = @leader.replica.disk.log.last()
-    last == @writes.size or not majority_has(last, last, @leader.known_ends())
+    last == @writes.size or not @leader.knows_majority_has(last)
   }
 
   while @writes.get(@leader.replica.disk.log.last()) is some(write) {
     invariant @takes_nothing_back_from(old self)
 
-    proof majority_lasts(@leader.known_ends(), log_ends(@followers))
+    proof majority_lasts(@leader.roster, @leader.known_ends(), log_ends(@followers))
     if not @leader.append(write) { return }
   }
 }

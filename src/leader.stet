@@ -6,11 +6,11 @@ import ./disk { Disk }
 import ./events { Event, Reason, Start }
 import ./messages { NodeId, Payload, Request, Status, first_follower_id }
 import ./replica { Replica, max_write_bytes }
+import ./roster { Roster }
 
 part proofs/leader
 
 pub data Policy {
-  node_count: Size,
   message_bytes: Size,  // the most entries or records that one message carries
   timeout: Duration,    // This has to be longer than a round trip.
   patience: Duration,   // how long an old snapshot and entries are kept for a silent follower
@@ -21,7 +21,6 @@ const slowest_probe = 10s
 
 // What the leader knows of a follower. A crash loses it, and a probe brings it back.
 type Peer {
-  node: NodeId,
   status: Status? = none,  // the latest answer
   pending: Pending? = none,
   was_probed: Bool = false,  // whether the latest request was a probe
@@ -32,7 +31,13 @@ type Pending { sent_at: Duration, timeout: Duration, silent_since: Duration }
 
 fn Pending.deadline(self) -> Duration { @sent_at + @timeout }
 
-pub type Leader { pub readonly replica: Replica, policy: Policy, peers: List<Peer> }
+pub type Leader {
+  pub readonly replica: Replica,
+  pub readonly roster: Roster,
+  policy: Policy,
+  peers: List<Peer>,  // in order of node
+}
+  claim @peers.size == @roster.node_count() - 1
   claim every method { @replica.disk.takes_nothing_back_from((old @replica).disk) }
 
 // The latest answer from each follower, in order of node.
@@ -43,30 +48,27 @@ pub spec fn Leader.known_ends(self) -> List<Int> { @heard().map(status => status
 
 // True if no request is outstanding, and so no timeout is to come.
 pub spec fn Leader.is_idle(self) -> Bool {
-  every peer in @peers { peer.pending is none }
+  every node in @roster.followers { @peers[node - first_follower_id].pending is none }
 }
 
-// True if more than half of the nodes have `position`, where their logs end at these positions.
-pub spec fn majority_has(position: Int, leader_end: Int, follower_ends: [Int]) -> Bool {
-  holders = Int(leader_end >= position) + follower_ends.count(end => end >= position)
-  holders * 2 > 1 + follower_ends.size
+// True if a majority of the members are known to have `position`.
+pub spec fn Leader.knows_majority_has(self, position: Int) -> Bool {
+  @roster.majority_has(position, @replica.disk.log.last(), @known_ends())
 }
 
 // The leader confirms no more than a majority is known to have saved.
 pub spec fn Leader.confirmed_safely_since(self, before: Leader) -> Bool {
   disk = @replica.disk
   @heard() == before.heard()
-    and (disk.confirmed == before.replica.disk.confirmed
-      or majority_has(disk.confirmed, disk.log.last(), @known_ends()))
+    and (disk.confirmed == before.replica.disk.confirmed or @knows_majority_has(disk.confirmed))
 }
 
-pub fn Leader.recover(take disk: Disk, policy: Policy) -> Leader {
-  claim result.heard().size == max(policy.node_count - 1, 0)
+pub fn Leader.recover(take disk: Disk, take roster: Roster, policy: Policy) -> Leader {
+  claim result.heard().size == (old roster).node_count() - 1
   claim every status in result.heard() { status is none }
 
-  var peers = List<Peer>()
-  for node in first_follower_id..=policy.node_count { peers.push(Peer { node }) }
-  Leader { replica: Replica.recover(disk), policy, peers }
+  peers = List.filled(roster.node_count() - 1, Peer {})
+  Leader { replica: Replica.recover(disk), roster, policy, peers }
 }
 
 pub fn Leader.cut_power_after(edit self, saves: Size) { @replica.cut_power_after(saves) }
@@ -83,7 +85,7 @@ pub fn Leader.append(edit self, write: Write) -> Bool {
 
   // No straggler holds up a write, unless a majority needs it.
   claim if succeeds and not result and write.bytes() <= max_write_bytes(@replica.disk.budget) {
-    not majority_has(@replica.disk.log.last(), @replica.disk.log.last(), @known_ends())
+    not @knows_majority_has(@replica.disk.log.last())
   }
 
   @replica.confirm(@saved_by_majority())
@@ -133,19 +135,22 @@ pub fn Leader.act(
 
   // It rests only when every follower has said that it has applied the whole log.
   claim if succeeds and @is_idle() {
-    @replica.disk.confirmed == @replica.disk.log.last()
-      and every status in @heard() { is_up_to_date(status, @replica.disk) }
+    @replica.disk.confirmed == @replica.disk.log.last() and every node in @roster.followers {
+      is_up_to_date(@heard()[node - first_follower_id], @replica.disk)
+    }
   }
 
   @replica.confirm(@saved_by_majority())
   spec last = @replica.disk.log.last()
-  prove @replica.disk.confirmed == last or not majority_has(last, last, @known_ends())
-  for index, edit peer in @peers {
+  prove @replica.disk.confirmed == last or not @knows_majority_has(last)
+  for index, node in @roster.followers {
     invariant @replica.disk.log.last() == last
-    invariant every done in 0..index {
-      @peers[done].pending is not none or is_up_to_date(@peers[done].status, @replica.disk)
+    invariant every done in @roster.followers[..index] {
+      served = @peers[done - first_follower_id]
+      served.pending is not none or is_up_to_date(served.status, @replica.disk)
     }
 
+    edit peer = @peers[node - first_follower_id]
     var payload = Payload.probe
     var next = Pending { sent_at: now, timeout: @policy.timeout, silent_since: now }
     if peer.pending is some(pending) {
@@ -153,7 +158,7 @@ pub fn Leader.act(
       next.timeout = max(next.timeout, min(pending.timeout * 2, slowest_probe))
       next.silent_since = pending.silent_since
       if now - next.silent_since >= @policy.patience {
-        give_up_on(edit @replica, peer.node, edit events)
+        give_up_on(edit @replica, node, edit events)
       }
     } else if peer.status is some(status) {
       plan_transfer(edit @replica, status, peer.was_probed, @policy, edit events)
@@ -163,14 +168,14 @@ pub fn Leader.act(
     peer.pending = next
     peer.was_probed = payload is :probe
     confirmed = @replica.disk.confirmed
-    requests.push(Request { to: peer.node, sent_at: now, confirmed, payload })
+    requests.push(Request { to: node, sent_at: now, confirmed, payload })
   }
 }
 
 pub fn Leader.next_deadline(self) -> Duration? {
   claim (result is none) == @is_idle()
 
-  @peers.filter_map(peer => peer.pending?.deadline()).min()
+  @roster.followers.filter_map(node => @peers[node - first_follower_id].pending?.deadline()).min()
 }
 
 // After `act`, this is false only for a follower that's known to be up to date.
@@ -178,15 +183,23 @@ pub fn Leader.is_waiting_for(self, node: NodeId) -> Bool {
   @peers[node - first_follower_id].pending is not none
 }
 
-// The highest position that more than half of the nodes are known to have saved.
-fn Leader.saved_by_majority(self) -> Int {
-  claim majority_has(result, @replica.disk.log.last(), @known_ends())
-  claim not majority_has(result + 1, @replica.disk.log.last(), @known_ends())
+// How far the follower's log is known to go.
+fn Leader.known_end(self, node: NodeId) -> Int {
+  @peers[node - first_follower_id].status?.last else 0
+}
 
-  var positions = @peers.map(peer => peer.status?.last else 0)
+// The highest position that more than half of the members are known to have saved.
+fn Leader.saved_by_majority(self) -> Int {
+  claim @knows_majority_has(result) and not @knows_majority_has(result + 1)
+
+  var positions = List<Int>()
+  positions.reserve(1 + @roster.followers.size)
   positions.push(@replica.disk.log.last())
+  for node in @roster.followers {
+    if @roster.is_member(node) { positions.push(@known_end(node)) }
+  }
+
   spec unsorted = positions
-  prove unsorted == @known_ends() + [@replica.disk.log.last()]
   positions.sort()
   proof counts_around(positions, (positions.size - 1) / 2)
   spec median = positions[(positions.size - 1) / 2]

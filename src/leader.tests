@@ -5,8 +5,8 @@ import ./samples { put, replay }
 const budget = 200
 
 fn new_leader(node_count: Size) -> Leader {
-  policy = Policy { node_count, message_bytes: 40, timeout: 1s, patience: 1h }
-  Leader.recover(Disk.new(budget), policy)
+  policy = Policy { message_bytes: 40, timeout: 1s, patience: 1h }
+  Leader.recover(Disk.new(budget), Roster(node_count), policy)
 }
 
 fn new_follower() -> Replica { Replica.recover(Disk.new(budget)) }
@@ -66,8 +66,8 @@ test "probes of a silent follower slow down, and a late answer is ignored" {
 }
 
 test "a probe is never given less time than a round trip" {
-  policy = Policy { node_count: 2, message_bytes: 40, timeout: 1m, patience: 1h }
-  var leader = Leader.recover(Disk.new(budget), policy)
+  policy = Policy { message_bytes: 40, timeout: 1m, patience: 1h }
+  var leader = Leader.recover(Disk.new(budget), Roster(2), policy)
   for now in [0m, 1m, 2m] {
     expect leader.request_to(2, now)?.payload == :probe and leader.next_deadline() == now + 1m
   }
@@ -140,7 +140,7 @@ test "a transfer resumes after either end crashes, though there's a newer snapsh
   expect trio.leader.replica.disk.snapshot.position == 12
   expect trio.leader.replica.disk.bytes() == 200 + 200 + 120
   if each(true, false) {
-    trio.leader = Leader.recover(trio.leader.replica.disk, trio.leader.policy)
+    trio.leader = Leader.recover(trio.leader.replica.disk, trio.leader.roster, trio.leader.policy)
   } else {
     trio.straggler = Replica.recover(trio.straggler.disk)
   }

@@ -8,6 +8,7 @@ import ./follower
 import ./leader { Leader, Policy }
 import ./messages { NodeId, Payload, Request, Status }
 import ./replica { Replica }
+import ./roster { Roster }
 import ./samples { put }
 
 type Ending = caught_up | abandoned | silent | too_large
@@ -40,11 +41,11 @@ type Bench {
 }
 
 fn Bench.new(budget: Size, message_bytes: Size) -> Bench {
-  policy = Policy { node_count: 5, message_bytes, timeout: 1s, patience: 1m }
+  policy = Policy { message_bytes, timeout: 1s, patience: 1m }
   nodes: List<NodeId> = [2, 3, 4, 5]
   var bench = Bench {
     policy,
-    leader: Leader.recover(Disk.new(budget), policy),
+    leader: Leader.recover(Disk.new(budget), Roster(5), policy),
     followers: Map.of(nodes, node => (node, Replica.recover(Disk.new(budget)))),
     models: Map.of(nodes[2..], node => (node, Model {})),
   }
@@ -111,7 +112,7 @@ fn Bench.pause(edit self) {
 }
 
 fn Bench.restart_leader(edit self) {
-  @leader = Leader.recover(@leader.replica.disk, @policy)
+  @leader = Leader.recover(@leader.replica.disk, @leader.roster, @policy)
   for _, edit model in @models { model.silent_since = @now }
   @act()
 }

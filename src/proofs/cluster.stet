@@ -12,10 +12,12 @@ proof fn still_matches(cluster: Cluster, write: Write) {
 }
 
 // A majority stays one as logs grow.
-proof fn majority_lasts(ends: [Int], further: [Int]) {
+proof fn majority_lasts(roster: Roster, ends: [Int], further: [Int]) {
   require are_no_further(ends, further)
-  claim every position: Int {
-    ends.count(end => end >= position) <= further.count(end => end >= position)
+  claim every position: Int, leader_end: Int {
+    if roster.majority_has(position, leader_end, ends) {
+      roster.majority_has(position, leader_end, further)
+    }
   }
 }
 
