@@ -14,7 +14,7 @@ part proofs/cluster
 pub type NodeCount = u16 where it >= 1
 
 pub data Settings {
-  node_count: NodeCount = 3,
+  node_count: NodeCount = 3,  // at the start
   budget: Size = 4000,
   message_bytes: Size = 500,
   delay: Delay = Delay { shortest: 5ms, longest: 20ms },
@@ -45,7 +45,7 @@ pub type Cluster {
   claim every replica in @followers { replica.matches(@writes) }
   claim @network.matches(@writes)
 
-  claim @machines.size == @settings.node_count
+  claim @machines.size == @leader.roster.node_count()
 
   // Every log has the budget that the scenario set.
   claim @leader.replica.disk.budget == @settings.budget
@@ -62,7 +62,7 @@ pub type Cluster {
 
   // That lasts because no message, and nothing that the leader has heard, overstates what's saved.
   claim @network.is_within(@leader.replica.disk.confirmed, @followers)
-  claim @followers.size == @leader.heard().size == @settings.node_count - 1
+  claim @followers.size == @leader.heard().size == @machines.size - 1
   claim every index, heard in @leader.heard() {
     if heard is some(status) { status.is_true_of(@followers[index].disk) }
   }
@@ -103,25 +103,28 @@ spec fn are_no_further(ends: [Int], others: [Int]) -> Bool {
 
 spec fn Cluster.takes_nothing_back_from(self, before: Cluster) -> Bool {
   @leader.replica.disk.takes_nothing_back_from(before.leader.replica.disk)
-    and @followers.size == before.followers.size
-    and every index, replica in @followers {
-      replica.disk.takes_nothing_back_from(before.followers[index].disk)
+    and @followers.size >= before.followers.size
+    and every index, earlier in before.followers {
+      @followers[index].disk.takes_nothing_back_from(earlier.disk)
     }
 }
 
-// The harm that a majority guards against. Even if half of the nodes were lost for good, one of the
-// rest would have every write that any catalog has shown. `is_lost` is in order of node.
-pub proof fn applied_writes_outlast_half_the_nodes(cluster: Cluster, is_lost: [Bool]) {
-  require is_lost.size == cluster.settings.node_count
-  require is_lost.count(lost => lost) * 2 <= is_lost.size
+// The harm that a majority guards against. Even if half of the members were lost for good, with any
+// of the other nodes, one of the rest would have every write that any catalog has shown.
+pub proof fn applied_writes_outlast_half_the_members(cluster: Cluster, lost: [NodeId]) {
+  spec roster = cluster.leader.roster
+  spec members = ([leader_id] + roster.followers).filter(node => roster.is_member(node))
+
+  require members.count(node => lost.has(node)) * 2 <= members.size
 
   spec replicas = [cluster.leader.replica] + cluster.followers
-  claim any index, survivor in replicas {
-    not is_lost[index]
-      and every replica in replicas { replica.disk.confirmed <= survivor.disk.log.last() }
+  claim any survivor in members {
+    not lost.has(survivor) and every replica in replicas {
+      replica.disk.confirmed <= replicas[survivor - 1].disk.log.last()
+    }
   }
 
-  one_holder_is_left(cluster.leader.replica.disk.confirmed, log_ends(replicas), is_lost)
+  one_holder_is_left(cluster.leader.replica.disk.confirmed, members, log_ends(replicas), lost)
 }
 
 pub fn Cluster.new(settings: Settings, seed: Int) -> Cluster {
@@ -159,6 +162,8 @@ pub fn Cluster.replica(self, node: NodeId) -> read Replica {
   if node == leader_id { @leader.replica } else { @followers[node - first_follower_id] }
 }
 
+pub fn Cluster.roster(self) -> read Roster { @leader.roster }
+
 pub fn Cluster.machine(self, node: NodeId) -> Machine { @machines[node - 1] }
 
 fn Cluster.is_reachable(self, node: NodeId) -> Bool {
@@ -185,6 +190,15 @@ pub fn Cluster.is_settled(self) -> Bool {
 pub fn Cluster.submit(edit self, write: Write) {
   proof still_matches(self, write)
   @writes.push(write)
+  @run_leader()
+}
+
+// Starts the next node as a learner, with an empty disk.
+pub fn Cluster.join(edit self) {
+  @leader.add_learner()
+  @followers.push(Replica.recover(Disk.new(@settings.budget)))
+  @machines.push(Machine {})
+  @record([:change(@machines.size, :joined)])
   @run_leader()
 }
 
@@ -283,6 +297,7 @@ fn Cluster.run_leader(edit self) {
   var requests = List<Request>(), events = List<Event>(), has_lost_power = false
   proof majority_lasts(@leader.roster, @leader.known_ends(), log_ends(@followers))
   {
+    @leader.change_members(edit events)
     @append_waiting_writes()
     @leader.act(@now, edit requests, edit events)
   } catch _power_cut {

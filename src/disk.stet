@@ -108,6 +108,9 @@ pub fn Disk.new(budget: Size) -> Disk {
 // Lets `saves` more saves through, and fails the rest. With none, the power stays on.
 pub fn Disk.cut_power_after(edit self, saves: Size?) { @power.saves_left = saves }
 
+// Stands for a save of something that's stored beside the log and snapshots, and takes no space.
+pub fn Disk.spend_save(edit self) { @power.spend_save() }
+
 pub fn Disk.bytes(self) -> Int {
   kept_bytes = @log.bytes_between(@log.dropped, @log.trimmed)
   var bytes = @log.bytes + kept_bytes + @snapshot.catalog.bytes + (@partial?.bytes else 0)

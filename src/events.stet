@@ -18,8 +18,12 @@ pub type TransferStep =
 
 pub type Fault = crashed | disconnected
 
+// A step in a node's joining or leaving.
+pub type Change = joined | promoted
+
 pub type Event =
   | transfer(node: NodeId, position: Size, step: TransferStep)
   | fault(node: NodeId, fault: Fault)
+  | change(node: NodeId, change: Change)
 
 pub data TimedEvent { time: Duration, event: Event }

@@ -103,6 +103,30 @@ pub fn Leader.receive(edit self, status: Status) {
   peer.status = status
 }
 
+// Takes on the next node as a learner, which the next `act` probes.
+pub fn Leader.add_learner(edit self) {
+  @roster.add_learner()
+  @peers.push(Peer {})
+}
+
+// Makes every change of members that's allowed. Call it before `append` or `act`, since a write
+// that they confirm could put a change off.
+pub fn Leader.change_members(edit self, edit events: List<Event>) {
+  for index in 0..@roster.followers.size {
+    node = @roster.followers[index]
+    if @roster.is_learner(node) and @has_shown_confirmed(node) {
+      @replica.spend_save()
+      @roster.promote(node)
+      events.push(:change(node, :promoted))
+    }
+  }
+}
+
+// True if the follower has answered, and its latest answer shows every confirmed write.
+fn Leader.has_shown_confirmed(self, node: NodeId) -> Bool {
+  @peers[node - first_follower_id].status is some(status) and status.last >= @replica.disk.confirmed
+}
+
 pub spec fn all_match(requests: [Request], history: [Write]) -> Bool {
   every request in requests { request.payload.matches(history) }
 }

@@ -15,16 +15,16 @@ pub fn describe(cluster: Cluster, is_brief: Bool) -> Text {
 
 // True if every node has applied every write.
 pub fn has_caught_up(cluster: Cluster) -> Bool {
-  claim result == every node in 1..=cluster.settings.node_count {
+  claim result == every node in 1..=cluster.roster().node_count() {
     cluster.replica(node).disk.confirmed >= cluster.writes.size
   }
 
-  prove every node in 1..=cluster.settings.node_count { nodes(cluster)[node - 1] == node }
+  prove every node in 1..=cluster.roster().node_count() { nodes(cluster)[node - 1] == node }
   nodes(cluster).all(node => cluster.replica(node).disk.confirmed == cluster.writes.size)
 }
 
 fn nodes(cluster: Cluster) -> List<NodeId> {
-  List.filled_by(cluster.settings.node_count, index => NodeId(index + 1))
+  List.filled_by(cluster.roster().node_count(), index => NodeId(index + 1))
 }
 
 fn summary(cluster: Cluster) -> Text {

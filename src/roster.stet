@@ -43,4 +43,17 @@ pub fn Roster.new(node_count: Size) -> Roster {
 
 pub fn Roster.node_count(self) -> Size { @roles.size }
 
+pub fn Roster.is_learner(self, node: NodeId) -> Bool { @roles.get(node - 1) is some(:learner) }
 pub fn Roster.is_member(self, node: NodeId) -> Bool { @roles.get(node - 1) is some(:member) }
+
+// Adds a node, with the next number that was never used.
+pub fn Roster.add_learner(edit self) {
+  @roles.push(:learner)
+  @followers.push(@roles.size)
+}
+
+pub fn Roster.promote(edit self, node: NodeId) {
+  require @is_learner(node)
+
+  @roles[node - 1] = :member
+}

@@ -16,6 +16,7 @@ pub type Command =
   | crash_after(node: NodeId, saves: Size)
   | restart(node: NodeId)
   | set_connected(node: NodeId, is_connected: Bool)
+  | join
   | set_loss(LossPercent)
   | set_repeats(Percent)
 
@@ -24,6 +25,9 @@ pub data Scenario { settings: Settings = Settings {}, lines: List<Line> = [] }
 pub data ScenarioError { line_number: Int, message: Text }
 
 type Mistake { message: Text }
+
+// The nodes that the lines so far have started.
+type Nodes { count: NodeCount }
 
 // How each line is written, for the message about one that isn't.
 const forms: List<Text> = [
@@ -43,16 +47,18 @@ const forms: List<Text> = [
   "restart NODE",
   "disconnect NODE",
   "reconnect NODE",
+  "join NODE",
   "loss PERCENT",
   "repeat PERCENT",
 ]
 
 pub fn parse(text: Str) -> Scenario {
   var scenario = Scenario {}
+  var nodes = Nodes { count: scenario.settings.node_count }
   for index, line in text.lines() {
     words = line.words().list()
     if words.is_empty() or words[0].starts_with("#") { continue }
-    scenario.add_line(index + 1, words) catch mistake {
+    scenario.add_line(index + 1, words, edit nodes) catch mistake {
       fail ScenarioError { line_number: index + 1, message: mistake.message }
     }
   }
@@ -60,10 +66,12 @@ pub fn parse(text: Str) -> Scenario {
   scenario
 }
 
-fn Scenario.add_line(edit self, number: Int, words: [Str]) {
+fn Scenario.add_line(edit self, number: Int, words: [Str], edit nodes: Nodes) {
   if not parse_setting(edit @settings, words) {
-    @lines.push(Line { number, command: parse_command(words, @settings) })
-  } else if not @lines.is_empty() {
+    @lines.push(Line { number, command: parse_command(words, @settings, edit nodes) })
+  } else if @lines.is_empty() {
+    nodes.count = @settings.node_count
+  } else {
     fail Mistake { message: "settings have to come before the first command" }
   }
 }
@@ -82,7 +90,7 @@ fn parse_setting(edit settings: Settings, words: [Str]) -> Bool {
   true
 }
 
-fn parse_command(words: [Str], settings: Settings) -> Command {
+fn parse_command(words: [Str], settings: Settings, edit nodes: Nodes) -> Command {
   match words {
     ["put", sku, cents, stock, _, ..] => {
       name = words[4..].join(" ")
@@ -108,20 +116,21 @@ fn parse_command(words: [Str], settings: Settings) -> Command {
     }
     ["wait", duration] => :wait(parse_duration(duration))
     ["wait", "until", node, "has", percent] => {
-      id = parse_node(node, settings)
+      id = nodes.parse(node)
       if id == leader_id {
         fail Mistake { message: "the leader never receives a snapshot" }
       }
 
       :wait_for_transfer(id, parse_percent(percent, 100))
     }
-    ["crash", node] => :crash(parse_node(node, settings))
+    ["crash", node] => :crash(nodes.parse(node))
     ["crash", node, "after", saves, "save" | "saves"] => {
-      :crash_after(parse_node(node, settings), parse_count(saves))
+      :crash_after(nodes.parse(node), parse_count(saves))
     }
-    ["restart", node] => :restart(parse_node(node, settings))
-    ["disconnect", node] => :set_connected(parse_node(node, settings), false)
-    ["reconnect", node] => :set_connected(parse_node(node, settings), true)
+    ["restart", node] => :restart(nodes.parse(node))
+    ["disconnect", node] => :set_connected(nodes.parse(node), false)
+    ["reconnect", node] => :set_connected(nodes.parse(node), true)
+    ["join", node] => nodes.join(node)
     ["loss", percent] => :set_loss(parse_percent(percent, 99))
     ["repeat", percent] => :set_repeats(parse_percent(percent, 100))
     else => fail misuse_of(words[0])
@@ -155,7 +164,19 @@ fn number_in(word: Str, least: Int, most: Int) -> Int {
 
 fn parse_count(word: Str, least: Int = 0) -> u32 { u32(number_in(word, least, u32.max_value())) }
 
-fn parse_node(word: Str, settings: Settings) -> NodeId { number_in(word, 1, settings.node_count) }
+fn Nodes.parse(self, word: Str) -> NodeId { number_in(word, 1, @count) }
+
+fn Nodes.join(edit self, word: Str) -> Command {
+  next = NodeCount.of(Int(@count) + 1)
+    else fail Mistake { message: "every node number up to {@count} has been used" }
+
+  if word.to_int() != Int(next) {
+    fail Mistake { message: "expected {next}, the next unused node number, but found '{word}'" }
+  }
+
+  @count = next
+  :join
+}
 
 fn parse_percent(word: Str, most: Percent) -> Percent {
   if word.strip_suffix("%")?.to_int() is some(percent) and 0 <= percent <= most { return percent }

@@ -17,6 +17,7 @@ const every_kind_of_line = """
   restart 2
   disconnect 3
   reconnect 3
+  join 6
   loss 99%
   repeat 100%
   """
@@ -39,6 +40,7 @@ test "every kind of line is read" {
     :restart(2),
     :set_connected(3, false),
     :set_connected(3, true),
+    :join,
     :set_loss(99),
     :set_repeats(100),
   ]
@@ -69,3 +71,14 @@ test complaint {
 
 expect complaint("budget 75\ntraffic 1 writes to 9 products over 1s")
   == "2: a write of 38 bytes needs a budget of at least 76"
+
+test "a node joins with the next number, and can't be named before that" {
+  expect complaint("join 4\njoin 5\ncrash 5") == "none"
+  expect complaint("nodes 65534\njoin 65535") == "none"
+  expect complaint("crash 4\njoin 4") == "1: expected a number from 1 to 3, but found '4'"
+  expect complaint("nodes 65535\njoin 65536") == "2: every node number up to 65535 has been used"
+
+  number = each("1", "4", "6", "-5", "five")
+  expect complaint("join 4\njoin {number}")
+    == "2: expected 5, the next unused node number, but found '{number}'"
+}

@@ -51,6 +51,7 @@ fn Simulation.perform(edit self, command: Command) {
     :crash_after(node, saves) => @cluster.crash_after(node, saves)
     :restart(node) => @cluster.restart(node)
     :set_connected(node, is_connected) => @cluster.set_connected(node, is_connected)
+    :join => @cluster.join()
     :set_loss(loss) => @cluster.set_loss(loss)
     :set_repeats(repeats) => @cluster.set_repeats(repeats)
   }

@@ -6,7 +6,7 @@ fn play(text: Str, seed: Int = 1) -> Cluster { run(parse(text), seed) }
 
 fn positions(cluster: Cluster) -> List<Int> {
   List.filled_by(
-    cluster.settings.node_count,
+    cluster.roster().node_count(),
     index => Int(cluster.replica(index + 1).disk.confirmed),
   )
 }

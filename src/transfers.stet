@@ -43,6 +43,7 @@ pub fn from_journal(journal: [TimedEvent]) -> List<Transfer> {
           transfer.timeline.push((timed.time, :fault(failed, fault)))
         }
       }
+      :change(_, _) => {}
     }
   }
 

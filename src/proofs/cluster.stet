@@ -21,10 +21,14 @@ proof fn majority_lasts(roster: Roster, ends: [Int], further: [Int]) {
   }
 }
 
-proof fn one_holder_is_left(position: Int, ends: [Int], is_lost: [Bool]) {
-  require ends.size == is_lost.size
-  require ends.count(end => end >= position) > is_lost.count(lost => lost)
-  claim any index, end in ends { end >= position and not is_lost[index] }
+proof fn one_holder_is_left(position: Int, members: [NodeId], ends: [Int], lost: [NodeId]) {
+  require members.count(node => (ends.get(node - 1) else 0) >= position)
+    > members.count(node => lost.has(node))
+  claim any node in members {
+    (ends.get(node - 1) else 0) >= position and not lost.has(node)
+  }
 
-  if ends[0] < position or is_lost[0] { one_holder_is_left(position, ends[1..], is_lost[1..]) }
+  if (ends.get(members[0] - 1) else 0) < position or lost.has(members[0]) {
+    one_holder_is_left(position, members[1..], ends, lost)
+  }
 }
