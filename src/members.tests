@@ -2,7 +2,7 @@
 // is answered in 20ms, and one batch of entries in 20ms more.
 import ./cluster { Cluster }
 import ./events { Change }
-import ./scenario { parse }
+import ./scenario { ScenarioError, parse }
 import ./simulation
 
 // The lines start at 1s, when every node has applied one write.
@@ -55,4 +55,17 @@ test "becoming a member is one save of the leader's" {
   cluster = play("crash 1 after {saves} saves\njoin 4\njoin 5")
   expect times_of(cluster, :promoted) == [(4, 40ms), (5, 40ms)][..saves]
   expect cluster.machine(1).is_up == (saves == 2)
+}
+
+test "a wait ends as soon as the node is a member" {
+  expect play("join 4\nwait until 4 is a member\ncrash 1").now == 1040ms
+  expect play("crash 1\nwait until {each(1, 3)} is a member").now == 1s
+}
+
+test "a wait for a learner is an error once everything has settled" {
+  lines = "join 4\n{each("crash 1", "disconnect 4")}\nwait until 4 is a member"
+  expect play(lines) fails ScenarioError {
+    line_number: 7,
+    message: "everything has settled, and the node isn't a member",
+  }
 }

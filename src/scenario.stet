@@ -12,6 +12,7 @@ pub type Command =
   | traffic(Traffic)
   | wait(Duration)
   | wait_for_transfer(node: NodeId, percent: Percent)
+  | wait_for_member(node: NodeId)
   | crash(node: NodeId)
   | crash_after(node: NodeId, saves: Size)
   | restart(node: NodeId)
@@ -42,6 +43,7 @@ const forms: List<Text> = [
   "traffic COUNT writes to COUNT products over DURATION",
   "wait DURATION",
   "wait until NODE has PERCENT",
+  "wait until NODE is a member",
   "crash NODE",
   "crash NODE after COUNT saves",
   "restart NODE",
@@ -123,6 +125,7 @@ fn parse_command(words: [Str], settings: Settings, edit nodes: Nodes) -> Command
 
       :wait_for_transfer(id, parse_percent(percent, 100))
     }
+    ["wait", "until", node, "is", "a", "member"] => :wait_for_member(nodes.parse(node))
     ["crash", node] => :crash(nodes.parse(node))
     ["crash", node, "after", saves, "save" | "saves"] => {
       :crash_after(nodes.parse(node), parse_count(saves))

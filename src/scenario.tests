@@ -18,6 +18,7 @@ const every_kind_of_line = """
   disconnect 3
   reconnect 3
   join 6
+  wait until 6 is a member
   loss 99%
   repeat 100%
   """
@@ -41,6 +42,7 @@ test "every kind of line is read" {
     :set_connected(3, false),
     :set_connected(3, true),
     :join,
+    :wait_for_member(6),
     :set_loss(99),
     :set_repeats(100),
   ]
@@ -53,7 +55,7 @@ fn complaint(text: Str) -> Text {
 
 test complaint {
   "jump 2"                => "1: there's no command 'jump'"
-  "\nwait"                => "2: expected 'wait DURATION' or 'wait until NODE has PERCENT'"
+  "\nwait"                => "2: expected 'wait DURATION' or 'wait until NODE has PERCENT' or 'wait until NODE is a member'"
   "put tea 450 12"        => "1: expected 'put SKU CENTS STOCK NAME'"
   "put tea -1 12 Tea"     => "1: expected a number from 0 to 4294967295, but found '-1'"
   "wait 1s\nnodes 5"      => "2: settings have to come before the first command"

@@ -12,6 +12,7 @@ const end_of_time = 24h * 365 * 10_000
 table Problem | message: Str {
   out_of_time | "the simulated clock would pass 10,000 years"
   no_transfer | "everything has settled, and the node isn't receiving a snapshot"
+  not_member  | "everything has settled, and the node isn't a member"
 }
 
 type Simulation { cluster: Cluster, schedule: Schedule }
@@ -47,6 +48,7 @@ fn Simulation.perform(edit self, command: Command) {
     }
     :wait(duration) => @wait(duration)
     :wait_for_transfer(node, percent) => @wait_for_transfer(node, percent)
+    :wait_for_member(node) => @wait_for_member(node)
     :crash(node) => @cluster.crash(node)
     :crash_after(node, saves) => @cluster.crash_after(node, saves)
     :restart(node) => @cluster.restart(node)
@@ -89,6 +91,15 @@ fn Simulation.wait_for_transfer(edit self, node: NodeId, percent: Percent) {
     }
 
     if @is_finished() { fail Problem.no_transfer }
+    @step()
+  }
+}
+
+fn Simulation.wait_for_member(edit self, node: NodeId) {
+  claim if succeeds { @cluster.roster().is_member(node) }
+
+  while not @cluster.roster().is_member(node) {
+    if @is_finished() { fail Problem.not_member }
     @step()
   }
 }
