@@ -25,6 +25,7 @@ fn Settings.policy(self) -> Policy {
   Policy { message_bytes: @message_bytes, timeout: @delay.longest * 2 + 1ms, patience: @patience }
 }
 
+// A retired node has stopped, whatever these say.
 pub data Machine { is_up: Bool = true, is_connected: Bool = true }
 
 pub type Cluster {
@@ -89,8 +90,9 @@ spec fn Cluster.can_take_every_write(self) -> Bool {
 }
 
 spec fn Cluster.has_every_write_everywhere(self) -> Bool {
-  @leader.replica.disk.confirmed == @writes.size
-    and every replica in @followers { replica.disk.confirmed == @writes.size }
+  @leader.replica.disk.confirmed == @writes.size and every node in @leader.roster.followers {
+    @followers[node - first_follower_id].disk.confirmed == @writes.size
+  }
 }
 
 spec fn log_ends(replicas: [Replica]) -> List<Int> {
@@ -167,7 +169,7 @@ pub fn Cluster.roster(self) -> read Roster { @leader.roster }
 pub fn Cluster.machine(self, node: NodeId) -> Machine { @machines[node - 1] }
 
 fn Cluster.is_reachable(self, node: NodeId) -> Bool {
-  @machine(node).is_up and @machine(node).is_connected
+  @machine(node).is_up and @machine(node).is_connected and not @leader.roster.is_retired(node)
 }
 
 // True if the leader has nothing left to do for the followers that it can reach.
@@ -175,7 +177,9 @@ pub fn Cluster.is_settled(self) -> Bool {
   claim if result
       and not @is_stalled()
       and @can_take_every_write()
-      and @machines.all(machine => machine.is_up and machine.is_connected) {
+      and every node in 1..=@machines.size {
+        @leader.roster.is_retired(node) or (@machine(node).is_up and @machine(node).is_connected)
+      } {
     @has_every_write_everywhere()
   }
 
@@ -202,15 +206,22 @@ pub fn Cluster.join(edit self) {
   @run_leader()
 }
 
+pub fn Cluster.ask_to_retire(edit self, node: NodeId) {
+  @leader.ask_to_retire(node)
+  @record([:change(node, :asked_to_retire)])
+  @run_leader()
+}
+
 pub fn Cluster.set_loss(edit self, loss: LossPercent) { @network.set_loss(loss) }
 pub fn Cluster.set_repeats(edit self, repeats: Percent) { @network.set_repeats(repeats) }
 
 pub fn Cluster.set_connected(edit self, node: NodeId, is_connected: Bool) {
+  if @leader.roster.is_retired(node) { return }
   if @machine(node).is_connected and not is_connected { @record([:fault(node, :disconnected)]) }
   @machines[node - 1].is_connected = is_connected
 }
 
-// Stops the node, and keeps nothing but its disk.
+// Stops the node, and keeps nothing but its disk, and the leader's roster.
 pub fn Cluster.crash(edit self, node: NodeId) {
   // Every disk stays as it was, with its chunks and all that it keeps for followers.
   claim @leader.replica.disk.holds_the_same_as((old @leader).replica.disk)
@@ -218,6 +229,7 @@ pub fn Cluster.crash(edit self, node: NodeId) {
     replica.disk.holds_the_same_as((old @followers)[index].disk)
   }
 
+  if @leader.roster.is_retired(node) { return }
   if node == leader_id {
     @leader = Leader.recover(@leader.replica.disk, @leader.roster, @settings.policy())
   } else {
@@ -239,6 +251,7 @@ pub fn Cluster.crash_after(edit self, node: NodeId, saves: Size) {
 
 // Starts the node, after crashing it if it's up.
 pub fn Cluster.restart(edit self, node: NodeId) {
+  if @leader.roster.is_retired(node) { return }
   if @machine(node).is_up { @crash(node) }
   @machines[node - 1].is_up = true
   @run_leader()
@@ -270,7 +283,7 @@ pub fn Cluster.step(edit self, time: Duration) {
   @run_leader()
 }
 
-// A message gets through if both ends are up and connected when it arrives.
+// A message gets through if both ends are up, connected and not retired when it arrives.
 fn Cluster.is_linked(self, node: NodeId) -> Bool {
   @is_reachable(leader_id) and @is_reachable(node)
 }

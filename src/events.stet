@@ -19,7 +19,7 @@ pub type TransferStep =
 pub type Fault = crashed | disconnected
 
 // A step in a node's joining or leaving.
-pub type Change = joined | promoted
+pub type Change = joined | promoted | asked_to_retire | retired
 
 pub type Event =
   | transfer(node: NodeId, position: Size, step: TransferStep)

@@ -35,7 +35,7 @@ pub type Leader {
   pub readonly replica: Replica,
   pub readonly roster: Roster,
   policy: Policy,
-  peers: List<Peer>,  // in order of node
+  peers: List<Peer>,  // in order of node, including those that have retired
 }
   claim @peers.size == @roster.node_count() - 1
   claim every method { @replica.disk.takes_nothing_back_from((old @replica).disk) }
@@ -109,6 +109,9 @@ pub fn Leader.add_learner(edit self) {
   @peers.push(Peer {})
 }
 
+// The node retires in the first `change_members` that allows it.
+pub fn Leader.ask_to_retire(edit self, node: NodeId) { @roster.ask_to_retire(node) }
+
 // Makes every change of members that's allowed. Call it before `append` or `act`, since a write
 // that they confirm could put a change off.
 pub fn Leader.change_members(edit self, edit events: List<Event>) {
@@ -120,6 +123,28 @@ pub fn Leader.change_members(edit self, edit events: List<Event>) {
       events.push(:change(node, :promoted))
     }
   }
+
+  while @next_to_retire() is some(node) {
+    @replica.release_all_for(node)  // The roster changes in this same save.
+    @roster.retire(node)
+    events.push(:change(node, :retired))
+  }
+}
+
+// The earliest request that's allowed. A member may go once a majority of the other members are
+// known to have every confirmed write.
+fn Leader.next_to_retire(self) -> NodeId? {
+  if @roster.retiring.is_empty() { return none }
+  members = 1 + @roster.followers.count(node => @roster.is_member(node))
+  holders = 1 + @roster.followers.count(node => @holds_confirmed(node))
+  try @roster.retiring.first_where(node => {
+    @roster.is_learner(node) or (holders - Int(@holds_confirmed(node))) * 2 > members - 1
+  })
+}
+
+// True if the follower is a member that's known to have every confirmed write.
+fn Leader.holds_confirmed(self, node: NodeId) -> Bool {
+  @roster.is_member(node) and @known_end(node) >= @replica.disk.confirmed
 }
 
 // True if the follower has answered, and its latest answer shows every confirmed write.

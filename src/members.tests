@@ -69,3 +69,89 @@ test "a wait for a learner is an error once everything has settled" {
     message: "everything has settled, and the node isn't a member",
   }
 }
+
+test "a member retires once a majority of the rest are known to have every confirmed write" {
+  behind = "crash 3\nremove mug\nwait 1s"
+  expect times_of(play("{behind}\nretire 3"), :retired) == [(3, 1s)]
+  expect times_of(play("{behind}\nretire 2"), :retired).is_empty()
+
+  // Until then it counts as before. Restarting the leader has it probe at once.
+  cluster = play("{behind}\nretire 2\nremove cup\nwait 1s\nrestart 3\nrestart 1")
+  expect times_of(cluster, :retired) == [(2, 2040ms)]
+  expect cluster.replica(2).disk.confirmed == 3
+}
+
+test "before the first confirmed write, a member retires without any answer" {
+  cluster = simulation.run(parse("crash 2\ncrash 3\nretire 2\nretire 3\nremove tea"), 1)
+  expect cluster.roster().followers.is_empty() and confirmed(cluster) == 1
+}
+
+test "a learner retires straight away, even if no majority is known to have anything" {
+  expect times_of(play("crash 2\ncrash 3\nrestart 1\njoin 4\nretire 4"), :retired) == [(4, 0s)]
+}
+
+test "a retirement that must wait doesn't hold up a later one, and is then looked at again" {
+  // Nodes 1, 2 and 3 have the write. Node 2 may go only after a node that lacks it.
+  behind = "crash 4\ncrash 5\nremove mug\nwait 1s"
+  expect times_of(play("{behind}\nretire 2\nretire 4\nretire 3", node_count: 5), :retired)
+    == [(4, 1s), (2, 1s)]
+}
+
+test "retirements wait while the leader is down, and then go in the order of request" {
+  cluster = play("crash 1\nretire 3\nretire 2\nwait 1s\nrestart 1")
+  expect times_of(cluster, :retired) == [(3, 1020ms), (2, 1020ms)]
+}
+
+test "a member retires before the leader confirms a write that would put that off" {
+  // Nodes 1, 3 and 4 get the second write, and the leader crashes before it hears so. Then node 4's
+  // answer could confirm it, but first lets node 3 go, and two of the other four are no majority.
+  lines = "crash 2\ncrash 5\nremove mug\nwait 10ms\ncrash 1\nretire 3\nrestart 2\nrestart 1"
+  cluster = play("{lines}\nwait 20ms\ncrash 1", node_count: 5)
+  expect times_of(cluster, :retired) == [(3, 30ms)] and confirmed(cluster) == 1
+}
+
+test "a write that only waited for a dead member is confirmed as that member retires" {
+  expect confirmed(play("crash 2\nremove mug\nwait 1s\nretire 2\ncrash 1", node_count: 2)) == 2
+}
+
+test "messages on their way to or from a node are dropped when it retires" {
+  (elapsed, last) = each((9ms, 1), (19ms, 2))
+  cluster = play("crash 2\nremove mug\nwait {elapsed}\nretire 3\nwait 1s")
+  expect cluster.replica(3).disk.log.last() == last and confirmed(cluster) == 1
+}
+
+test "nothing is sent to a retired node, and no command affects it" {
+  command = each("crash 3", "crash 3 after 0 saves", "restart 3", "disconnect 3", "reconnect 3")
+  plain = play("retire 2\nretire 3")
+  cluster = play("retire 2\nretire 3\n{command}\nremove mug\nrestart 1\nwait 1h")
+  expect cluster.network.sent_count == plain.network.sent_count
+  expect cluster.journal.map(timed => timed.event).filter(event => event != :fault(1, :crashed))
+    == plain.journal.map(timed => timed.event)
+  expect cluster.replica(3).disk.log.last() == 1 and confirmed(cluster) == 2
+}
+
+test "a retired node never ends a wait for a member, but one that waits to retire does" {
+  expect play("retire 3\nwait until 3 is a member") fails ScenarioError { line_number: 6, .. }
+  expect play("crash 1\nretire 3\nwait until 3 is a member").now == 1s
+}
+
+test "a retirement is one save of the leader's, with all that it frees" {
+  saves = each(0, 1)
+  cluster = play("""
+    traffic 600 writes to 200 products over 1m
+    wait 2m
+    join 4
+    wait until 4 has 10%
+    crash 4
+    traffic 200 writes to 200 products over 1m
+    wait 2m
+    crash 1 after {saves} saves
+    retire 4
+    """)
+
+  disk = cluster.replica(1).disk
+  has_retired = saves == 1
+  expect cluster.roster().is_retired(4) == has_retired and cluster.machine(1).is_up == has_retired
+  expect disk.outgoing.is_empty() == has_retired and disk.keeping.is_empty() == has_retired
+  expect (disk.log.dropped == disk.log.trimmed) == has_retired
+}

@@ -72,6 +72,7 @@ fn describe_milestone(milestone: Milestone, start: Start) -> Text {
     :installed => "installed"
     :overtaken => "dropped, as entries got there first"
     :abandoned => "abandoned, as the node was silent and there's a newer snapshot"
+    :retired => "abandoned, as the node retired"
   }
 }
 

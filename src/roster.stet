@@ -2,15 +2,21 @@
 // outlasts a crash.
 import ./messages { NodeId, first_follower_id, leader_id }
 
-pub type Role = learner | member
+pub type Role = learner | member | retired
 
 pub type Roster {
-  roles: List<Role>,                     // in order of node
-  pub readonly followers: List<NodeId>,  // in order
+  roles: List<Role>,                         // in order of node
+  pub readonly followers: List<NodeId>,      // those that aren't retired, in order of node
+  pub readonly retiring: List<NodeId> = [],  // those that wait to retire, in order of request
 }
   claim @roles.get(leader_id - 1) is some(:member)
-  claim every node in @followers { first_follower_id <= node <= @roles.size }
-  claim every node in first_follower_id..=@roles.size { @followers.has(node) }
+  claim every node in @followers {
+    first_follower_id <= node <= @roles.size and @roles[node - 1] is not :retired
+  }
+  claim every node in first_follower_id..=@roles.size {
+    @roles[node - 1] is :retired or @followers.has(node)
+  }
+  claim every node in @retiring { @followers.has(node) }
   claim every later, node in @followers {
     every earlier in 0..later { @followers[earlier] < node }
   }
@@ -45,6 +51,7 @@ pub fn Roster.node_count(self) -> Size { @roles.size }
 
 pub fn Roster.is_learner(self, node: NodeId) -> Bool { @roles.get(node - 1) is some(:learner) }
 pub fn Roster.is_member(self, node: NodeId) -> Bool { @roles.get(node - 1) is some(:member) }
+pub fn Roster.is_retired(self, node: NodeId) -> Bool { @roles.get(node - 1) is some(:retired) }
 
 // Adds a node, with the next number that was never used.
 pub fn Roster.add_learner(edit self) {
@@ -56,4 +63,18 @@ pub fn Roster.promote(edit self, node: NodeId) {
   require @is_learner(node)
 
   @roles[node - 1] = :member
+}
+
+pub fn Roster.ask_to_retire(edit self, node: NodeId) {
+  require @followers.has(node) and not @retiring.has(node)
+
+  @retiring.push(node)
+}
+
+pub fn Roster.retire(edit self, node: NodeId) {
+  proved require @retiring.has(node)
+
+  @roles[node - 1] = :retired
+  @followers.retain(other => other != node)
+  @retiring.retain(other => other != node)
 }

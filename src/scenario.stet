@@ -18,6 +18,7 @@ pub type Command =
   | restart(node: NodeId)
   | set_connected(node: NodeId, is_connected: Bool)
   | join
+  | retire(node: NodeId)
   | set_loss(LossPercent)
   | set_repeats(Percent)
 
@@ -27,8 +28,8 @@ pub data ScenarioError { line_number: Int, message: Text }
 
 type Mistake { message: Text }
 
-// The nodes that the lines so far have started.
-type Nodes { count: NodeCount }
+// The nodes that the lines so far have started, and those that they've asked to retire.
+type Nodes { count: NodeCount, asked_to_retire: Set<NodeId> = Set() }
 
 // How each line is written, for the message about one that isn't.
 const forms: List<Text> = [
@@ -50,6 +51,7 @@ const forms: List<Text> = [
   "disconnect NODE",
   "reconnect NODE",
   "join NODE",
+  "retire NODE",
   "loss PERCENT",
   "repeat PERCENT",
 ]
@@ -134,6 +136,7 @@ fn parse_command(words: [Str], settings: Settings, edit nodes: Nodes) -> Command
     ["disconnect", node] => :set_connected(nodes.parse(node), false)
     ["reconnect", node] => :set_connected(nodes.parse(node), true)
     ["join", node] => nodes.join(node)
+    ["retire", node] => nodes.retire(node)
     ["loss", percent] => :set_loss(parse_percent(percent, 99))
     ["repeat", percent] => :set_repeats(parse_percent(percent, 100))
     else => fail misuse_of(words[0])
@@ -179,6 +182,16 @@ fn Nodes.join(edit self, word: Str) -> Command {
 
   @count = next
   :join
+}
+
+fn Nodes.retire(edit self, word: Str) -> Command {
+  node = @parse(word)
+  if node == leader_id { fail Mistake { message: "the leader can't retire" } }
+  if not @asked_to_retire.add(node) {
+    fail Mistake { message: "node {node} has already been asked to retire" }
+  }
+
+  :retire(node)
 }
 
 fn parse_percent(word: Str, most: Percent) -> Percent {

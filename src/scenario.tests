@@ -19,6 +19,7 @@ const every_kind_of_line = """
   reconnect 3
   join 6
   wait until 6 is a member
+  retire 2
   loss 99%
   repeat 100%
   """
@@ -43,6 +44,7 @@ test "every kind of line is read" {
     :set_connected(3, true),
     :join,
     :wait_for_member(6),
+    :retire(2),
     :set_loss(99),
     :set_repeats(100),
   ]
@@ -83,4 +85,11 @@ test "a node joins with the next number, and can't be named before that" {
   number = each("1", "4", "6", "-5", "five")
   expect complaint("join 4\njoin {number}")
     == "2: expected 5, the next unused node number, but found '{number}'"
+}
+
+test "any node but the leader may be asked to retire, once" {
+  expect complaint("join 4\nretire 4\nretire 3\nretire 2\nrestart 4") == "none"
+  expect complaint("retire 1") == "1: the leader can't retire"
+  expect complaint("retire 4") == "1: expected a number from 1 to 3, but found '4'"
+  expect complaint("retire 3\nretire 3") == "2: node 3 has already been asked to retire"
 }

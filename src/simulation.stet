@@ -54,6 +54,7 @@ fn Simulation.perform(edit self, command: Command) {
     :restart(node) => @cluster.restart(node)
     :set_connected(node, is_connected) => @cluster.set_connected(node, is_connected)
     :join => @cluster.join()
+    :retire(node) => @cluster.ask_to_retire(node)
     :set_loss(loss) => @cluster.set_loss(loss)
     :set_repeats(repeats) => @cluster.set_repeats(repeats)
   }

@@ -9,7 +9,8 @@ pub type Milestone =
   | resumed(offset: Size)  // for the first time after a fault
   | installed
   | overtaken  // Entries got the follower there first.
-  | abandoned
+  | abandoned  // The follower was silent for too long.
+  | retired
 
 pub data Transfer {
   node: NodeId,
@@ -43,7 +44,11 @@ pub fn from_journal(journal: [TimedEvent]) -> List<Transfer> {
           transfer.timeline.push((timed.time, :fault(failed, fault)))
         }
       }
-      :change(_, _) => {}
+      :change(node, change) => if change is :retired
+          and latest.swap_remove(node) is some(position) {
+        edit transfer = transfers[(node, position)]
+        if not transfer.has_ended { transfer.end(timed.time, :retired) }
+      }
     }
   }
 

@@ -28,3 +28,10 @@ test "the way that a transfer ends" {
   // A late copy of the last chunk can still finish it.
   expect milestones([step(:abandoned), step(:installed)]) == [:abandoned, :installed]
 }
+
+test "a retirement ends only that node's transfer, and only if it's open" {
+  expect milestones([:change(3, :retired), :fault(1, :crashed)]) == [:retired]
+  expect milestones([:change(2, :retired), :change(3, :asked_to_retire)]).is_empty()
+  expect milestones([step(:installed), :change(3, :retired)]) == [:installed]
+  expect milestones([step(:abandoned), :change(3, :retired)]) == [:abandoned]
+}
