@@ -1,7 +1,7 @@
 // catchup [SCENARIO] [--seed N] [--brief]
 //
-// Exits with 1 if a node is left behind, with 2 if the scenario can't be read or played, and with 3
-// if output was lost.
+// Exits with 1 if a node is left behind or a change of members is unfinished, with 2 if the
+// scenario can't be read or played, and with 3 if output was lost.
 import cli
 import io
 import system

@@ -2,25 +2,34 @@
 import unicode
 import ./catalog { Record }
 import ./cluster { Cluster }
-import ./events { Start }
+import ./events { Change, Start }
 import ./messages { NodeId, leader_id }
+import ./roster { Roster }
 import ./transfers { Milestone, Transfer }
 
 // With `is_brief`, the catalogs' records are left out.
 pub fn describe(cluster: Cluster, is_brief: Bool) -> Text {
-  [summary(cluster), transfer_stories(cluster), space(cluster), catalogs(cluster, is_brief)].join(
-    "\n"
-  )
+  var sections: List<Text> = [summary(cluster)]
+  if membership(cluster) is some(section) { sections.push(section) }
+  sections += [transfer_stories(cluster), space(cluster), catalogs(cluster, is_brief)]
+  sections.join("\n")
 }
 
-// True if every node has applied every write.
+// True if every node that isn't retired has applied every write, and no change is unfinished.
 pub fn has_caught_up(cluster: Cluster) -> Bool {
-  claim result == every node in 1..=cluster.roster().node_count() {
-    cluster.replica(node).disk.confirmed >= cluster.writes.size
-  }
+  claim result
+    == (cluster.roster().retiring.is_empty() and every node in 1..=cluster.roster().node_count() {
+      cluster.roster().is_retired(node)
+        or (cluster.roster().is_member(node)
+          and cluster.replica(node).disk.confirmed >= cluster.writes.size)
+    })
 
-  prove every node in 1..=cluster.roster().node_count() { nodes(cluster)[node - 1] == node }
-  nodes(cluster).all(node => cluster.replica(node).disk.confirmed == cluster.writes.size)
+  roster = cluster.roster()
+  prove every node in 1..=roster.node_count() { nodes(cluster)[node - 1] == node }
+  roster.retiring.is_empty() and nodes(cluster).all(node => {
+    roster.is_retired(node)
+      or (roster.is_member(node) and cluster.replica(node).disk.confirmed == cluster.writes.size)
+  })
 }
 
 fn nodes(cluster: Cluster) -> List<NodeId> {
@@ -36,6 +45,41 @@ fn summary(cluster: Cluster) -> Text {
     Messages: {network.sent_count.with_commas()} sent, {network.lost_count.with_commas()} lost, {network.repeated_count.with_commas()} repeated
 
     """
+}
+
+// Returns none if no node joined or was asked to retire.
+fn membership(cluster: Cluster) -> Text? {
+  var history = ""
+  for timed in cluster.journal {
+    if timed.event is :change(node, change) {
+      history += "  {clock_time(timed.time)}  node {node} {describe_change(change)}\n"
+    }
+  }
+
+  if history.is_empty() { return none }
+  roster = cluster.roster()
+  members = nodes(cluster).filter(node => roster.is_member(node)).map(node => "{node}")
+  "Members at the end: {members.join(", ")}\n{history}{unfinished_changes(roster)}"
+}
+
+table describe_change(change: Change) -> Str {
+  :joined          => "started as a learner"
+  :promoted        => "became a member"
+  :asked_to_retire => "was asked to retire"
+  :retired         => "retired"
+}
+
+fn unfinished_changes(roster: Roster) -> Text {
+  var text = ""
+  for node in roster.followers {
+    if roster.retiring.has(node) {
+      text += "  node {node} is still waiting to retire\n"
+    } else if roster.is_learner(node) {
+      text += "  node {node} is still a learner\n"
+    }
+  }
+
+  text
 }
 
 fn transfer_stories(cluster: Cluster) -> Text {
@@ -125,6 +169,7 @@ fn catalogs(cluster: Cluster, is_brief: Bool) -> Text {
 }
 
 fn node_label(cluster: Cluster, node: NodeId) -> Text {
+  if cluster.roster().is_retired(node) { return "{node} (retired)" }
   machine = cluster.machine(node)
   if not machine.is_up { return "{node} (down)" }
   if machine.is_connected { "{node}" } else { "{node} (disconnected)" }
