@@ -6,7 +6,12 @@ import ./transfers
 
 // A cluster, and what has been seen of each of its nodes so far.
 type Watched { cluster: Cluster, rng: random.Rng, seen: List<Seen> }
-type Seen { confirmed: Int = 0, partial: (Int, Int) = (0, 0) }
+
+type Seen {
+  confirmed: Int = 0,
+  partial: (Int, Int) = (0, 0),
+  retired_with: (Int, Int, Int)? = none,
+}
 
 fn Watched.new(settings: Settings, seed: Int) -> Watched {
   seen = List.filled(settings.node_count, Seen {})
@@ -15,8 +20,13 @@ fn Watched.new(settings: Settings, seed: Int) -> Watched {
 
 fn Watched.nodes(self) -> List<NodeId> { List.filled_by(@seen.size, index => NodeId(index + 1)) }
 
+fn Watched.unretired(self) -> List<NodeId> {
+  @nodes().filter(node => not @cluster.roster().is_retired(node))
+}
+
 fn Watched.check(edit self) {
   nodes = @nodes()
+  members = nodes.filter(node => @cluster.roster().is_member(node))
   writes = @cluster.writes
   for node in nodes {
     replica = @cluster.replica(node)
@@ -25,8 +35,8 @@ fn Watched.check(edit self) {
     expect disk.log.bytes <= @cluster.settings.budget
     expect disk.log.trimmed <= disk.snapshot.position
     expect disk.confirmed >= seen.confirmed
-    expect nodes.count(other => @cluster.replica(other).disk.log.last() >= disk.confirmed) * 2
-      > nodes.size
+    expect members.count(other => @cluster.replica(other).disk.log.last() >= disk.confirmed) * 2
+      > members.size
     if disk.confirmed > seen.confirmed or not @cluster.machine(node).is_up {
       expect replica.catalog.records() == replay(writes[..disk.confirmed])
     }
@@ -34,7 +44,16 @@ fn Watched.check(edit self) {
     // Saved chunks go only for a newer snapshot, or when the log has got as far.
     partial = (Int(disk.partial?.position else 0), Int(disk.partial?.records.size else 0))
     expect partial >= seen.partial or disk.log.last() >= seen.partial.0
-    seen = Seen { confirmed: disk.confirmed, partial }
+    seen.confirmed = disk.confirmed
+    seen.partial = partial
+
+    if @cluster.roster().is_retired(node) {
+      leader_disk = @cluster.replica(leader_id).disk
+      expect not leader_disk.outgoing.has(node) and not leader_disk.keeping.has(node)
+      held = (disk.bytes(), disk.log.last(), Int(disk.confirmed))
+      expect (seen.retired_with else held) == held
+      seen.retired_with = held
+    }
   }
 }
 
@@ -75,6 +94,20 @@ fn Watched.disturb(edit self) {
   @wait(@rng.below(150) * 1ms)
 }
 
+// Has a node join, or asks one to retire, which is likelier in a larger cluster.
+fn Watched.ask_for_change(edit self) {
+  roster = @cluster.roster()
+  staying = roster.followers.filter(node => not roster.retiring.has(node))
+  if @rng.below(5) < staying.size {
+    @cluster.ask_to_retire(staying[@rng.below(staying.size)])
+  } else {
+    @cluster.join()
+    @seen.push(Seen {})
+  }
+
+  @check()
+}
+
 fn Watched.restart_all(edit self) {
   for node in @nodes() {
     @cluster.crash(node)  // This also calls off a crash that's still to come.
@@ -82,8 +115,8 @@ fn Watched.restart_all(edit self) {
   }
 }
 
-// Mends every fault, and expects every write to reach every catalog. Only the nodes that are down
-// are restarted, since a restart would also free a leader that had got stuck.
+// Mends every fault, and expects every change to finish and every write to arrive. Only the nodes
+// that are down are restarted, since a restart would also free a leader that had got stuck.
 fn Watched.heal(edit self) {
   @cluster.set_loss(0)
   for node in @nodes() { @cluster.set_connected(node, true) }
@@ -95,14 +128,16 @@ fn Watched.heal(edit self) {
     }
 
     @wait(10m)
-    if @nodes().all(node => @cluster.machine(node).is_up) { break }
+    if @unretired().all(node => @cluster.machine(node).is_up) { break }
   }
 
   expect @cluster.is_settled() and @cluster.next_due() is none
   leader_disk = @cluster.replica(leader_id).disk
   expect leader_disk.outgoing.is_empty() and leader_disk.keeping.is_empty()
   expect leader_disk.bytes() == leader_disk.log.bytes + leader_disk.snapshot.catalog.bytes
-  for node in @nodes() {
+  expect @cluster.roster().retiring.is_empty()
+  for node in @unretired() {
+    expect @cluster.roster().is_member(node)
     replica = @cluster.replica(node)
     expect replica.disk.confirmed == @cluster.writes.size and replica.disk.partial is none
     expect replica.catalog.records() == replay(@cluster.writes)
@@ -159,6 +194,47 @@ test "those runs reach every kind of step in a transfer" {
   expect steps.any(step => step is :started(start) and start.reason is :smaller(_))
   expect steps.any(step => step is :resumed(offset) and offset > 0)
   expect steps.has(:installed) and steps.has(:abandoned)
+}
+
+fn changing_run(settings: Settings, seed: Int, ends_in_restart: Bool = false) -> List<TimedEvent> {
+  var watched = Watched(settings, seed)
+  for _ in 0..80 {
+    if watched.rng.below(10) == 0 { watched.ask_for_change() }
+    watched.disturb()
+  }
+
+  if ends_in_restart { watched.restart_all() }
+  watched.heal()
+  watched.check_stories()
+  watched.cluster.journal
+}
+
+test "the rules hold as nodes join and retire, and every change finishes afterward" (
+  seed: Int,
+  node_count: FewNodes,
+  budget: SmallBudget,
+  message_bytes: u8,
+  patience_ms: u8,
+  ends_in_restart: Bool,
+) {
+  settings = Settings { node_count, budget, message_bytes, patience: patience_ms * 10ms }
+  _ = changing_run(settings, seed, ends_in_restart)
+}
+
+test "those runs have new members, retirements that wait, and ones that end a transfer" {
+  journals =
+    List.filled_by(20, seed => changing_run(Settings { budget: 100, message_bytes: 1 }, seed))
+  expect journals.count(journal => journal.any(timed => timed.event is :change(_, :promoted))) >= 10
+  expect journals.count(has_delayed_retirement) >= 10
+  stories = journals.flat_map(journal => transfers.from_journal(journal))
+  expect stories.any(story => story.timeline.any(entry => entry.1 == :retired))
+}
+
+fn has_delayed_retirement(journal: List<TimedEvent>) -> Bool {
+  journal.any(timed => {
+    timed.event is :change(node, :retired)
+      and not journal.has(TimedEvent { time: timed.time, event: :change(node, :asked_to_retire) })
+  })
 }
 
 // Entries overtake a snapshot only if a batch is missed, the log is trimmed, and a copy of the
