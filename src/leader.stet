@@ -110,18 +110,18 @@ pub fn Leader.add_learner(edit self) {
 }
 
 // The node retires in the first `change_members` that allows it.
-pub fn Leader.ask_to_retire(edit self, node: NodeId) { @roster.ask_to_retire(node) }
+pub fn Leader.ask_to_retire(edit self, node: NodeId) {
+  // allow(slow-guard): this runs once for each node, and `act` goes through as long a list.
+  @roster.ask_to_retire(node)
+}
 
 // Makes every change of members that's allowed. Call it before `append` or `act`, since a write
 // that they confirm could put a change off.
 pub fn Leader.change_members(edit self, edit events: List<Event>) {
-  for index in 0..@roster.followers.size {
-    node = @roster.followers[index]
-    if @roster.is_learner(node) and @has_shown_confirmed(node) {
-      @replica.spend_save()
-      @roster.promote(node)
-      events.push(:change(node, :promoted))
-    }
+  while @next_to_promote() is some(node) {
+    @replica.spend_save()
+    @roster.promote(node)
+    events.push(:change(node, :promoted))
   }
 
   while @next_to_retire() is some(node) {
@@ -129,6 +129,14 @@ pub fn Leader.change_members(edit self, edit events: List<Event>) {
     @roster.retire(node)
     events.push(:change(node, :retired))
   }
+}
+
+// The first learner whose latest answer shows every confirmed write.
+fn Leader.next_to_promote(self) -> NodeId? {
+  try @roster.learners.first_where(node => {
+    @peers[node - first_follower_id].status is some(status)
+      and status.last >= @replica.disk.confirmed
+  })
 }
 
 // The earliest request that's allowed. A member may go once a majority of the other members are
@@ -145,11 +153,6 @@ fn Leader.next_to_retire(self) -> NodeId? {
 // True if the follower is a member that's known to have every confirmed write.
 fn Leader.holds_confirmed(self, node: NodeId) -> Bool {
   @roster.is_member(node) and @known_end(node) >= @replica.disk.confirmed
-}
-
-// True if the follower has answered, and its latest answer shows every confirmed write.
-fn Leader.has_shown_confirmed(self, node: NodeId) -> Bool {
-  @peers[node - first_follower_id].status is some(status) and status.last >= @replica.disk.confirmed
 }
 
 pub spec fn all_match(requests: [Request], history: [Write]) -> Bool {
@@ -189,7 +192,7 @@ pub fn Leader.act(
     }
   }
 
-  @replica.confirm(@saved_by_majority())
+  if @replica.disk.confirmed < @replica.disk.log.last() { @replica.confirm(@saved_by_majority()) }
   spec last = @replica.disk.log.last()
   prove @replica.disk.confirmed == last or not @knows_majority_has(last)
   for index, node in @roster.followers {
@@ -224,7 +227,13 @@ pub fn Leader.act(
 pub fn Leader.next_deadline(self) -> Duration? {
   claim (result is none) == @is_idle()
 
-  @roster.followers.filter_map(node => @peers[node - first_follower_id].pending?.deadline()).min()
+  var earliest: Duration? = none
+  for node in @roster.followers {
+    deadline = @peers[node - first_follower_id].pending?.deadline() else continue
+    earliest = min(deadline, earliest else deadline)
+  }
+
+  earliest
 }
 
 // After `act`, this is false only for a follower that's known to be up to date.

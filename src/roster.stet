@@ -7,6 +7,7 @@ pub type Role = learner | member | retired
 pub type Roster {
   roles: List<Role>,                         // in order of node
   pub readonly followers: List<NodeId>,      // those that aren't retired, in order of node
+  pub readonly learners: List<NodeId> = [],  // in order of node
   pub readonly retiring: List<NodeId> = [],  // those that wait to retire, in order of request
 }
   claim @roles.get(leader_id - 1) is some(:member)
@@ -16,6 +17,8 @@ pub type Roster {
   claim every node in first_follower_id..=@roles.size {
     @roles[node - 1] is :retired or @followers.has(node)
   }
+  claim every node in @learners { @roles.get(node - 1) is some(:learner) }
+  claim every node in 1..=@roles.size { @roles[node - 1] is not :learner or @learners.has(node) }
   claim every node in @retiring { @followers.has(node) }
   claim every later, node in @followers {
     every earlier in 0..later { @followers[earlier] < node }
@@ -57,12 +60,14 @@ pub fn Roster.is_retired(self, node: NodeId) -> Bool { @roles.get(node - 1) is s
 pub fn Roster.add_learner(edit self) {
   @roles.push(:learner)
   @followers.push(@roles.size)
+  @learners.push(@roles.size)
 }
 
 pub fn Roster.promote(edit self, node: NodeId) {
   require @is_learner(node)
 
   @roles[node - 1] = :member
+  @learners.retain(other => other != node)
 }
 
 pub fn Roster.ask_to_retire(edit self, node: NodeId) {
@@ -76,5 +81,6 @@ pub fn Roster.retire(edit self, node: NodeId) {
 
   @roles[node - 1] = :retired
   @followers.retain(other => other != node)
+  @learners.retain(other => other != node)
   @retiring.retain(other => other != node)
 }
