@@ -3,11 +3,11 @@ import ./catalog { Write, replayed }
 import ./disk { Disk }
 import ./events { Event, TimedEvent }
 import ./follower
-import ./leader { Leader, Policy }
+import ./leader { Leader, Policy, all_match, all_within, are_no_further, is_up_to_date }
 import ./messages { NodeId, Request, first_follower_id, leader_id }
 import ./network { Delay, LossPercent, Network, Percent }
 import ./replica { Replica }
-import ./roster { Roster }
+import ./roster { Roster, end_of }
 
 part proofs/cluster
 
@@ -54,11 +54,7 @@ pub type Cluster {
 
   // A majority of the members have saved all that the leader has confirmed, and no follower is
   // ahead of the leader.
-  claim @leader.roster.majority_has(
-    @leader.replica.disk.confirmed,
-    @leader.replica.disk.log.last(),
-    log_ends(@followers),
-  )
+  claim @leader.majority_has_confirmed(log_ends(@followers))
   claim every replica in @followers { replica.disk.reach() <= @leader.replica.disk.confirmed }
 
   // That lasts because no message, and nothing that the leader has heard, overstates what's saved.
@@ -75,13 +71,14 @@ pub type Cluster {
   // `run_leader`, which claims that it never ends in a stall.
   claim every method except [append_waiting_writes] { (old self).is_stalled() or not @is_stalled() }
 
-// True if the leader is up and has nothing to wait for, and yet some catalog lacks a write.
+// True if the leader is up and has nothing to wait for, and yet some catalog lacks a write or a
+// change of members is unfinished.
 spec fn Cluster.is_stalled(self) -> Bool {
   @machines.get(0) is some(machine)
     and machine.is_up
     and @leader.is_idle()
     and @can_take_every_write()
-    and not @has_every_write_everywhere()
+    and not @is_finished()
 }
 
 // A scenario with a larger write is refused.
@@ -89,18 +86,17 @@ spec fn Cluster.can_take_every_write(self) -> Bool {
   every write in @writes { write.bytes() * 2 <= @settings.budget }
 }
 
-spec fn Cluster.has_every_write_everywhere(self) -> Bool {
-  @leader.replica.disk.confirmed == @writes.size and every node in @leader.roster.followers {
-    @followers[node - first_follower_id].disk.confirmed == @writes.size
-  }
+// True if no change of members is unfinished, and every node that isn't retired has every write.
+spec fn Cluster.is_finished(self) -> Bool {
+  @leader.roster.has_no_change_left()
+    and @leader.replica.disk.confirmed == @writes.size
+    and every node in @leader.roster.followers {
+      @followers[node - first_follower_id].disk.confirmed == @writes.size
+    }
 }
 
 spec fn log_ends(replicas: [Replica]) -> List<Int> {
   replicas.map(replica => replica.disk.log.last())
-}
-
-spec fn are_no_further(ends: [Int], others: [Int]) -> Bool {
-  ends.size == others.size and every index, end in ends { end <= others[index] }
 }
 
 spec fn Cluster.takes_nothing_back_from(self, before: Cluster) -> Bool {
@@ -126,7 +122,19 @@ pub proof fn applied_writes_outlast_half_the_members(cluster: Cluster, lost: [No
     }
   }
 
-  one_holder_is_left(cluster.leader.replica.disk.confirmed, members, log_ends(replicas), lost)
+  spec confirmed = cluster.leader.replica.disk.confirmed
+  spec ends = log_ends(replicas)
+  prove members == [leader_id] + roster.followers.filter(node => roster.is_member(node))
+  prove members.size == 1 + roster.follower_members()
+  prove every node in roster.followers {
+    (ends.get(node - 1) else 0) == end_of(node, log_ends(cluster.followers))
+  }
+
+  prove roster.followers
+      .filter(node => roster.is_member(node))
+      .count(node => (ends.get(node - 1) else 0) >= confirmed)
+    == roster.holders(confirmed, log_ends(cluster.followers))
+  one_holder_is_left(confirmed, members, ends, lost)
 }
 
 pub fn Cluster.new(settings: Settings, seed: Int) -> Cluster {
@@ -180,7 +188,7 @@ pub fn Cluster.is_settled(self) -> Bool {
       and every node in 1..=@machines.size {
         @leader.roster.is_retired(node) or (@machine(node).is_up and @machine(node).is_connected)
       } {
-    @has_every_write_everywhere()
+    @is_finished()
   }
 
   if not @is_reachable(leader_id) { return true }
@@ -201,6 +209,8 @@ pub fn Cluster.submit(edit self, write: Write) {
 pub fn Cluster.join(edit self) {
   @leader.add_learner()
   @followers.push(Replica.recover(Disk.new(@settings.budget)))
+  prove (old @leader).roster.holders(@leader.replica.disk.confirmed, log_ends(old @followers))
+    == (old @leader).roster.holders(@leader.replica.disk.confirmed, log_ends(@followers))
   @machines.push(Machine {})
   @record([:change(@machines.size, :joined)])
   @run_leader()
@@ -260,7 +270,7 @@ pub fn Cluster.restart(edit self, node: NodeId) {
 // When the next message arrives or the next request times out.
 pub fn Cluster.next_due(self) -> Duration? {
   claim if result is none and not @is_stalled() and @can_take_every_write() {
-    not @machines[0].is_up or @has_every_write_everywhere()
+    not @machines[0].is_up or @is_finished()
   }
 
   deadline = if @machine(leader_id).is_up { @leader.next_deadline() } else { none }
@@ -295,10 +305,12 @@ fn Cluster.run_follower(edit self, request: Request) {
   var events = List<Event>()
   index = request.to - first_follower_id
   status = follower.answer(edit @followers[index], request, edit events) catch _power_cut {
+    proof majority_lasts(@leader.roster, log_ends(old @followers), log_ends(@followers))
     @record(events)
     return @crash(request.to)
   }
 
+  proof majority_lasts(@leader.roster, log_ends(old @followers), log_ends(@followers))
   @record(events)
   @network.send(:status(status), @now)
 }
@@ -308,21 +320,38 @@ fn Cluster.run_leader(edit self) {
 
   if not @machine(leader_id).is_up { return }
   var requests = List<Request>(), events = List<Event>(), has_lost_power = false
-  proof majority_lasts(@leader.roster, @leader.known_ends(), log_ends(@followers))
+  prove are_no_further(@leader.known_ends(), log_ends(@followers))
   {
     @leader.change_members(edit events)
+    spec changed = @leader
     @append_waiting_writes()
+    proof majority_lasts(@leader.roster, @leader.known_ends(), log_ends(@followers))
     @leader.act(@now, edit requests, edit events)
+    prove if @leader.is_idle() {
+      every node in changed.roster.followers { changed.has_shown_confirmed(node) }
+    }
+
+    proof rests_only_when_finished(self)
   } catch _power_cut {
     has_lost_power = true
   }
 
+  prove all_within(requests, @leader.replica.disk.confirmed)
+  prove if not has_lost_power { not @is_stalled() }
   @record(events)
-  for request in requests { @network.send(:request(request), @now) }
+  @send_requests(requests)
   if has_lost_power { @crash(leader_id) }
 }
 
+fn Cluster.send_requests(edit self, requests: [Request]) {
+  proved require all_match(requests, @writes)
+  proved require all_within(requests, @leader.replica.disk.confirmed)
+
+  for request in requests { @network.send(:request(request), @now) }
+}
+
 fn Cluster.append_waiting_writes(edit self) {
+  claim @leader.heard() == (old @leader).heard()
   claim if succeeds and @can_take_every_write() {
     last = @leader.replica.disk.log.last()
     last == @writes.size or not @leader.knows_majority_has(last)

@@ -24,19 +24,30 @@ pub type Roster {
     every earlier in 0..later { @followers[earlier] < node }
   }
 
-// True if more than half of the members have `position`, where the logs of the leader and of the
-// other nodes, in order, end at these positions.
+// How many followers are members.
+pub spec fn Roster.follower_members(self) -> Int { @followers.count(node => @is_member(node)) }
+
+// How many of those have `position`, where the logs of nodes 2 and up end at `follower_ends`.
+pub spec fn Roster.holders(self, position: Int, follower_ends: [Int]) -> Int {
+  @followers.count(node => @is_member(node) and end_of(node, follower_ends) >= position)
+}
+
+pub spec fn end_of(node: Int, follower_ends: [Int]) -> Int {
+  follower_ends.get(node - first_follower_id) else 0
+}
+
+// True if more than half of the members have `position`.
 pub spec fn Roster.majority_has(
   self,
   position: Int,
   leader_end: Int,
   follower_ends: [Int],
 ) -> Bool {
-  holders = @followers.count(node => {
-    @is_member(node) and (follower_ends.get(node - first_follower_id) else 0) >= position
-  })
+  (Int(leader_end >= position) + @holders(position, follower_ends)) * 2 > 1 + @follower_members()
+}
 
-  (Int(leader_end >= position) + holders) * 2 > 1 + @followers.count(node => @is_member(node))
+pub spec fn Roster.has_no_change_left(self) -> Bool {
+  @learners.is_empty() and @retiring.is_empty()
 }
 
 pub fn Roster.new(node_count: Size) -> Roster {
@@ -58,6 +69,12 @@ pub fn Roster.is_retired(self, node: NodeId) -> Bool { @roles.get(node - 1) is s
 
 // Adds a node, with the next number that was never used.
 pub fn Roster.add_learner(edit self) {
+  // It neither counts toward a majority nor raises it.
+  claim @follower_members() == (old self).follower_members()
+  claim every position: Int, ends: List<Int> {
+    @holders(position, ends) == (old self).holders(position, ends)
+  }
+
   @roles.push(:learner)
   @followers.push(@roles.size)
   @learners.push(@roles.size)
@@ -65,6 +82,11 @@ pub fn Roster.add_learner(edit self) {
 
 pub fn Roster.promote(edit self, node: NodeId) {
   require @is_learner(node)
+  claim every position: Int, leader_end: Int, ends: List<Int> {
+    if (old self).majority_has(position, leader_end, ends) and end_of(node, ends) >= position {
+      @majority_has(position, leader_end, ends)
+    }
+  }
 
   @roles[node - 1] = :member
   @learners.retain(other => other != node)
@@ -79,8 +101,15 @@ pub fn Roster.ask_to_retire(edit self, node: NodeId) {
 pub fn Roster.retire(edit self, node: NodeId) {
   proved require @retiring.has(node)
 
+  spec was_member = (old self).is_member(node)
+  claim @follower_members() == (old self).follower_members() - Int(was_member)
+  claim every position: Int, ends: List<Int> {
+    @holders(position, ends)
+      == (old self).holders(position, ends) - Int(was_member and end_of(node, ends) >= position)
+  }
+
   @roles[node - 1] = :retired
-  @followers.retain(other => other != node)
+  _ = @followers.remove(@followers.find(node) else panic("only a follower retires"))
   @learners.retain(other => other != node)
   @retiring.retain(other => other != node)
 }

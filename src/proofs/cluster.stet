@@ -21,6 +21,31 @@ proof fn majority_lasts(roster: Roster, ends: [Int], further: [Int]) {
   }
 }
 
+// Once every follower is up to date, no write can be waiting for a majority.
+proof fn rests_only_when_finished(cluster: Cluster) {
+  spec leader = cluster.leader
+  spec last = leader.replica.disk.log.last()
+
+  require if cluster.can_take_every_write() {
+    last == cluster.writes.size or not leader.knows_majority_has(last)
+  }
+
+  require if leader.is_idle() {
+    leader.roster.has_no_change_left()
+      and leader.replica.disk.confirmed == last
+      and every node in leader.roster.followers {
+        is_up_to_date(leader.heard()[node - first_follower_id], leader.replica.disk)
+      }
+  }
+
+  claim not cluster.is_stalled()
+
+  if leader.is_idle() {
+    prove every node in leader.roster.followers { end_of(node, leader.known_ends()) == last }
+    prove leader.roster.holders(last, leader.known_ends()) == leader.roster.follower_members()
+  }
+}
+
 proof fn one_holder_is_left(position: Int, members: [NodeId], ends: [Int], lost: [NodeId]) {
   require members.count(node => (ends.get(node - 1) else 0) >= position)
     > members.count(node => lost.has(node))
