@@ -67,6 +67,9 @@ pub type Cluster {
   // No catalog or log returns to an earlier position, and no node loses chunks that it still needs.
   claim every method { @takes_nothing_back_from(old self) }
 
+  // A retired node never comes back, and its disk stays as it was.
+  claim every method { @leaves_retired_alone(old self) }
+
   // A new cluster isn't stalled, and nothing stalls it. The one exception is a helper of
   // `run_leader`, which claims that it never ends in a stall.
   claim every method except [append_waiting_writes] { (old self).is_stalled() or not @is_stalled() }
@@ -104,6 +107,16 @@ spec fn Cluster.takes_nothing_back_from(self, before: Cluster) -> Bool {
     and @followers.size >= before.followers.size
     and every index, earlier in before.followers {
       @followers[index].disk.takes_nothing_back_from(earlier.disk)
+    }
+}
+
+spec fn Cluster.leaves_retired_alone(self, before: Cluster) -> Bool {
+  @leader.roster.keeps_retired_of(before.leader.roster)
+    and @followers.size >= before.followers.size
+    and every index, earlier in before.followers {
+      if before.leader.roster.is_retired(first_follower_id + index) {
+        @followers[index].disk.holds_the_same_as(earlier.disk)
+      }
     }
 }
 
@@ -239,6 +252,9 @@ pub fn Cluster.crash(edit self, node: NodeId) {
     replica.disk.holds_the_same_as((old @followers)[index].disk)
   }
 
+  // So do the members, and the requests to change them.
+  claim @leader.roster == (old @leader).roster
+
   if @leader.roster.is_retired(node) { return }
   if node == leader_id {
     @leader = Leader.recover(@leader.replica.disk, @leader.roster, @settings.policy())
@@ -299,6 +315,7 @@ fn Cluster.is_linked(self, node: NodeId) -> Bool {
 }
 
 fn Cluster.run_follower(edit self, request: Request) {
+  proved require not @leader.roster.is_retired(request.to)
   proved require request.payload.matches(@writes)
   proved require request.reach() <= @leader.replica.disk.confirmed
 

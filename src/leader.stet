@@ -39,6 +39,7 @@ pub type Leader {
 }
   claim @peers.size == @roster.node_count() - 1
   claim every method { @replica.disk.takes_nothing_back_from((old @replica).disk) }
+  claim every method { @roster.keeps_retired_of(old @roster) }
 
 // The latest answer from each follower, in order of node.
 pub spec fn Leader.heard(self) -> List<Status?> { @peers.map(peer => peer.status) }
@@ -236,6 +237,11 @@ fn Leader.retire(edit self, node: NodeId) {
   }
 
   claim @replica.disk.log.last() == (old @replica).disk.log.last()
+  claim @roster.is_retired(node) == succeeds
+  claim if succeeds {
+    not @replica.disk.outgoing.has(node) and not @replica.disk.keeping.has(node)
+  }
+
   claim every learner in @roster.learners { (old @roster).learners.has(learner) }
   claim every ends: List<Int> {
     if are_no_further(@known_ends(), ends) and (old self).majority_has_confirmed(ends) {
@@ -287,6 +293,16 @@ pub fn Leader.act(
   claim @confirmed_safely_since(old self)
   claim if all_within(old requests, (old @replica).disk.confirmed) {
     all_within(requests, @replica.disk.confirmed)
+  }
+
+  // It confirms all that a majority of the members are known to have, whatever a learner lacks.
+  claim every position in 0..=@replica.disk.log.last() {
+    if succeeds and @knows_majority_has(position) { @replica.disk.confirmed >= position }
+  }
+
+  // It sends nothing to a retired node.
+  claim every index in (old requests).size..requests.size {
+    not @roster.is_retired(requests[index].to)
   }
 
   // It rests only when every follower has said that it has applied the whole log.

@@ -46,6 +46,24 @@ pub spec fn Roster.majority_has(
   (Int(leader_end >= position) + @holders(position, follower_ends)) * 2 > 1 + @follower_members()
 }
 
+// Whatever a learner or a retired node has or lacks, it neither makes a majority nor prevents one.
+pub proof fn only_members_count(roster: Roster, ends: [Int], other_ends: [Int]) {
+  require every node in first_follower_id..=roster.node_count() {
+    if roster.is_member(node) { end_of(node, ends) == end_of(node, other_ends) }
+  }
+
+  claim every position: Int, leader_end: Int {
+    roster.majority_has(position, leader_end, ends)
+      == roster.majority_has(position, leader_end, other_ends)
+  }
+}
+
+pub spec fn Roster.keeps_retired_of(self, before: Roster) -> Bool {
+  every node in 1..=before.node_count() {
+    if before.is_retired(node) { @is_retired(node) }
+  }
+}
+
 pub spec fn Roster.has_no_change_left(self) -> Bool {
   @learners.is_empty() and @retiring.is_empty()
 }
