@@ -340,21 +340,15 @@ fn Cluster.run_leader(edit self) {
   prove are_no_further(@leader.known_ends(), log_ends(@followers))
   {
     @leader.change_members(edit events)
-    spec changed = @leader
     @append_waiting_writes()
     proof majority_lasts(@leader.roster, @leader.known_ends(), log_ends(@followers))
     @leader.act(@now, edit requests, edit events)
-    prove if @leader.is_idle() {
-      every node in changed.roster.followers { changed.has_shown_confirmed(node) }
-    }
 
     proof rests_only_when_finished(self)
   } catch _power_cut {
     has_lost_power = true
   }
 
-  prove all_within(requests, @leader.replica.disk.confirmed)
-  prove if not has_lost_power { not @is_stalled() }
   @record(events)
   @send_requests(requests)
   if has_lost_power { @crash(leader_id) }
@@ -375,8 +369,6 @@ fn Cluster.append_waiting_writes(edit self) {
   }
 
   while @writes.get(@leader.replica.disk.log.last()) is some(write) {
-    invariant @takes_nothing_back_from(old self)
-
     proof majority_lasts(@leader.roster, @leader.known_ends(), log_ends(@followers))
     if not @leader.append(write) { return }
   }

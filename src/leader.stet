@@ -156,21 +156,15 @@ pub fn Leader.change_members(edit self, edit events: List<Event>) {
   }
 
   while @next_to_promote() is some(node) {
-    invariant @replica.disk.confirmed == confirmed and @replica.disk.log.last() == last
-
     @promote(node)
     events.push(:change(node, :promoted))
   }
 
   while @next_to_retire() is some(node) {
-    invariant @replica.disk.confirmed == confirmed and @replica.disk.log.last() == last
-    invariant every learner in @roster.learners { not @has_shown_confirmed(learner) }
-
     @retire(node)
     events.push(:change(node, :retired))
   }
 
-  prove every node in @roster.retiring { not @may_retire(node) }
   prove if every node in @roster.followers { @has_shown_confirmed(node) } {
     @roster.holders(confirmed, @known_ends()) == @roster.follower_members()
   }

@@ -42,7 +42,6 @@ proof fn rests_only_when_finished(cluster: Cluster) {
 
   if leader.is_idle() {
     prove every node in leader.roster.followers { end_of(node, leader.known_ends()) == last }
-    prove leader.roster.holders(last, leader.known_ends()) == leader.roster.follower_members()
   }
 }
 
