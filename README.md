@@ -4,13 +4,14 @@
 within a space budget. The leader brings a straggler back with entries or with a snapshot, which it
 sends in chunks and resumes after lost messages and crashes, while new writes keep arriving. It
 keeps the entries that are trimmed meanwhile, up to a limit, so that the straggler can go on from that
-one snapshot. The command plays a scenario, and reports each transfer, the space used and the final
-catalogs.
+one snapshot. New nodes can join, and old ones retire. The command plays a scenario, and reports each
+transfer, the space used and the final catalogs.
 
     stet build
     tmp/main examples/straggler.txt --brief
     tmp/main examples/choices.txt --seed 7
     tmp/main examples/overtaken.txt
+    tmp/main examples/replace.txt
     echo 'put tea 450 12 Green tea' | tmp/main
 
 The first run prints this. Without `--brief`, it lists every record too.
@@ -40,8 +41,19 @@ The first run prints this. Without `--brief`, it lists every record too.
 up the log, that snapshot, a partly received one, older ones that are still being sent, and the
 entries that are kept for stragglers.
 
-The same scenario and `--seed` always give the same run. The exit code is 0 if every node has applied
-every write, 1 if not, 2 if the scenario can't be read or played, and 3 if output was lost.
+If a scenario has a `join` or a `retire`, as examples/replace.txt does, this section comes before the
+transfers. It ends with any node that's still a learner or still waiting to retire. A retired node
+keeps its row of space, and its catalog is labeled `3 (retired)`.
+
+    Members at the end: 1, 2, 4
+      0d 00:00:02.000  node 4 started as a learner
+      0d 00:00:02.100  node 4 became a member
+      0d 00:00:02.100  node 3 was asked to retire
+      0d 00:00:02.100  node 3 retired
+
+The same scenario and `--seed` always give the same run. The exit code is 0 if every node that isn't
+retired has applied every write and no change of members is unfinished, 1 if not, 2 if the scenario
+can't be read or played, and 3 if output was lost.
 
 ## Scenarios
 A scenario has a setting or a command on each line, with the settings first. A line that starts with
@@ -49,7 +61,7 @@ A scenario has a setting or a command on each line, with the settings first. A l
 
 | Setting, with its default | What it sets |
 |-|-|
-| `nodes 3` | How many nodes there are. Node 1 leads |
+| `nodes 3` | How many nodes start as members. Node 1 leads |
 | `budget 4000` | The most bytes that each log may take |
 | `chunk 500` | The most bytes of records or entries in a message, which always has room for one |
 | `delay 5ms 20ms` | The shortest and longest time that a message takes |
@@ -62,10 +74,13 @@ A scenario has a setting or a command on each line, with the settings first. A l
 | `traffic 5000 writes to 24 products over 4d` | Starts random writes, which go on in the background |
 | `wait 3d` | Lets time pass. Only waits do |
 | `wait until 3 has 40%` | Waits until node 3 has that much of a snapshot that the leader is still sending it, or installs one during the wait |
+| `wait until 4 is a member` | Waits until node 4 counts toward a majority, unless it does already |
 | `crash 3` | Stops a node, which keeps only its disk |
 | `crash 3 after 5 saves` | Cuts its power in the middle of its work, just before its sixth save from now |
 | `restart 3` | Starts a node, after crashing it if it's up |
-| `disconnect 3`, `reconnect 3` | Cuts a node off from the others, or joins it again |
+| `disconnect 3`, `reconnect 3` | Cuts a node off from the others, or connects it again |
+| `join 4` | Starts a node with an empty disk and the next unused number. It's a learner, which doesn't count toward a majority, until it shows that it has every confirmed write |
+| `retire 3` | Asks to take a node out for good. A member goes once a majority of the other members are known to have every confirmed write |
 | `loss 10%`, `repeat 5%` | Sets how many messages are lost, or also arrive a second time, from now on |
 
 After the last line, the run goes on until the traffic has ended and the leader has done all that it
@@ -74,10 +89,12 @@ can for the nodes that it can reach. NOTES.md has the finer rules.
 A run's time grows with the square of the number of nodes: 1,000 writes take under a second on 100
 nodes, and about ten seconds on 400. It also grows in step with the length of an absence, since every
 probe of the missing node is played. In a cluster of three, each year away takes almost a second.
+A retired node isn't probed, and replacing one follower after another until all 65,535 numbers are used
+takes about five seconds.
 
 ## What's proved
-These hold for a whole cluster of any size, in any order of writes, losses, repeats, crashes and
-restarts. The numbers are those of the rules in NOTES.md.
+These hold for a whole cluster of any size, in any order of writes, losses, repeats, crashes,
+restarts, joins and retirements. The numbers are those of the rules in NOTES.md.
 1. A partly received snapshot never replaces a working catalog.
 2. An entry is trimmed only when the node's saved snapshot covers it.
 3. Every node's working catalog equals record for record a replay of the client's writes up to that
@@ -85,20 +102,29 @@ restarts. The numbers are those of the rules in NOTES.md.
    snapshot, at its own position.
 4. No log takes more than the budget.
 5. A crash leaves every disk as it was, with its chunks and the snapshots and entries that it keeps
-   for followers. No catalog or log returns to an earlier position, and saved chunks go only for a
-   newer snapshot or once the node has reached their position.
-6. A write reaches a catalog only after a majority has saved it, as an entry or in a snapshot. If any
-   half of the nodes were lost, one of the rest would still have every write that was applied.
-7. While the leader is up and some catalog lacks a write, a message or a timeout is always due. A
-   cluster that has settled with all its nodes up and connected has every write in every catalog.
-   Both suppose that no write is larger than half the budget. That a cluster does settle is only
-   tested.
+   for followers. So too the members, and the requests to change them. No catalog or log returns to an
+   earlier position, and saved chunks go only for a newer snapshot or once the node has reached their
+   position. A retired node stays retired, with its disk as it was.
+6. A majority of the current members have always saved every write that's confirmed or in any catalog,
+   as an entry or in a snapshot. If any half of the members were lost, one of the other members would
+   still have every write that was applied.
+7. While the leader is up, and a change of members is unfinished or a node that isn't retired lacks a
+   write, a message or a timeout is always due. A cluster that has settled with those nodes up and
+   connected has finished every change, and has every write in each of their catalogs. Both suppose
+   that no write is larger than half the budget. That a cluster does settle is only tested.
 
 These are proved of each decision by itself. How the leader and the followers string them together is
 only tested. That includes a follower's acting on the entries and chunks that reach it.
 - Trimming can always make room. A node refuses an entry only if that would take its unconfirmed
   entries past half the budget. The leader holds up a write that fits in that half only until it
   knows that a majority has its whole log.
+- A learner never holds up or confirms a write (rule 10). The leader confirms just what a majority of
+  the members are known to have, and neither a learner's joining nor its log changes that majority.
+- A learner becomes a member only when its latest answer shows every confirmed write. A node retires
+  only on request, and the earliest request that NOTES.md allows goes first. When the leader has made
+  its changes, none that's allowed is left. That it makes them before it confirms or sends more, and
+  never while it's down, is only tested.
+- A retirement frees the node's transfer and kept entries, and the leader sends it no more requests.
 - A snapshot is saved when NOTES.md says, and no more is trimmed than the new entry needs.
 - The leader chooses between entries and a snapshot as NOTES.md says, by the true sums of their sizes.
   It counts the entries that are kept for that follower, and for no other.
@@ -111,34 +137,41 @@ only tested. That includes a follower's acting on the entries and chunks that re
 - A batch or a chunk keeps to the size that's asked for unless it has just one item, and is never
   empty while there's something left to send. That the leader asks for the scenario's `chunk` size is
   only tested.
-- A `wait until` succeeds only after an install, or with enough of the snapshot that the leader is
-  sending to that node. That it waits no longer than that is only tested.
-- The test behind exit code 0 passes just when every node has applied every write.
+- A `wait until … has` succeeds only after an install, or with enough of the snapshot that the leader
+  is sending to that node. A `wait until … is a member` succeeds only if the node is one. That they
+  wait no longer than that is only tested.
+- The test behind exit code 0 passes just when every node that isn't retired is a member and has
+  applied every write, and none is waiting to retire.
 
-The proofs stop at the simulated disk, on which each save, including the install of a snapshot,
-happens whole or not at all. Messages are never damaged. The size of one entry or record is taken as
-the code gives it, and the proofs say nothing of a run that panics.
+The proofs stop at the simulated disk, on which each save, including the install of a snapshot or a
+change of members, happens whole or not at all. Messages are never damaged. The size of one entry or
+record is taken as the code gives it, and the proofs say nothing of a run that panics.
 
 ## What's only tested
 - That nodes do catch up once the faults are mended, with or without a restart. Clusters of 1 to 5
-  nodes are checked after every step of runs with random faults. Other runs race late entries against
-  snapshots, and reach transfers that end either way.
+  nodes are checked after every step of runs with random faults. So are runs in which nodes join and
+  retire, where every change has to finish. Other runs race late entries against snapshots, and reach
+  transfers that end either way.
 - Rules 8 and 9 over a whole run: that one snapshot brings a straggler back while the writes go on, and
   that nothing is kept once every follower is up to date. What two stragglers are sent, and the space
   that's taken for them, are compared with a plain model.
 - Probes, timeouts and the patience, including the keeping that it ends, and what each fault command
-  does.
-- Reading scenarios, refusing a write that's too large, and making their writes in order.
-- The size of one entry or record, and the report with its transfers, space, catalogs and exit codes.
+  does, including which changes of members count as a save.
+- Reading scenarios, refusing a write that's too large or a wrong `join` or `retire`, and making their
+  writes in order.
+- The size of one entry or record, and the report with its members, transfers, space, catalogs and
+  exit codes.
 - A run of 500,000 writes to 50,000 products, whose final catalog is compared with one from awk.
+- A run that replaces a follower 65,532 times.
 - That a write takes about as long whatever the catalog's size, the budget or the number of `traffic`
   lines.
 
 ## What's checked at run time
-Indexes, arithmetic and log positions that the compiler can't show to be in range.
+Indexes, arithmetic and log positions that the compiler can't show to be in range, and that only a
+follower is asked to retire, and only once.
 
 ## The code
 The nodes' rules are in src/leader.stet, follower.stet and replica.stet, which build on disk.stet,
-log.stet, snapshot.stet and catalog.stet. cluster.stet joins the nodes by network.stet, and
-simulation.stet drives them. The claims about a whole cluster are at the top of cluster.stet, and
-the lemmas are in src/proofs/.
+log.stet, snapshot.stet and catalog.stet. roster.stet is the leader's record of the members.
+cluster.stet joins the nodes by network.stet, and simulation.stet drives them. The claims about a whole
+cluster are at the top of cluster.stet, and the lemmas are in src/proofs/.
