@@ -103,6 +103,7 @@
 - `loss` is at most 99%, since a run with more would never settle. A run stops with an error if its
   clock would pass 10,000 years, or if everything settles during a `wait until`.
 - The chunks of an abandoned transfer stay on the node's disk until a newer snapshot replaces them or
-  its log gets as far. A `wait until … has` doesn't count them. A transfer whose leader is down still counts.
+  its log gets as far. A `wait until … has` doesn't count them. A transfer whose leader is down
+  still counts.
 - A `crash … after` that hasn't happened yet is called off by any other crash of that node.
 - A node that's down is reported with the catalog that it would recover from its disk.
