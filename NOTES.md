@@ -1,9 +1,11 @@
 # Notes
 
 ## Open questions about the spec
-- Before any write is confirmed, is a member that hasn't answered "known to have every confirmed
-  write"? The program says yes, since there's none to have. So a `retire` is then allowed at once, even
-  if the other followers are down. A learner always has to answer before it becomes a member.
+- What should `compact` do with entries that the node doesn't yet know to be confirmed? The ticket has
+  it trim its whole log. But its snapshot is of its catalog, which has only confirmed writes (rule 6),
+  and only what a snapshot covers may be trimmed (rule 2). The program keeps those rules, so such
+  entries stay, and `entries` and `log` aren't 0 then. Trimming them could lose a write that the leader
+  has counted toward a majority.
 
 ## Rules that must always hold
 1. A partly received snapshot never replaces a working catalog.
@@ -33,6 +35,8 @@
   members that would remain are known to have every confirmed write, and until then counts as before.
   The leader goes by its own log and their latest answers, which its crash loses. Neither the scenario
   nor any write waits for a retirement.
+- Until a write is confirmed, every member is known to have every confirmed write, whether it has
+  answered or not. A learner must still answer first.
 - A retired node stops, with its disk as it was. The leader sends it nothing more, messages on their
   way to or from it are dropped, and all that's kept for it goes. A transfer that it hasn't installed
   is abandoned. Crashing, restarting, disconnecting or reconnecting it does nothing.
@@ -73,6 +77,24 @@
   They don't count in `entries`, `log` or `peak log`.
 - For `crash … after`, keeping starts in the same save as its transfer, and an entry is kept in the
   save that trims it. All that one answer or silence frees goes in one save.
+
+## Compacting
+- `compact` has a node save a snapshot of its catalog, unless its latest is at that position already. A
+  new node's empty snapshot is at position 0. It counts in `taken` and `peak disk` like any other.
+- The node then trims every entry that the snapshot covers, oldest first. That's its whole log, but for
+  any entries that it hasn't applied yet. Those wait for the usual rules or another `compact`.
+- It changes no record of the node's catalog, takes no time, sends no message and adds no line to the
+  report.
+- It works on the leader, a member or a learner, connected or not. On a node that's down or retired it
+  does nothing, then or later.
+- It frees no partly received snapshot, and none that's being sent. An entry that it trims is kept for
+  a straggler like any other, within the limit that the new snapshot sets. So `disk` may even grow.
+- A follower whose next entry it trims gets the snapshot, unless that entry is kept for it. That's so
+  even if the follower was never away, or has just installed what was then the latest snapshot.
+- For `crash … after`, the snapshot is one save, and so is each trimmed entry. A node that loses power
+  partway keeps what it had saved, and doesn't go on by itself when it restarts.
+- A scenario is refused for a `compact` without exactly one node, or with one that doesn't exist or
+  hasn't joined yet.
 
 ## Other rules
 - Node 1 always leads. It can crash and restart like any other node, and writes wait while it's down.
