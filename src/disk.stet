@@ -239,6 +239,13 @@ pub fn Disk.save_snapshot(edit self) {
   @usage.snapshots_taken += 1
 }
 
+// Brings the snapshot up to the confirmed position, and trims all that it covers. Unconfirmed
+// entries stay, since no snapshot may have them and the leader may be counting on this copy.
+pub fn Disk.compact(edit self) {
+  if @snapshot.position < @confirmed { @save_snapshot() }
+  while @log.trimmed < @snapshot.position { @trim_first() }
+}
+
 // Keeps the latest snapshot for a follower, and from now on the entries after it, in place of any
 // that were kept for it before.
 pub fn Disk.keep_for(edit self, node: NodeId, message_bytes: Size) {

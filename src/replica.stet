@@ -35,6 +35,7 @@ pub fn Replica.recover(take disk: Disk) -> Replica {
 
 pub fn Replica.cut_power_after(edit self, saves: Size) { @disk.cut_power_after(saves) }
 pub fn Replica.spend_save(edit self) { @disk.spend_save() }
+pub fn Replica.compact(edit self) { @disk.compact() }
 
 pub fn Replica.keep_for(edit self, node: NodeId, message_bytes: Size) {
   @disk.keep_for(node, message_bytes)

@@ -120,3 +120,55 @@ test "an empty snapshot empties the catalog" {
   expect replica.receive_chunk(outgoing(9, []).chunk_at(0, 40))
   expect replica.catalog.records().is_empty()
 }
+
+test "compacting saves a snapshot only at a new position, and empties the log" {
+  var replica = Replica.recover(Disk.new(100))
+  replica.compact()
+  expect replica.disk.usage.snapshots_taken == 0
+  fill(edit replica, 2)
+  for _ in 0..2 {
+    replica.compact()
+    disk = replica.disk
+    expect disk.snapshot.position == 2 and disk.log.bytes == 0 and disk.bytes() == 20
+    expect disk.usage.snapshots_taken == 1 and disk.usage.peak_bytes == 40 + 20
+  }
+}
+
+test "compacting leaves the entries that aren't confirmed, which can still be applied" {
+  var replica = Replica.recover(Disk.new(100))
+  expect replica.append(put("a")) and replica.append(put("b"))
+  confirmed = each(0, 1)
+  replica.confirm(confirmed)
+  replica.compact()
+  expect replica.disk.snapshot.position == confirmed and replica.disk.log.trimmed == confirmed
+  expect replica.catalog.records().size == confirmed
+
+  replica = Replica.recover(replica.disk)
+  replica.confirm(2)
+  expect replica.catalog.records() == replay([put("a"), put("b")])
+}
+
+test "a power cut in compacting keeps the snapshot and the trims that were saved" {
+  var replica = Replica.recover(Disk.new(100))
+  fill(edit replica, 3)
+  working = replica.catalog.records()
+  (saves, position, trimmed) = each((0, 0, 0), (1, 3, 0), (2, 3, 1), (3, 3, 2), (4, 3, 3))
+  replica.cut_power_after(saves)
+  var has_lost_power = false
+  replica.compact() catch _ { has_lost_power = true }
+  expect has_lost_power == (saves < 4)
+
+  replica = Replica.recover(replica.disk)
+  expect replica.disk.snapshot.position == position and replica.disk.log.trimmed == trimmed
+  expect replica.catalog.records() == working
+}
+
+test "a snapshot that's partly received outlasts compacting" {
+  var replica = Replica.recover(Disk.new(100))
+  fill(edit replica, 2)
+  expect not replica.receive_chunk(chunk(9, 0))
+  replica.compact()
+  expect replica.disk.bytes() == 20 + 40
+  expect replica.receive_chunk(chunk(9, 2))
+  expect replica.catalog.records() == snapshot_at(9).records
+}
