@@ -81,6 +81,7 @@ A scenario has a setting or a command on each line, with the settings first. A l
 | `disconnect 3`, `reconnect 3` | Cuts a node off from the others, or connects it again |
 | `join 4` | Starts a node with an empty disk and the next unused number. It's a learner, which doesn't count toward a majority, until it shows that it has every confirmed write |
 | `retire 3` | Asks to take a node out for good. A member goes once a majority of the other members are known to have every confirmed write |
+| `compact 2` | Has a node save a snapshot of its catalog and trim its log at once, unless it's down or retired. Only entries that it hasn't applied yet stay |
 | `loss 10%`, `repeat 5%` | Sets how many messages are lost, or also arrive a second time, from now on |
 
 After the last line, the run goes on until the traffic has ended and the leader has done all that it

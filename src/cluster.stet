@@ -283,6 +283,20 @@ pub fn Cluster.restart(edit self, node: NodeId) {
   @run_leader()
 }
 
+// Has the node save a snapshot and trim its log, unless it's down or retired.
+pub fn Cluster.compact(edit self, node: NodeId) {
+  if not @machine(node).is_up or @leader.roster.is_retired(node) { return }
+  {
+    if node == leader_id {
+      @leader.compact()
+    } else {
+      @followers[node - first_follower_id].compact()
+    }
+  } catch _power_cut {
+    @crash(node)
+  }
+}
+
 // When the next message arrives or the next request times out.
 pub fn Cluster.next_due(self) -> Duration? {
   claim if result is none and not @is_stalled() and @can_take_every_write() {

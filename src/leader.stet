@@ -83,6 +83,7 @@ pub fn Leader.recover(take disk: Disk, take roster: Roster, policy: Policy) -> L
 }
 
 pub fn Leader.cut_power_after(edit self, saves: Size) { @replica.cut_power_after(saves) }
+pub fn Leader.compact(edit self) { @replica.compact() }
 
 // Adds a client's write to the log. Returns false if it has to wait for earlier ones.
 pub fn Leader.append(edit self, write: Write) -> Bool {

@@ -19,6 +19,7 @@ pub type Command =
   | set_connected(node: NodeId, is_connected: Bool)
   | join
   | retire(node: NodeId)
+  | compact(node: NodeId)
   | set_loss(LossPercent)
   | set_repeats(Percent)
 
@@ -52,6 +53,7 @@ const forms: List<Text> = [
   "reconnect NODE",
   "join NODE",
   "retire NODE",
+  "compact NODE",
   "loss PERCENT",
   "repeat PERCENT",
 ]
@@ -137,6 +139,7 @@ fn parse_command(words: [Str], settings: Settings, edit nodes: Nodes) -> Command
     ["reconnect", node] => :set_connected(nodes.parse(node), true)
     ["join", node] => nodes.join(node)
     ["retire", node] => nodes.retire(node)
+    ["compact", node] => :compact(nodes.parse(node))
     ["loss", percent] => :set_loss(parse_percent(percent, 99))
     ["repeat", percent] => :set_repeats(parse_percent(percent, 100))
     else => fail misuse_of(words[0])

@@ -20,6 +20,7 @@ const every_kind_of_line = """
   join 6
   wait until 6 is a member
   retire 2
+  compact 6
   loss 99%
   repeat 100%
   """
@@ -45,6 +46,7 @@ test "every kind of line is read" {
     :join,
     :wait_for_member(6),
     :retire(2),
+    :compact(6),
     :set_loss(99),
     :set_repeats(100),
   ]
@@ -92,4 +94,13 @@ test "any node but the leader may be asked to retire, once" {
   expect complaint("retire 1") == "1: the leader can't retire"
   expect complaint("retire 4") == "1: expected a number from 1 to 3, but found '4'"
   expect complaint("retire 3\nretire 3") == "2: node 3 has already been asked to retire"
+}
+
+test "a compact names one node that has been started" {
+  expect complaint("join 4\nretire 3\ncompact 1\ncompact 3\ncompact 4") == "none"
+  expect complaint(each("compact", "compact 1 2")) == "1: expected 'compact NODE'"
+
+  node = each("0", "4", "all")
+  expect complaint("compact {node}\njoin 4")
+    == "1: expected a number from 1 to 3, but found '{node}'"
 }

@@ -55,6 +55,7 @@ fn Simulation.perform(edit self, command: Command) {
     :set_connected(node, is_connected) => @cluster.set_connected(node, is_connected)
     :join => @cluster.join()
     :retire(node) => @cluster.ask_to_retire(node)
+    :compact(node) => @cluster.compact(node)
     :set_loss(loss) => @cluster.set_loss(loss)
     :set_repeats(repeats) => @cluster.set_repeats(repeats)
   }
