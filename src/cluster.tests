@@ -108,6 +108,33 @@ fn Watched.ask_for_change(edit self) {
   @check()
 }
 
+type Compaction = skipped | cut_short | left_unconfirmed | emptied
+
+fn Watched.compact(edit self) -> Compaction {
+  node = NodeId(@rng.between(1, @seen.size))
+  before = copy @cluster.replica(node)
+  is_running = @cluster.machine(node).is_up and not @cluster.roster().is_retired(node)
+  (now, sent_count) = (@cluster.now, @cluster.network.sent_count)
+  @cluster.compact(node)
+  @check()
+
+  disk = @cluster.replica(node).disk
+  expect @cluster.now == now and @cluster.network.sent_count == sent_count
+  expect @cluster.replica(node).catalog.records() == before.catalog.records()
+  if not is_running {
+    expect disk.usage == before.disk.usage and disk.log.trimmed == before.disk.log.trimmed
+    return :skipped
+  }
+
+  if not @cluster.machine(node).is_up { return :cut_short }
+  expect disk.snapshot.catalog.records() == before.catalog.records()
+  expect disk.usage.snapshots_taken
+    == before.disk.usage.snapshots_taken + Int(before.disk.snapshot.position != disk.confirmed)
+  unconfirmed = @cluster.writes[before.disk.confirmed..before.disk.log.last()]
+  expect disk.log.bytes == unconfirmed.sum(write => write.bytes())
+  if unconfirmed.is_empty() { :emptied } else { :left_unconfirmed }
+}
+
 fn Watched.restart_all(edit self) {
   for node in @nodes() {
     @cluster.crash(node)  // This also calls off a crash that's still to come.
@@ -235,6 +262,35 @@ fn has_delayed_retirement(journal: List<TimedEvent>) -> Bool {
     timed.event is :change(node, :retired)
       and not journal.has(TimedEvent { time: timed.time, event: :change(node, :asked_to_retire) })
   })
+}
+
+fn compacting_run(settings: Settings, seed: Int) -> List<Compaction> {
+  var watched = Watched(settings, seed), compactions = List<Compaction>()
+  for _ in 0..80 {
+    if watched.rng.below(20) == 0 { watched.ask_for_change() }
+    if watched.rng.below(2) == 0 { compactions.push(watched.compact()) }
+    watched.disturb()
+  }
+
+  watched.heal()
+  watched.check_stories()
+  compactions
+}
+
+test "the rules hold whenever nodes compact, and everyone catches up afterward" (
+  seed: Int,
+  node_count: FewNodes,
+  budget: SmallBudget,
+  message_bytes: u8,
+  patience_ms: u8,
+) {
+  settings = Settings { node_count, budget, message_bytes, patience: patience_ms * 10ms }
+  _ = compacting_run(settings, seed)
+}
+
+test "compacting ends in every way in those runs" {
+  runs = List.filled_by(10, seed => compacting_run(Settings { budget: 300 }, seed))
+  for compaction in Compaction.all { expect runs.any(run => run.has(compaction)) }
 }
 
 // Entries overtake a snapshot only if a batch is missed, the log is trimmed, and a copy of the

@@ -84,6 +84,20 @@ fn Bench.write(edit self, write: Write) {
   trimmed = @leader.replica.disk.log.trimmed
   @writes.push(write)
   expect @leader.append(write)
+  @note_trims_after(trimmed)
+  @act()
+}
+
+// Every write has been confirmed, so the whole log goes.
+fn Bench.compact(edit self) {
+  trimmed = @leader.replica.disk.log.trimmed
+  @leader.compact()
+  disk = @leader.replica.disk
+  expect disk.snapshot.position == @writes.size == disk.log.trimmed
+  @note_trims_after(trimmed)
+}
+
+fn Bench.note_trims_after(edit self, trimmed: Int) {
   for position in trimmed + 1..=@leader.replica.disk.log.trimmed {
     for node in @models.keys() {
       if not (@models[node].wants_after is some(after) and position > after) { continue }
@@ -91,8 +105,6 @@ fn Bench.write(edit self, write: Write) {
       if @size_of(@models[node].kept) > @limit() { @models[node].end_keeping(:too_large) }
     }
   }
-
-  @act()
 }
 
 // This is longer than any timeout, and half of the patience.
@@ -174,7 +186,13 @@ fn Bench.check_space(self) {
 }
 
 // Returns the ways in which keeping ended.
-fn straggling_run(seed: Int, budget: Size, message_bytes: Size, products: Size) -> List<Ending> {
+fn straggling_run(
+  seed: Int,
+  budget: Size,
+  message_bytes: Size,
+  products: Size,
+  compacts: Bool = false,
+) -> List<Ending> {
   var bench = Bench(budget, message_bytes), rng = random.new(seed)
   for _ in 0..100 {
     action = rng.below(10)
@@ -188,6 +206,10 @@ fn straggling_run(seed: Int, budget: Size, message_bytes: Size, products: Size) 
       }
 
       bench.check_space()
+      if compacts and rng.below(10) == 0 {
+        bench.compact()
+        bench.check_space()
+      }
     }
   }
 
@@ -206,7 +228,18 @@ test "the leader keeps and sends what the model says" (
   _ = straggling_run(seed, budget, message_bytes, products)
 }
 
+test "it does so too if it compacts" (
+  seed: Int,
+  budget: SmallBudget,
+  message_bytes: u8,
+  products: FewProducts,
+) {
+  _ = straggling_run(seed, budget, message_bytes, products, compacts: true)
+}
+
 test "those runs end the keeping in every way" {
-  endings = List.filled_by(10, seed => straggling_run(seed, 80, 50, 15)).flat_map(run => run)
+  compacts = each(false, true)
+  endings =
+    List.filled_by(10, seed => straggling_run(seed, 80, 50, 15, compacts)).flat_map(run => run)
   for ending in Ending.all { expect endings.has(ending) }
 }
