@@ -285,6 +285,23 @@ pub fn Cluster.restart(edit self, node: NodeId) {
 
 // Has the node save a snapshot and trim its log, unless it's down or retired.
 pub fn Cluster.compact(edit self, node: NodeId) {
+  spec before = (old self).replica(node)
+  spec was_running = (old self).machine(node).is_up and not (old @leader).roster.is_retired(node)
+  claim if not was_running { identical(self, old self) }
+  claim if was_running and before.disk.has_steady_power() { @machine(node).is_up }
+  claim if was_running and @machine(node).is_up {
+    @replica(node).disk.is_compaction_of(before.disk)
+  }
+
+  // Even if the power fails, no record changes, and no write or chunk that the node had is lost.
+  claim @replica(node).catalog.contents() == before.catalog.contents()
+  claim @replica(node).disk.log.last() == before.disk.log.last()
+  claim identical(@replica(node).disk.partial, before.disk.partial)
+  claim identical(@replica(node).disk.outgoing, before.disk.outgoing)
+
+  // It takes no time and sends no message.
+  claim @now == old @now and identical(@network, old @network)
+
   if not @machine(node).is_up or @leader.roster.is_retired(node) { return }
   {
     if node == leader_id {

@@ -76,6 +76,15 @@ spec fn Disk.is_past_limit(self, keeping: Keeping, trimmed: Int) -> Bool {
 // The furthest position that the catalog has reached, or would by finishing its partial snapshot.
 pub spec fn Disk.reach(self) -> Int { max(@confirmed, @partial?.position else 0) }
 
+// True if the snapshot is of the catalog, and was saved only if the last one wasn't, and the log
+// has just the entries that weren't confirmed.
+pub spec fn Disk.is_compaction_of(self, before: Disk) -> Bool {
+  was_behind = before.snapshot.position != before.confirmed
+  @snapshot.position == @log.trimmed == before.confirmed
+    and @usage.snapshots_taken == before.usage.snapshots_taken + Int(was_behind)
+    and @log.bytes == before.log.size_of(before.confirmed, before.log.last())
+}
+
 // True if no power cut is on its way.
 pub spec fn Disk.has_steady_power(self) -> Bool { @power.saves_left is none }
 
@@ -242,8 +251,20 @@ pub fn Disk.save_snapshot(edit self) {
 // Brings the snapshot up to the confirmed position, and trims all that it covers. Unconfirmed
 // entries stay, since no snapshot may have them and the leader may be counting on this copy.
 pub fn Disk.compact(edit self) {
+  claim every history: List<Write> {
+    if (old self).matches(history) { @matches(history) }
+  }
+
+  claim @confirmed == old @confirmed and @log.last() == (old @log).last()
+  claim if succeeds { @is_compaction_of(old self) }
+  claim if (old self).has_steady_power() { succeeds }
+
   if @snapshot.position < @confirmed { @save_snapshot() }
-  while @log.trimmed < @snapshot.position { @trim_first() }
+  while @log.trimmed < @snapshot.position {
+    invariant if (old self).has_steady_power() { @has_steady_power() }
+
+    @trim_first()
+  }
 }
 
 // Keeps the latest snapshot for a follower, and from now on the entries after it, in place of any
