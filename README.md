@@ -4,8 +4,8 @@
 within a space budget. The leader brings a straggler back with entries or with a snapshot, which it
 sends in chunks and resumes after lost messages and crashes, while new writes keep arriving. It
 keeps the entries that are trimmed meanwhile, up to a limit, so that the straggler can go on from that
-one snapshot. New nodes can join, and old ones retire. The command plays a scenario, and reports each
-transfer, the space used and the final catalogs.
+one snapshot. New nodes can join, old ones can retire, and any can be compacted by hand. The command
+plays a scenario, and reports each transfer, the space used and the final catalogs.
 
     stet build
     tmp/main examples/straggler.txt --brief
@@ -95,7 +95,7 @@ takes about five seconds.
 
 ## What's proved
 These hold for a whole cluster of any size, in any order of writes, losses, repeats, crashes,
-restarts, joins and retirements. The numbers are those of the rules in NOTES.md.
+restarts, joins, retirements and compactions. The numbers are those of the rules in NOTES.md.
 1. A partly received snapshot never replaces a working catalog.
 2. An entry is trimmed only when the node's saved snapshot covers it.
 3. Every node's working catalog equals record for record a replay of the client's writes up to that
@@ -126,7 +126,14 @@ only tested. That includes a follower's acting on the entries and chunks that re
   its changes, none that's allowed is left. That it makes them before it confirms or sends more, and
   never while it's down, is only tested.
 - A retirement frees the node's transfer and kept entries, and the leader sends it no more requests.
-- A snapshot is saved when NOTES.md says, and no more is trimmed than the new entry needs.
+- As an entry is added, a snapshot is saved when NOTES.md says, and no more is trimmed than that entry
+  needs.
+- Compacting changes no record of the node's catalog, even if the power fails partway. It leaves the
+  node's saved chunks and the snapshots that it's sending, takes no time and sends no message. On a node
+  that's down or retired, it does nothing.
+- Any other node that compacts, unless it loses power, ends with a snapshot at its catalog's position
+  and a log of just the entries that it hasn't applied. It takes one snapshot, or none if its latest
+  was there already.
 - The leader chooses between entries and a snapshot as NOTES.md says, by the true sums of their sizes.
   It counts the entries that are kept for that follower, and for no other.
 - Keeping starts with a transfer. An answer frees just the entries that the follower has, unless it
@@ -151,19 +158,20 @@ record is taken as the code gives it, and the proofs say nothing of a run that p
 ## What's only tested
 - That nodes do catch up once the faults are mended, with or without a restart. Clusters of 1 to 5
   nodes are checked after every step of runs with random faults. So are runs in which nodes join and
-  retire, where every change has to finish. Other runs race late entries against snapshots, and reach
-  transfers that end either way.
+  retire, where every change has to finish, and runs in which they compact at random. Other runs race
+  late entries against snapshots, and reach transfers that end either way.
 - Rules 8 and 9 over a whole run: that one snapshot brings a straggler back while the writes go on, and
   that nothing is kept once every follower is up to date. What two stragglers are sent, and the space
-  that's taken for them, are compared with a plain model.
+  that's taken for them, are compared with a plain model, with and without compacting.
 - Probes, timeouts and the patience, including the keeping that it ends, and what each fault command
-  does, including which changes of members count as a save.
-- Reading scenarios, refusing a write that's too large or a wrong `join` or `retire`, and making their
-  writes in order.
+  does, including which changes of members and which steps of a compaction count as a save.
+- Reading scenarios, refusing a write that's too large or a wrong `join`, `retire` or `compact`, and
+  making their writes in order.
 - The size of one entry or record, and the report with its members, transfers, space, catalogs and
   exit codes.
 - A run of 500,000 writes to 50,000 products, whose final catalog is compared with one from awk.
 - A run that replaces a follower 65,532 times.
+- A run that compacts a log of 500,000 entries, and then every node after each of 100,000 writes.
 - That a write takes about as long whatever the catalog's size, the budget or the number of `traffic`
   lines.
 
