@@ -101,7 +101,8 @@ restarts, joins, retirements and compactions. The numbers are those of the rules
 3. Every node's working catalog equals record for record a replay of the client's writes up to that
    node's position, even if it was restored by a snapshot and kept entries. So does every saved
    snapshot, at its own position.
-4. No log takes more than the budget.
+4. No log takes more than the budget. Snapshots and the entries kept for stragglers are outside it, so
+   a disk can take much more.
 5. A crash leaves every disk as it was, with its chunks and the snapshots and entries that it keeps
    for followers. So too the members, and the requests to change them. No catalog or log returns to an
    earlier position, and saved chunks go only for a newer snapshot or once the node has reached their
@@ -109,42 +110,56 @@ restarts, joins, retirements and compactions. The numbers are those of the rules
 6. A majority of the current members have always saved every write that's confirmed or in any catalog,
    as an entry or in a snapshot. If any half of the members were lost, one of the other members would
    still have every write that was applied.
-7. While the leader is up, and a change of members is unfinished or a node that isn't retired lacks a
-   write, a message or a timeout is always due. A cluster that has settled with those nodes up and
-   connected has finished every change, and has every write in each of their catalogs. Both suppose
-   that no write is larger than half the budget. That a cluster does settle is only tested.
+7. A leader that's up never stops trying: a message or a timeout is due until every recorded change of
+   members is made, and every node that isn't retired has applied every write. If the cluster settles
+   with those nodes up and connected, all of that is done. Both suppose that no write is larger than
+   half the budget. That a cluster does settle is only tested.
 
-These are proved of each decision by itself. How the leader and the followers string them together is
-only tested. That includes a follower's acting on the entries and chunks that reach it.
+The rest are proved of one decision at a time. Four things that they rely on are only tested:
+- The nodes make these decisions at the right moments, and act on the answers, entries and chunks that
+  reach them.
+- Every request to retire is recorded, in order, and stays until it's met.
+- Freeing what's kept for one follower leaves the others' transfers and kept entries alone.
+- The size that the leader uses for a message is the scenario's `chunk`. That size limits batches and
+  chunks, and figures in the choice of a snapshot and in the limit on kept entries.
+
+**Writes and the log**
 - Trimming can always make room. A node refuses an entry only if that would take its unconfirmed
   entries past half the budget. The leader holds up a write that fits in that half only until it
   knows that a majority has its whole log.
-- A learner never holds up or confirms a write (rule 10). The leader confirms just what a majority of
-  the members are known to have, and neither a learner's joining nor its log changes that majority.
-- A learner becomes a member only when its latest answer shows every confirmed write. A node retires
-  only on request, and the earliest request that NOTES.md allows goes first. When the leader has made
-  its changes, none that's allowed is left. That it makes them before it confirms or sends more, and
-  never while it's down, is only tested.
-- A retirement frees the node's transfer and kept entries, and the leader sends it no more requests.
 - As an entry is added, a snapshot is saved when NOTES.md says, and no more is trimmed than that entry
   needs.
-- Compacting changes no record of the node's catalog, even if the power fails partway. It leaves the
-  node's saved chunks and the snapshots that it's sending, takes no time and sends no message. On a node
-  that's down or retired, it does nothing.
-- Any other node that compacts, unless it loses power, ends with a snapshot at its catalog's position
-  and a log of just the entries that it hasn't applied. It takes one snapshot, or none if its latest
-  was there already.
+
+**Members**
+- A learner never holds up or confirms a write (rule 10). The leader confirms just what a majority of
+  the members are known to have, and neither a learner's joining nor its log changes that majority.
+- A learner becomes a member only when its latest answer shows that it has every confirmed write.
+- A node retires only on request. Of the recorded requests that NOTES.md allows, the first goes first.
+- When the leader changes the members, it makes every change that's allowed. That it does so before it
+  confirms or sends more, and never while it's down, is only tested.
+- A retirement frees the node's transfer and kept entries, and the leader sends it no more requests.
+
+**Compacting**
+- It changes no record of the node's catalog, even if the power fails partway. It takes no time, sends
+  no message, and leaves alone the node's saved chunks and the snapshots that it's sending.
+- On a node that's down or retired, it does nothing.
+- A running node that keeps its power ends with a snapshot at its catalog's position, and a log of just
+  the entries that it hasn't applied. It takes one snapshot, or none if its latest was there already.
+
+**Transfers and kept entries**
 - The leader chooses between entries and a snapshot as NOTES.md says, by the true sums of their sizes.
   It counts the entries that are kept for that follower, and for no other.
-- Keeping starts with a transfer. An answer frees just the entries that the follower has, unless it
-  starts a new transfer, and ends the keeping if it has reached the latest snapshot.
-- Trimming an entry ends a follower's keeping just when that entry would take it past its limit.
-- A disk stores the trimmed entries that are kept for some follower, and no others.
 - A follower reports the chunks that it has saved. The leader's next chunk starts there, from the same
   snapshot, and the follower's disk never ignores the chunk that it needs next.
-- A batch or a chunk keeps to the size that's asked for unless it has just one item, and is never
-  empty while there's something left to send. That the leader asks for the scenario's `chunk` size is
-  only tested.
+- A batch or a chunk keeps to the size of a message unless it has just one item, and is never empty
+  while there's something left to send.
+- Each transfer starts the keeping of entries afresh for its follower. After that, the follower's
+  answers free just those of its kept entries that it has, and end the keeping once it has reached the
+  latest snapshot.
+- Trimming an entry ends a follower's keeping just when that entry would take it past its limit.
+- A disk stores the trimmed entries that are kept for some follower, and no others.
+
+**Waits and the exit code**
 - A `wait until … has` succeeds only after an install, or with enough of the snapshot that the leader
   is sending to that node. A `wait until … is a member` succeeds only if the node is one. That they
   wait no longer than that is only tested.
