@@ -48,3 +48,61 @@ README.md said more than the claims do. A copy with all four of these slips pass
 - The leader ignores some answers.
 
 The tests catch each of the first three, and a leader that keeps only a follower's first answer.
+
+## 2027-01-07, at d67de4e
+A second look, in other places. One bug, of speed. No wrong answer or lost data was found. In the
+inputs, `;` stands for a new line.
+
+### Bug: a short `patience` with a large catalog takes minutes
+    patience 0s
+    loss 5%
+    crash 3
+    traffic 500000 writes to 200000 products over 1d
+    wait 2d
+    traffic 500000 writes to 200000 products over 1h
+    restart 3
+
+- **What's right:** a run of seconds. With `patience 1h`, it plays about as many messages (2.7 million)
+  and ends with the same catalog in 7 s. With 5,000 products, it abandons about as many transfers in 5 s.
+  README.md has a run's time grow with the nodes and the absences, and not with the catalog's size.
+- **What it did:** it took 181 s with `--brief`, and printed nothing meanwhile. It reported 6,270
+  transfers, which sent 64 MB in all, and the final catalogs agreed.
+- It needs thousands of abandoned transfers, but not a `patience` of 0. With `patience 100ms` and
+  `loss 10%`, a like run of 700,000 writes to 50,000 products took 34 s, against 8 s by default.
+
+### What was tried
+- 30,000 random scenarios without `compact` got the same answers from a build of 18f95b5, as the ticket
+  requires.
+- 30,000 with it were played again with changes that shouldn't matter, and didn't: each wait split in
+  two, each `compact`, `crash`, `disconnect` or `reconnect` doubled, and the followers' compactions left
+  out, which changed only the space. Three more hours at the end changed no catalog or exit code.
+- A power cut at each of the next 500 saves of each node, from early in a transfer under steady writes,
+  with and without compacting. Every node caught up, and no cut during the transfer cost a second one.
+- The straggler of the ticket in 20dbac7 needed one snapshot at up to 14 times its rate of writes, and
+  with the leader compacting every minute.
+- The files in examples/ with 500 seeds each, and README.md's sample output and times.
+- A snapshot of 140,000 records sent one at a time or crashed at every percent, a budget and chunks of
+  4 GB, 196 joins or 2,999 retirements at once, and ten million writes (24 s and 786 MB).
+- Closed and slow streams, wrong arguments, other ways to write a duration, and SKUs that look alike.
+
+### For the owner to decide
+1. **Restarts are slow with a large catalog,** as the first review found with a long log. After `traffic
+   500000 writes to 200000 products over 1d; wait 1d`, a year of `wait 1h; restart 2` takes 191 s. With
+   a `disconnect` and a `reconnect` in place of each restart, it takes 6 s.
+2. **Losses alone can keep a straggler from returning while the writes go on.** With `patience 1s`,
+   `loss 30%`, 50,000 products and five hours of steady writes, a node that was up and connected had
+   1,614 transfers abandoned. It installed one only after the writes ended.
+3. **A node that was never away can be sent whole snapshots.** `loss 10%; traffic 200000 writes to
+   50000 products over 1d; wait 1d; traffic 500000 writes to 50000 products over 5h` sends ten, of 17 MB
+   in all. Nothing is kept for a follower until its transfer starts.
+4. **A working member can retire and leave no majority that's up.** In `put a 1 1 x; wait 1s; crash 2;
+   retire 3; put b 1 1 y`, node 3 retires on the strength of node 2's last answer, and `b` is never
+   confirmed. The ticket in 8d366fc asks for this.
+5. **A `crash … after` that never happens isn't reported.** `crash 3 after 50 saves; put a 1 1 x` exits
+   with 0, so a user may believe that a power cut was tested.
+6. **`wait until … has` counts records and not bytes,** which neither README.md nor NOTES.md says. With
+   `chunk 20`, nine small products and a last one with a long name, 90% was 162 bytes of 1,679.
+7. **Traffic can be refused for a write that it never makes.** `budget 70; traffic 500 writes to 1
+   products over 1s` gets "a write of 38 bytes needs a budget of at least 76". Its largest takes 34.
+8. **Spaces and tabs in a name become single spaces,** which isn't documented. `put a 1 1 A   B` stores
+   `A B`.
