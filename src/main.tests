@@ -1032,3 +1032,40 @@ test "a node can't compact before it has joined" with scenarios {
       == CommandResult { exit_code: 2, stderr }
   })
 }
+
+test "lines may end in a bare carriage return" with scenarios {
+  input = "# Two products\rdelay 10ms 10ms\rput a 1 1 x\rput b 2 2 y\rcrash 3\r"
+
+  stdout = """
+    Ended at 0d 00:00:00.060
+    Writes: 2 made, 2 confirmed
+    Messages: 8 sent, 0 lost, 0 repeated
+
+    No snapshot was sent.
+
+    Space in bytes, with a budget of 4,000 for each log
+      node  entries  log  peak log  snapshot  at  taken  installed  disk  peak disk
+         1        2   36        36         0   0      0          0    36         36
+         2        2   36        36         0   0      0          0    36         36
+         3        0    0         0         0   0      0          0     0          0
+
+    Catalog of nodes 1, 2: 2 products at position 2
+      SKU  price  stock  name
+      a     0.01      1  x
+      b     0.02      2  y
+
+    Catalog of node 3 (down): 0 products at position 0, 2 writes behind
+
+    """
+
+  with_tool(() => {
+    expect run_command("", input: input) == CommandResult { exit_code: 1, stdout }
+  })
+}
+
+test "an error counts the lines however each of them ends" with scenarios {
+  with_tool(() => {
+    expect run_command("", input: "put a 1 1 x\r\n# note\rwait 1s\n\rfrob\r")
+      == CommandResult { exit_code: 2, stderr: "catchup: line 5: there's no command 'frob'\n" }
+  })
+}
