@@ -104,3 +104,43 @@ test "a compact names one node that has been started" {
   expect complaint("compact {node}\njoin 4")
     == "1: expected a number from 1 to 3, but found '{node}'"
 }
+
+table Ending | text: Str {
+  lf         | "\n"
+  cr         | "\r"
+  crlf       | "\r\n"
+}
+
+// The last five have the characters that some other programs take to end a line.
+table SampleLine | text: Str                    | is_command: Bool {
+  blank          | ""                           | false
+  comment        | "# crash 3"                  | false
+  crash          | "crash 3"                    | true
+  put            | "put a 1 1 x"                | true
+  form_feed      | "put a 1 1 x\u{c}crash 3"    | true
+  vertical_tab   | "put a 1 1 x\u{b}crash 3"    | true
+  next_line      | "# a\u{85}crash 3"           | false
+  line_separator | "put a 1 1 x\u{2028}crash 3" | true
+  paragraph      | "# a\u{2029}crash 3"         | false
+}
+
+test "each line is read on its own and under its number, however the lines end" (
+  lines: List<(SampleLine, Ending)>,
+  has_byte_order_mark: Bool,
+  has_last_ending: Bool,
+) {
+  var text = if has_byte_order_mark { "\u{feff}" } else { "" }, expected = List<Line>()
+  for index, (line, ending) in lines {
+    text += line.text
+
+    // Straight after a carriage return, a line feed would be the rest of that ending.
+    if text.ends_with("\r") and ending is :lf { text += " " }
+    if has_last_ending or index < lines.size - 1 { text += ending.text }
+    if line.is_command {
+      [alone] = parse(line.text).lines else panic("this is one command")
+      expected.push(Line { number: index + 1, command: alone.command })
+    }
+  }
+
+  expect parse(text).lines == expected
+}
