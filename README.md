@@ -56,8 +56,9 @@ retired has applied every write and no change of members is unfinished, 1 if not
 can't be read or played, and 3 if output was lost.
 
 ## Scenarios
-A scenario has a setting or a command on each line, with the settings first. A line that starts with
-`#` is a comment. Durations look like `250ms`, `90s` or `3d`.
+A scenario has a setting or a command on each line, with the settings first. A line ends at a line
+feed, a carriage return or the two together, and at nothing else. One file may mix them. A line that
+starts with `#` is a comment. Durations look like `250ms`, `90s` or `3d`.
 
 | Setting, with its default | What it sets |
 |-|-|

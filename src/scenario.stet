@@ -61,7 +61,10 @@ const forms: List<Text> = [
 pub fn parse(text: Str) -> Scenario {
   var scenario = Scenario {}
   var nodes = Nodes { count: scenario.settings.node_count }
-  for index, line in text.lines() {
+
+  // `lines` alone wouldn't end a line at a bare carriage return.
+  unified = text.replace("\r\n", "\n").replace("\r", "\n")
+  for index, line in unified.lines() {
     words = line.words().list()
     if words.is_empty() or words[0].starts_with("#") { continue }
     scenario.add_line(index + 1, words, edit nodes) catch mistake {
