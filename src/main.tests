@@ -1069,3 +1069,59 @@ test "an error counts the lines however each of them ends" with scenarios {
       == CommandResult { exit_code: 2, stderr: "catchup: line 5: there's no command 'frob'\n" }
   })
 }
+
+test "traffic is played if its only product takes half the budget" with scenarios {
+  input = """
+    budget 68
+    delay 10ms 10ms
+    traffic 8 writes to 1 products over 0s
+    """
+
+  stdout = """
+    Ended at 0d 00:00:00.200
+    Writes: 8 made, 8 confirmed
+    Messages: 40 sent, 0 lost, 0 repeated
+
+    No snapshot was sent.
+
+    Space in bytes, with a budget of 68 for each log
+      node  entries  log  peak log  snapshot  at  taken  installed  disk  peak disk
+         1        2   48        68        34   6      3          0    82        126
+         2        2   48        68        34   6      3          0    82        126
+         3        2   48        68        34   6      3          0    82        126
+
+    Catalog of nodes 1, 2, 3: 1 product at position 8
+      SKU       price  stock  name
+      sku-0001  35.30    105  Blue bench
+
+    """
+
+  with_tool(() => {
+    expect run_command("", input: input) == CommandResult { exit_code: 0, stdout }
+  })
+}
+
+test "traffic is refused for the largest put of one of its own products" with scenarios {
+  with_tool(() => {
+    expect run_command("", input: "budget 70\ntraffic 500 writes to 1 products over 1s\n").exit_code
+      == 0
+    expect run_command("", input: "budget 67\ntraffic 500 writes to 1 products over 1s\n")
+      == CommandResult {
+        exit_code: 2,
+        stderr: "catchup: line 2: a write of 34 bytes needs a budget of at least 68\n",
+      }
+  })
+}
+
+test "a longer SKU counts only with the names that it comes with" with scenarios {
+  input = """
+    budget 76
+    traffic 5 writes to 10042 products over 1s
+    traffic 5 writes to 10043 products over 1s
+    """
+
+  stderr = "catchup: line 3: a write of 39 bytes needs a budget of at least 78\n"
+  with_tool(() => {
+    expect run_command("", input: input) == CommandResult { exit_code: 2, stderr }
+  })
+}
