@@ -1,3 +1,5 @@
+import ./traffic { Schedule }
+
 const every_kind_of_line = """
   # Comments and blank lines are skipped.
 
@@ -143,4 +145,27 @@ test "each line is read on its own and under its number, however the lines end" 
   }
 
   expect parse(text).lines == expected
+}
+
+// The size of the largest write that the traffic makes. With this many writes to so few products,
+// each product is put.
+fn largest_made(products: ProductCount, seed: Int) -> Int {
+  var schedule = Schedule(seed), largest = 0
+  schedule.start(Traffic { writes: products * 50, products, duration: 0s }, 0s)
+  while schedule.take_arrived(0s) is some(write) { largest = max(largest, write.bytes()) }
+  largest
+}
+
+type FewProducts = u32 where 1 <= it <= 60
+
+test "traffic needs twice the largest write that it could make, however many it makes" (
+  products: FewProducts,
+  writes: u32,
+  seed: Int,
+) {
+  largest = largest_made(products, seed)
+  line = "traffic {writes} writes to {products} products over 1s"
+  expect complaint("budget {largest * 2}\n{line}") == "none"
+  expect complaint("budget {largest * 2 - 1}\n{line}")
+    == "2: a write of {largest} bytes needs a budget of at least {largest * 2}"
 }

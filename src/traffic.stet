@@ -96,6 +96,17 @@ test "writes are evenly spaced, and within their limit" (products: ProductCount,
   expect times == [5s, 5333ms, 5666ms]
 }
 
+test "each product that's added raises the limit just to its own put, as SKUs get longer" {
+  fewer_digits = each(0, 9_999, 99_999, 999_999, 9_999_999, 99_999_999, 999_999_999)
+  var largest = 0
+  for number in max(fewer_digits - 100, 0) + 1..=fewer_digits + 100 {
+    product = Product { name: name_of(number), cents: 1, stock: 1 }
+    largest = max(largest, Write.put(sku_of(number), product).bytes())
+    traffic = Traffic { writes: 1, products: ProductCount(number), duration: 1s }
+    if number > fewer_digits - 50 { expect traffic.max_write_bytes() == largest }
+  }
+}
+
 // With short lines that all start at once, many writes are due at the same time.
 type FewWrites = u32 where it <= 6
 
