@@ -106,6 +106,8 @@
   take more than half the budget. It trims no more than it needs to for that entry.
 - Unconfirmed entries may take the other half. Further writes wait at the client, in order, and a
   scenario with a write larger than half the budget is refused.
+- A `traffic` line is refused for its size just when a `put` of one of its products would take more than
+  half the budget, whatever the seed or the number of writes. The message gives the largest such `put`.
 - The leader sends its latest snapshot if the follower's next entry is trimmed, or if the missing
   entries that the snapshot covers take more bytes than both the snapshot and one message.
 - A transfer keeps its snapshot even after a newer one is saved. It's abandoned only if the follower

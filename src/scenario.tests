@@ -77,8 +77,8 @@ test complaint {
   "budget 38\nremove tea" => "none"
 }
 
-expect complaint("budget 75\ntraffic 1 writes to 9 products over 1s")
-  == "2: a write of 38 bytes needs a budget of at least 76"
+expect complaint("budget 73\ntraffic 1 writes to 9 products over 1s")
+  == "2: a write of 37 bytes needs a budget of at least 74"
 
 test "a node joins with the next number, and can't be named before that" {
   expect complaint("join 4\njoin 5\ncrash 5") == "none"

@@ -11,17 +11,23 @@ pub data Traffic { writes: u32, products: ProductCount, duration: Duration }
 const colors: List<Text> = ["Black", "Blue", "Green", "Red", "White", "Yellow"]
 const goods: List<Text> = ["bench", "blanket", "kettle", "lamp", "mug", "rake", "rug", "teapot"]
 
+const names = List.filled_by(colors.size * goods.size, index => {
+  "{colors[index % colors.size]} {goods[index / colors.size]}"
+})
+
 fn sku_of(number: Int) -> Text { "sku-{number.zero_pad(4)}" }
+fn name_of(number: Int) -> Text { names[number % names.size] }
 
-fn name_of(number: Int) -> Text {
-  "{colors[number % colors.size]} {goods[number / colors.size % goods.size]}"
-}
-
-// No write of this traffic is larger.
+// The size of the largest `put` of one of this traffic's products. Its other writes are smaller.
 pub fn Traffic.max_write_bytes(self) -> Int {
-  names = List.filled_by(colors.size * goods.size, name_of)
-  name = names.max_by(each_name => each_name.size) else panic("there are names")
-  Write.put(sku_of(@products), Product { name, cents: 0, stock: 0 }).bytes()
+  // The names come round again and SKUs never get shorter, so only the last round matters.
+  var largest = 0
+  for number in max(@products - names.size, 0) + 1..=@products {
+    product = Product { name: name_of(number), cents: 0, stock: 0 }
+    largest = max(largest, Write.put(sku_of(number), product).bytes())
+  }
+
+  largest
 }
 
 type Stream { traffic: Traffic, start: Duration, rng: random.Rng, made: Int = 0 }
