@@ -1,7 +1,7 @@
 // These tests throw faults at whole clusters, and check the rules after every step.
 import random
 import ./events { TransferStep }
-import ./samples { put, replay }
+import ./samples { put, recovered, replay }
 import ./transfers
 
 // A cluster, and what has been seen of each of its nodes so far.
@@ -39,6 +39,7 @@ fn Watched.check(edit self) {
       > members.size
     if disk.confirmed > seen.confirmed or not @cluster.machine(node).is_up {
       expect replica.catalog.records() == replay(writes[..disk.confirmed])
+      expect replica.catalog.records() == recovered(disk)
     }
 
     // Saved chunks go only for a newer snapshot, or when the log has got as far.

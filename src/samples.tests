@@ -1,5 +1,6 @@
 // Sample writes for the tests, and a plain model of what they do.
 import ./catalog { Product, Record, Write, record_bytes }
+import ./disk { Disk }
 import ./snapshot { Outgoing }
 
 // With only a few SKUs, generated writes often name the same one.
@@ -24,9 +25,16 @@ pub fn outgoing(position: Size, records: [Record]) -> Outgoing {
   Outgoing { position, records, bytes: records.sum(record_bytes) }
 }
 
+// The records that a node would recover from nothing but its disk.
+pub fn recovered(disk: Disk) -> List<Record> {
+  saved = disk.snapshot.position
+  entries = List.filled_by(disk.confirmed - saved, index => copy disk.log.at(saved + index + 1))
+  replay(entries, disk.snapshot.catalog.records())
+}
+
 // The records that the writes leave, worked out without the catalog's own code.
-pub fn replay(writes: [Write]) -> List<Record> {
-  var records = List<Record>()
+pub fn replay(writes: [Write], start: [Record] = []) -> List<Record> {
+  var records = copy start
   for write in writes {
     match write {
       :put(sku, product) => {
