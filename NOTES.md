@@ -24,6 +24,8 @@
 9. The leader never keeps an entry that takes a follower's kept entries past their limit, and keeps
    none once every follower that isn't retired has answered that it's up to date.
 10. A learner never holds up or confirms a write.
+11. A restarted node has exactly the catalog that it would recover from its disk, even after a power
+    cut.
 
 ## Joining and retiring
 - The nodes of the `nodes` setting start as members. A majority is always one of the current members.

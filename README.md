@@ -101,7 +101,8 @@ restarts, joins, retirements and compactions. The numbers are those of the rules
 2. An entry is trimmed only when the node's saved snapshot covers it.
 3. Every node's working catalog equals record for record a replay of the client's writes up to that
    node's position, even if it was restored by a snapshot and kept entries. So does every saved
-   snapshot, at its own position.
+   snapshot, at its own position. A node's catalog is also always the one that it would recover from
+   its disk, even after a power cut, which is why the simulation needn't rebuild it at a restart.
 4. No log takes more than the budget. Snapshots and the entries kept for stragglers are outside it, so
    a disk can take much more.
 5. A crash leaves every disk as it was, with its chunks and the snapshots and entries that it keeps
@@ -190,6 +191,7 @@ record is taken as the code gives it, and the proofs say nothing of a run that p
 - A run that compacts a log of 500,000 entries, and then every node after each of 100,000 writes.
 - That a write takes about as long whatever the catalog's size, the budget or the number of `traffic`
   lines.
+- That a crash and a restart take about as long as a disconnection, whatever the node holds.
 
 ## What's checked at run time
 Indexes, arithmetic and log positions that the compiler can't show to be in range, and that only a

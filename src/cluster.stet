@@ -1,9 +1,9 @@
 // The nodes, the network between them, and a client beside the leader, all on a simulated clock.
 import ./catalog { Write, replayed }
-import ./disk { Disk }
 import ./events { Event, TimedEvent }
 import ./follower
 import ./leader { Leader, Policy, all_match, all_within, are_no_further, is_up_to_date }
+import ./log { applying_continues_replay }
 import ./messages { NodeId, Request, first_follower_id, leader_id }
 import ./network { Delay, LossPercent, Network, Percent }
 import ./replica { Replica }
@@ -155,12 +155,8 @@ pub fn Cluster.new(settings: Settings, seed: Int) -> Cluster {
 
   var cluster = Cluster {
     settings,
-    leader: Leader.recover(
-      Disk.new(settings.budget),
-      Roster(settings.node_count),
-      settings.policy(),
-    ),
-    followers: List.filled(settings.node_count - 1, Replica.recover(Disk.new(settings.budget))),
+    leader: Leader(settings.budget, Roster(settings.node_count), settings.policy()),
+    followers: List.filled(settings.node_count - 1, Replica(settings.budget)),
     machines: List.filled(settings.node_count, Machine {}),
     network: Network(seed, settings.delay),
   }
@@ -174,6 +170,11 @@ pub fn Cluster.replica(self, node: NodeId) -> read Replica {
   // A working catalog is that of a replica that applied the whole log to the same position.
   claim result.catalog.contents() == replayed(@writes, result.disk.confirmed)
   claim result.disk.confirmed <= @writes.size
+
+  // It's also just what the node would recover from its disk, wherever the power has failed.
+  claim result.catalog.contents() == result.disk.recovered() by {
+    recovers_its_catalog(result, @writes)
+  }
 
   // A majority of the members have saved every write in it.
   claim @leader.roster.majority_has(
@@ -221,7 +222,7 @@ pub fn Cluster.submit(edit self, write: Write) {
 // Starts the next node as a learner, with an empty disk.
 pub fn Cluster.join(edit self) {
   @leader.add_learner()
-  @followers.push(Replica.recover(Disk.new(@settings.budget)))
+  @followers.push(Replica(@settings.budget))
   prove (old @leader).roster.holders(@leader.replica.disk.confirmed, log_ends(old @followers))
     == (old @leader).roster.holders(@leader.replica.disk.confirmed, log_ends(@followers))
   @machines.push(Machine {})
@@ -256,11 +257,7 @@ pub fn Cluster.crash(edit self, node: NodeId) {
   claim @leader.roster == (old @leader).roster
 
   if @leader.roster.is_retired(node) { return }
-  if node == leader_id {
-    @leader = Leader.recover(@leader.replica.disk, @leader.roster, @settings.policy())
-  } else {
-    @followers[node - first_follower_id] = Replica.recover(@replica(node).disk)
-  }
+  if node == leader_id { @leader.recover() } else { @followers[node - first_follower_id].recover() }
 
   if @machine(node).is_up { @record([:fault(node, :crashed)]) }
   @machines[node - 1].is_up = false

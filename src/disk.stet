@@ -2,7 +2,7 @@
 //
 // Each change is one save, which happens whole or not at all. The power can fail between any two
 // saves, and so in the middle of whatever the node was doing.
-import ./catalog { Catalog, Write, record_bytes }
+import ./catalog { Catalog, Record, Write, record_bytes }
 import ./log { Log }
 import ./messages { NodeId }
 import ./snapshot { Chunk, Outgoing, Partial, Snapshot }
@@ -64,6 +64,11 @@ pub spec fn Disk.matches(self, history: [Write]) -> Bool {
     and @snapshot.matches(history)
     and (if @partial is some(partial) { partial.matches(history) } else { true })
     and every _, kept in @outgoing { kept.matches(history) }
+}
+
+// The records of the snapshot, after the confirmed entries that follow it.
+pub spec fn Disk.recovered(self) -> List<Record> {
+  @log.applied_to(@snapshot.catalog.contents(), @snapshot.position, @confirmed)
 }
 
 // True if trimming as far as `trimmed` would make a follower's kept entries take more bytes than

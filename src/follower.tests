@@ -1,4 +1,3 @@
-import ./disk { Disk }
 import ./messages { Payload }
 import ./samples { outgoing }
 
@@ -8,10 +7,10 @@ fn only_chunk_of(position: Size) -> Request {
 }
 
 test "a late chunk that sets off a delayed install doesn't get the credit for it" {
-  var replica = Replica.recover(Disk.new(100)), events = List<Event>()
+  var replica = Replica(100), events = List<Event>()
   replica.cut_power_after(2)  // The chunk is saved, but not installed.
   expect answer(edit replica, only_chunk_of(9), edit events) fails _
-  replica = Replica.recover(replica.disk)
+  replica.recover()
   expect answer(edit replica, only_chunk_of(7), edit events).last == 9
   expect events == [:transfer(2, 9, :installed)]
 }

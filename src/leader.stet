@@ -74,12 +74,22 @@ pub spec fn Leader.confirmed_safely_since(self, before: Leader) -> Bool {
     and (disk.confirmed == before.replica.disk.confirmed or @knows_majority_has(disk.confirmed))
 }
 
-pub fn Leader.recover(take disk: Disk, take roster: Roster, policy: Policy) -> Leader {
+pub fn Leader.new(budget: Size, take roster: Roster, policy: Policy) -> Leader {
   claim result.heard().size == (old roster).node_count() - 1
   claim every status in result.heard() { status is none }
 
   peers = List.filled(roster.node_count() - 1, Peer {})
-  Leader { replica: Replica.recover(disk), roster, policy, peers }
+  Leader { replica: Replica(budget), roster, policy, peers }
+}
+
+// A crash loses all that the leader knew of its followers. No rule reads what it knew of a retired
+// node, and there may be very many, so they're skipped.
+pub fn Leader.recover(edit self) {
+  claim every node in @roster.followers { @heard()[node - first_follower_id] is none }
+  claim every index, status in @heard() { status is none or status == (old self).heard()[index] }
+
+  @replica.recover()
+  for node in @roster.followers { @peers[node - first_follower_id] = Peer {} }
 }
 
 pub fn Leader.cut_power_after(edit self, saves: Size) { @replica.cut_power_after(saves) }

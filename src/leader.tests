@@ -6,10 +6,10 @@ const budget = 200
 
 fn new_leader(node_count: Size) -> Leader {
   policy = Policy { message_bytes: 40, timeout: 1s, patience: 1h }
-  Leader.recover(Disk.new(budget), Roster(node_count), policy)
+  Leader(budget, Roster(node_count), policy)
 }
 
-fn new_follower() -> Replica { Replica.recover(Disk.new(budget)) }
+fn new_follower() -> Replica { Replica(budget) }
 
 fn answer(edit replica: Replica, request: Request) -> Status {
   var events = List<Event>()
@@ -67,7 +67,7 @@ test "probes of a silent follower slow down, and a late answer is ignored" {
 
 test "a probe is never given less time than a round trip" {
   policy = Policy { message_bytes: 40, timeout: 1m, patience: 1h }
-  var leader = Leader.recover(Disk.new(budget), Roster(2), policy)
+  var leader = Leader(budget, Roster(2), policy)
   for now in [0m, 1m, 2m] {
     expect leader.request_to(2, now)?.payload == :probe and leader.next_deadline() == now + 1m
   }
@@ -139,11 +139,7 @@ test "a transfer resumes after either end crashes, though there's a newer snapsh
   trio.write(4, 10)
   expect trio.leader.replica.disk.snapshot.position == 12
   expect trio.leader.replica.disk.bytes() == 200 + 200 + 120
-  if each(true, false) {
-    trio.leader = Leader.recover(trio.leader.replica.disk, trio.leader.roster, trio.leader.policy)
-  } else {
-    trio.straggler = Replica.recover(trio.straggler.disk)
-  }
+  if each(true, false) { trio.leader.recover() } else { trio.straggler.recover() }
 
   for step in ["probe", "snapshot 6 from 2", "snapshot 6 from 4", "entries after 6"] {
     expect trio.serve() == step

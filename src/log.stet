@@ -2,7 +2,7 @@
 //
 // A trimmed entry no longer counts toward the log's size, but can be read until it's dropped.
 // That's how the leader keeps entries for a straggler.
-import ./catalog { Catalog, Write, replayed }
+import ./catalog { Catalog, Record, Write, after_write, replayed }
 
 // `offset` is how many bytes were appended before this entry, so that any stretch of the log can be
 // measured without a walk through it.
@@ -30,6 +30,20 @@ pub spec fn Log.size_of(self, after: Int, through: Int) -> Int {
 pub spec fn Log.matches(self, history: [Write]) -> Bool {
   @dropped + @entries.size <= history.size
     and every index, entry in @entries.items() { entry.write == history[@dropped + index] }
+}
+
+// What `records` become by the entries after `after`, up to and including `through`.
+pub spec fn Log.applied_to(self, records: [Record], after: Int, through: Int) -> List<Record> {
+  if not (@dropped <= after < through <= @dropped + @entries.size) { return records }
+  write = @entries.items()[through - @dropped - 1].write
+  after_write(@applied_to(records, after, through - 1), write)
+}
+
+pub proof fn applying_continues_replay(log: Log, history: [Write], after: Int, through: Int) {
+  require log.matches(history) and log.dropped <= after <= through <= log.last()
+  claim log.applied_to(replayed(history, after), after, through) == replayed(history, through)
+
+  if after < through { applying_continues_replay(log, history, after, through - 1) }
 }
 
 // True if this is `longer` with none or more of its first entries trimmed or dropped.

@@ -20,17 +20,21 @@ pub spec fn Replica.matches(self, history: [Write]) -> Bool {
 // The size of the largest write that a log with this budget accepts.
 pub fn max_write_bytes(budget: Size) -> Int { budget / 2 }
 
-// Starts a replica from nothing but its disk, with the power back on.
-pub fn Replica.recover(take disk: Disk) -> Replica {
-  claim result.disk.holds_the_same_as(old disk) and result.disk.has_steady_power()
+pub fn Replica.new(budget: Size) -> Replica {
+  claim every history: List<Write> { result.matches(history) }
+
+  Replica { disk: Disk.new(budget), catalog: Catalog.of([]) }
+}
+
+// Turns the power back on after a crash. A real node would now rebuild its catalog from its disk.
+// That gives the catalog that it has already, as `Cluster.replica` claims, so the work is skipped.
+pub fn Replica.recover(edit self) {
+  claim @disk.holds_the_same_as(old @disk) and @disk.has_steady_power()
   claim every history: List<Write> {
-    if (old disk).matches(history) { result.matches(history) }
+    if (old self).matches(history) { @matches(history) }
   }
 
-  disk.cut_power_after(none)
-  var catalog = disk.snapshot.catalog
-  disk.log.apply_to(edit catalog, disk.snapshot.position, disk.confirmed)
-  Replica { disk, catalog }
+  @disk.cut_power_after(none)
 }
 
 pub fn Replica.cut_power_after(edit self, saves: Size) { @disk.cut_power_after(saves) }

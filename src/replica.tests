@@ -1,4 +1,4 @@
-import ./samples { Edit, outgoing, put, replay }
+import ./samples { Edit, outgoing, put, recovered, replay }
 import ./snapshot { Outgoing }
 
 // Appends and confirms `count` writes of 20 bytes each.
@@ -9,8 +9,13 @@ fn fill(edit replica: Replica, count: Int) {
   }
 }
 
+fn restart(edit replica: Replica) {
+  replica.recover()
+  expect replica.catalog.records() == recovered(replica.disk)
+}
+
 test "a snapshot is saved at half the budget, and entries go only when room is needed" {
-  var replica = Replica.recover(Disk.new(100))
+  var replica = Replica(100)
   fill(edit replica, 3)
   expect replica.disk.snapshot.position == 0
   fill(edit replica, 2)
@@ -23,7 +28,7 @@ test "a snapshot is saved at half the budget, and entries go only when room is n
 }
 
 test "a write waits while unconfirmed ones fill half the budget" {
-  var replica = Replica.recover(Disk.new(80))
+  var replica = Replica(80)
   expect replica.append(put("a")) and replica.append(put("b"))
   expect not replica.append(put("c"))
   expect replica.catalog.records().is_empty()
@@ -42,7 +47,7 @@ type Budget = Int where 48 <= it <= 200
 
 test "a power cut at any save loses nothing" (edits: List<Edit>, budget: Budget, saves: u8) {
   writes = edits.map(change => change.write())
-  var replica = Replica.recover(Disk.new(budget))
+  var replica = Replica(budget)
   replica.cut_power_after(saves % 32)
   while replica.disk.confirmed < writes.size {
     {
@@ -53,7 +58,7 @@ test "a power cut at any save loses nothing" (edits: List<Edit>, budget: Budget,
       }
     } catch _ {
       reached = replica.disk.confirmed
-      replica = Replica.recover(replica.disk)
+      restart(edit replica)
       expect replica.disk.confirmed == reached
       replica.cut_power_after(1 + saves % 5)
     }
@@ -78,7 +83,7 @@ test "a chunk stops at its limit, but always has a record if one is left" {
 }
 
 test "the old catalog serves until the last chunk, wherever the power fails" {
-  var replica = Replica.recover(Disk.new(100))
+  var replica = Replica(100)
   fill(edit replica, 2)
   working = replica.catalog.records()
   replica.cut_power_after(each(0..4))
@@ -86,7 +91,7 @@ test "the old catalog serves until the last chunk, wherever the power fails" {
     _ = replica.receive_chunk(chunk(9, offset)) catch _ { break }
   }
 
-  replica = Replica.recover(replica.disk)
+  restart(edit replica)
   expect replica.catalog.records() == working and replica.disk.confirmed == 2
 
   saved = replica.disk.partial?.records.size else 0
@@ -97,7 +102,7 @@ test "the old catalog serves until the last chunk, wherever the power fails" {
 }
 
 test "chunks of two snapshots are never mixed" {
-  var replica = Replica.recover(Disk.new(100))
+  var replica = Replica(100)
   for (position, offset) in [(7, 2), (7, 0), (9, 2), (9, 0), (7, 2), (7, 0), (9, 0)] {
     expect not replica.receive_chunk(chunk(position, offset))
   }
@@ -108,21 +113,21 @@ test "chunks of two snapshots are never mixed" {
 }
 
 test "a partial snapshot is dropped once the log overtakes it" {
-  var replica = Replica.recover(Disk.new(100))
+  var replica = Replica(100)
   expect not replica.receive_chunk(chunk(2, 0))
   fill(edit replica, 2)
   expect replica.disk.partial is none and not replica.receive_chunk(chunk(2, 2))
 }
 
 test "an empty snapshot empties the catalog" {
-  var replica = Replica.recover(Disk.new(100))
+  var replica = Replica(100)
   fill(edit replica, 2)
   expect replica.receive_chunk(outgoing(9, []).chunk_at(0, 40))
   expect replica.catalog.records().is_empty()
 }
 
 test "compacting saves a snapshot only at a new position, and empties the log" {
-  var replica = Replica.recover(Disk.new(100))
+  var replica = Replica(100)
   replica.compact()
   expect replica.disk.usage.snapshots_taken == 0
   fill(edit replica, 2)
@@ -135,7 +140,7 @@ test "compacting saves a snapshot only at a new position, and empties the log" {
 }
 
 test "compacting leaves the entries that aren't confirmed, which can still be applied" {
-  var replica = Replica.recover(Disk.new(100))
+  var replica = Replica(100)
   expect replica.append(put("a")) and replica.append(put("b"))
   confirmed = each(0, 1)
   replica.confirm(confirmed)
@@ -143,13 +148,13 @@ test "compacting leaves the entries that aren't confirmed, which can still be ap
   expect replica.disk.snapshot.position == confirmed and replica.disk.log.trimmed == confirmed
   expect replica.catalog.records().size == confirmed
 
-  replica = Replica.recover(replica.disk)
+  restart(edit replica)
   replica.confirm(2)
   expect replica.catalog.records() == replay([put("a"), put("b")])
 }
 
 test "a power cut in compacting keeps the snapshot and the trims that were saved" {
-  var replica = Replica.recover(Disk.new(100))
+  var replica = Replica(100)
   fill(edit replica, 3)
   working = replica.catalog.records()
   (saves, position, trimmed) = each((0, 0, 0), (1, 3, 0), (2, 3, 1), (3, 3, 2), (4, 3, 3))
@@ -158,13 +163,13 @@ test "a power cut in compacting keeps the snapshot and the trims that were saved
   replica.compact() catch _ { has_lost_power = true }
   expect has_lost_power == (saves < 4)
 
-  replica = Replica.recover(replica.disk)
+  restart(edit replica)
   expect replica.disk.snapshot.position == position and replica.disk.log.trimmed == trimmed
   expect replica.catalog.records() == working
 }
 
 test "a snapshot that's partly received outlasts compacting" {
-  var replica = Replica.recover(Disk.new(100))
+  var replica = Replica(100)
   fill(edit replica, 2)
   expect not replica.receive_chunk(chunk(9, 0))
   replica.compact()

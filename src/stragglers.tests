@@ -2,7 +2,6 @@
 // with a plain model of the rules in NOTES.md.
 import random
 import ./catalog { Write }
-import ./disk { Disk }
 import ./events { Event }
 import ./follower
 import ./leader { Leader, Policy }
@@ -45,8 +44,8 @@ fn Bench.new(budget: Size, message_bytes: Size) -> Bench {
   nodes: List<NodeId> = [2, 3, 4, 5]
   var bench = Bench {
     policy,
-    leader: Leader.recover(Disk.new(budget), Roster(5), policy),
-    followers: Map.of(nodes, node => (node, Replica.recover(Disk.new(budget)))),
+    leader: Leader(budget, Roster(5), policy),
+    followers: Map.of(nodes, node => (node, Replica(budget))),
     models: Map.of(nodes[2..], node => (node, Model {})),
   }
 
@@ -124,7 +123,7 @@ fn Bench.pause(edit self) {
 }
 
 fn Bench.restart_leader(edit self) {
-  @leader = Leader.recover(@leader.replica.disk, @leader.roster, @policy)
+  @leader.recover()
   for _, edit model in @models { model.silent_since = @now }
   @act()
 }

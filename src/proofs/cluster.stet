@@ -11,6 +11,14 @@ proof fn still_matches(cluster: Cluster, write: Write) {
   }
 }
 
+proof fn recovers_its_catalog(replica: Replica, history: [Write]) {
+  require replica.matches(history)
+  claim replica.catalog.contents() == replica.disk.recovered()
+
+  spec disk = replica.disk
+  applying_continues_replay(disk.log, history, disk.snapshot.position, disk.confirmed)
+}
+
 // A majority stays one as logs grow.
 proof fn majority_lasts(roster: Roster, ends: [Int], further: [Int]) {
   require are_no_further(ends, further)
