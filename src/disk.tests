@@ -1,7 +1,8 @@
-// These tests follow the space that a disk takes. Each entry or record in them takes 20 bytes.
+// These tests follow the space that a disk takes, and the snapshots that it sends.
 import ./catalog { Record }
 import ./samples { outgoing, put, replay }
 
+// Each of these takes 20 bytes, as a record or an entry.
 fn records(count: Int) -> List<Record> { replay(List.filled_by(count, index => put("{index}"))) }
 
 // Appends a new product, and saves a snapshot that has it.
@@ -36,4 +37,69 @@ test "chunks take space as they arrive, and the peaks outlast the install" {
   expect disk.install_if_whole() and disk.bytes() == 80
   expect disk.append(:remove("0")) and disk.log.bytes == 17
   expect disk.usage.peak_log_bytes == 20 and disk.usage.peak_bytes == 120
+}
+
+// A step of a leader that sends snapshots to nodes 2 and 3.
+type Step =
+  | change(sku: u8, kind: Change)
+  | save
+  | start(is_third: Bool)
+  | send(is_third: Bool, max_bytes: u8)
+  | send_again(is_third: Bool, back: u8)
+
+type Change = put | adjust | remove
+
+// The SKUs that steps change are among a catalog's first few, its last few, and those past either
+// end.
+fn Change.write(self, number: u8, size: Int, stock: u32) -> Write {
+  sku = (if number % 2 == 0 { number % 24 / 2 } else { size * 2 + 2 - number % 24 / 2 }).zero_pad(4)
+  match self {
+    :put => put(sku, stock)
+    :adjust => :adjust(sku, 1)
+    :remove => :remove(sku)
+  }
+}
+
+// The records that a transfer has to send, and how many of them it has sent.
+type Expected { records: List<Record>, sent: Size = 0 }
+
+fn Disk.check_chunk(edit self, node: NodeId, edit expected: Expected, max_bytes: Int) {
+  chunk = @outgoing[node].chunk_at(expected.sent, max_bytes)
+  expect chunk.total == expected.records.size and chunk.offset == expected.sent
+  expect chunk.records.is_empty() == (expected.sent == expected.records.size)
+  expect chunk.records == expected.records[expected.sent..].first_items(chunk.records.size)
+  expected.sent += chunk.records.size
+}
+
+test "a transfer sends its own snapshot, however many newer ones are saved meanwhile" (
+  size: u8,
+  steps: List<Step>,
+) {
+  var disk = Disk.new(1_000_000), transfers = Map<NodeId, Expected>()
+  for number in 1..=size { expect disk.append(put((Int(number) * 2).zero_pad(4))) }
+  for index, step in [Step.save, Step.start(false)] + steps {
+    match step {
+      :change(number, kind) => expect disk.append(kind.write(number, size, u32(index)))
+      :save => {
+        disk.confirm(disk.log.last())
+        disk.compact()
+      }
+      :start(is_third) => {
+        disk.keep_for(2 + Int(is_third), 40)
+        transfers[2 + Int(is_third)] = Expected { records: disk.snapshot.catalog.records() }
+      }
+      :send(is_third, max_bytes) => if edit transfers.get(2 + Int(is_third)) is some(expected) {
+        disk.check_chunk(2 + Int(is_third), edit expected, max_bytes)
+      }
+      :send_again(is_third, back) => if edit transfers.get(2 + Int(is_third)) is some(expected) {
+        expected.sent = max(expected.sent - back, 0)
+      }
+    }
+  }
+
+  disk.confirm(disk.log.last())
+  disk.compact()
+  for node, edit expected in transfers {
+    while expected.sent < expected.records.size { disk.check_chunk(node, edit expected, 100) }
+  }
 }
