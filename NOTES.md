@@ -26,6 +26,7 @@
 10. A learner never holds up or confirms a write.
 11. A restarted node has exactly the catalog that it would recover from its disk, even after a power
     cut.
+12. A transfer sends its own snapshot record for record, however many newer ones are saved meanwhile.
 
 ## Joining and retiring
 - The nodes of the `nodes` setting start as members. A majority is always one of the current members.

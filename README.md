@@ -151,6 +151,8 @@ The rest are proved of one decision at a time. Four things that they rely on are
 **Transfers and kept entries**
 - The leader chooses between entries and a snapshot as NOTES.md says, by the true sums of their sizes.
   It counts the entries that are kept for that follower, and for no other.
+- Every chunk has just the records that its transfer's snapshot had there, however many newer snapshots
+  have been saved since (rule 12).
 - A follower reports the chunks that it has saved. The leader's next chunk starts there, from the same
   snapshot, and the follower's disk never ignores the chunk that it needs next.
 - A batch or a chunk keeps to the size of a message unless it has just one item, and is never empty
@@ -191,7 +193,8 @@ record is taken as the code gives it, and the proofs say nothing of a run that p
 - A run that compacts a log of 500,000 entries, and then every node after each of 100,000 writes.
 - That a write takes about as long whatever the catalog's size, the budget or the number of `traffic`
   lines.
-- That a crash and a restart take about as long as a disconnection, whatever the node holds.
+- That a crash and a restart take about as long as a disconnection, whatever the node holds, and that
+  thousands of transfers that end early take about as long whatever the catalog's size.
 
 ## What's checked at run time
 Indexes, arithmetic and log positions that the compiler can't show to be in range, and that only a
@@ -199,6 +202,7 @@ follower is asked to retire, and only once.
 
 ## The code
 The nodes' rules are in src/leader.stet, follower.stet and replica.stet, which build on disk.stet,
-log.stet, snapshot.stet and catalog.stet. roster.stet is the leader's record of the members.
+log.stet, snapshot.stet and catalog.stet. outgoing.stet reads a transfer's chunks from a snapshot that
+newer ones have replaced. roster.stet is the leader's record of the members.
 cluster.stet joins the nodes by network.stet, and simulation.stet drives them. The claims about a whole
 cluster are at the top of cluster.stet, and the lemmas are in src/proofs/.

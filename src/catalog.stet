@@ -20,6 +20,12 @@ fn product_bytes(sku: Str, product: Product) -> Int { fixed_bytes + sku.size + p
 
 pub fn record_bytes(record: Record) -> Int { product_bytes(record.key, record.value) }
 
+pub fn Write.sku(self) -> read Text {
+  match self {
+    :put(sku, _) | :adjust(sku, _) | :remove(sku) => sku
+  }
+}
+
 // The bytes that the write takes as a log entry.
 pub fn Write.bytes(self) -> Int {
   match self {
@@ -28,7 +34,7 @@ pub fn Write.bytes(self) -> Int {
   }
 }
 
-pub type Catalog { products: sorted.SortedMap<Text, Product>, pub readonly bytes: Int }
+pub type Catalog { pub readonly products: sorted.SortedMap<Text, Product>, pub readonly bytes: Int }
   claim @products.is_valid()
   claim @bytes == @products.entries().sum(record_bytes)
 

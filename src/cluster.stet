@@ -294,7 +294,7 @@ pub fn Cluster.compact(edit self, node: NodeId) {
   claim @replica(node).catalog.contents() == before.catalog.contents()
   claim @replica(node).disk.log.last() == before.disk.log.last()
   claim identical(@replica(node).disk.partial, before.disk.partial)
-  claim identical(@replica(node).disk.outgoing, before.disk.outgoing)
+  claim @replica(node).disk.sends_the_same_as(before.disk)
 
   // It takes no time and sends no message.
   claim @now == old @now and identical(@network, old @network)

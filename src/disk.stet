@@ -5,7 +5,8 @@
 import ./catalog { Catalog, Record, Write, record_bytes }
 import ./log { Log }
 import ./messages { NodeId }
-import ./snapshot { Chunk, Outgoing, Partial, Snapshot }
+import ./outgoing { Outgoing }
+import ./snapshot { Chunk, Partial, Snapshot }
 
 pub type PowerCut {}
 
@@ -33,6 +34,7 @@ pub type Disk {
   claim @log.bytes <= @budget
   claim if @partial is some(partial) { partial.position > @log.last() }
   claim every _, kept in @outgoing { kept.position <= @snapshot.position }
+  claim every _, kept in @outgoing { kept.can_be_read_from(@snapshot.catalog.contents()) }
 
   // The trimmed entries that are stored are just those that are kept for some follower.
   claim every _, keeping in @keeping { @log.dropped <= keeping.after <= @snapshot.position }
@@ -57,6 +59,14 @@ spec fn Disk.keeps_chunks_of(self, before: Disk) -> Bool {
 // True if the two differ in nothing but the power.
 pub spec fn Disk.holds_the_same_as(self, other: Disk) -> Bool {
   identical(self, Disk { ..other, power: @power })
+}
+
+// True if the two are sending the same snapshots to the same followers.
+pub spec fn Disk.sends_the_same_as(self, other: Disk) -> Bool {
+  (every node, _ in @outgoing { other.outgoing.has(node) })
+    and every node, earlier in other.outgoing {
+      @outgoing.get(node) is some(kept) and kept.is_same_snapshot_as(earlier)
+    }
 }
 
 pub spec fn Disk.matches(self, history: [Write]) -> Bool {
@@ -162,6 +172,7 @@ pub fn Disk.append(edit self, write: Write) -> Bool {
   }
 
   claim @log.last() == before.last() + Int(succeeds and result)
+  claim @reach() <= (old self).reach()
   claim @log.trimmed == before.trimmed
     or before.size_of(@log.trimmed - 1, before.last()) + write.bytes() > @budget
   claim if (old self).has_steady_power() { succeeds and @has_steady_power() }
@@ -243,9 +254,19 @@ pub fn Disk.save_snapshot(edit self) {
     if (old self).matches(history) { @matches(history) }
   }
 
+  claim @sends_the_same_as(old self)
+  claim if (old self).has_steady_power() { succeeds and @has_steady_power() }
+  claim @snapshot.position == if succeeds { @confirmed } else { (old @snapshot).position }
+  claim @usage.snapshots_taken == (old @usage).snapshots_taken + Int(succeeds)
+
   @power.spend_save()
   bytes_before = @bytes()
-  @log.apply_to(edit @snapshot.catalog, @snapshot.position, @confirmed)
+  for done in @snapshot.position..@confirmed {
+    write = @log.at(done + 1)
+    for _, edit kept in @outgoing { kept.prepare_for(write, @snapshot.catalog) }
+    @snapshot.catalog.apply(write)
+  }
+
   @snapshot.position = @confirmed
 
   // The space is that of a real disk, where the old snapshot stays until the new one is whole.
@@ -261,6 +282,7 @@ pub fn Disk.compact(edit self) {
   }
 
   claim @confirmed == old @confirmed and @log.last() == (old @log).last()
+  claim @sends_the_same_as(old self)
   claim if succeeds { @is_compaction_of(old self) }
   claim if (old self).has_steady_power() { succeeds }
 
@@ -285,6 +307,11 @@ pub fn Disk.keep_for(edit self, node: NodeId, message_bytes: Size) {
   @outgoing[node] = Outgoing.of(@snapshot)
   @keeping[node] = Keeping { after: @snapshot.position, message_bytes }
   drop_unkept(edit @log, @keeping)
+}
+
+// Reads a chunk of the snapshot that's being sent to the follower. That's no save.
+pub fn Disk.chunk_for(edit self, node: NodeId, offset: Size, max_bytes: Int) -> Chunk {
+  @outgoing[node].chunk_at(offset, max_bytes, @snapshot.catalog)
 }
 
 // Frees what was kept for a follower and isn't needed, now that its log ends at `last`.
@@ -370,7 +397,8 @@ pub fn Disk.install_if_whole(edit self) -> Bool {
   @power.spend_save()
   whole = @partial.take() else panic("there's a whole snapshot")
   @log = Log.empty_after(whole.position)
-  @keeping.clear()  // Any kept entries went with the log.
+  @keeping.clear()   // Any kept entries went with the log.
+  @outgoing.clear()  // Any transfers were reading the old snapshot.
   @confirmed = whole.position
   @snapshot = Snapshot { position: whole.position, catalog: Catalog.of(whole.records) }
   @usage.snapshots_installed += 1

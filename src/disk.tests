@@ -1,6 +1,6 @@
 // These tests follow the space that a disk takes, and the snapshots that it sends.
 import ./catalog { Record }
-import ./samples { outgoing, put, replay }
+import ./samples { chunk_of, put, replay }
 
 // Each of these takes 20 bytes, as a record or an entry.
 fn records(count: Int) -> List<Record> { replay(List.filled_by(count, index => put("{index}"))) }
@@ -29,10 +29,9 @@ test "a snapshot is counted once, for as long as any transfer keeps it" {
 test "chunks take space as they arrive, and the peaks outlast the install" {
   var disk = Disk.new(100)
   disk.grow()
-  incoming = outgoing(9, records(4))
-  disk.save_chunk(incoming.chunk_at(0, 40))
+  disk.save_chunk(chunk_of(9, records(4), 0, 40))
   expect disk.bytes() == 20 + 20 + 40
-  disk.save_chunk(incoming.chunk_at(2, 40))
+  disk.save_chunk(chunk_of(9, records(4), 2, 40))
   expect disk.bytes() == 20 + 20 + 80
   expect disk.install_if_whole() and disk.bytes() == 80
   expect disk.append(:remove("0")) and disk.log.bytes == 17
@@ -64,7 +63,7 @@ fn Change.write(self, number: u8, size: Int, stock: u32) -> Write {
 type Expected { records: List<Record>, sent: Size = 0 }
 
 fn Disk.check_chunk(edit self, node: NodeId, edit expected: Expected, max_bytes: Int) {
-  chunk = @outgoing[node].chunk_at(expected.sent, max_bytes)
+  chunk = @chunk_for(node, expected.sent, max_bytes)
   expect chunk.total == expected.records.size and chunk.offset == expected.sent
   expect chunk.records.is_empty() == (expected.sent == expected.records.size)
   expect chunk.records == expected.records[expected.sent..].first_items(chunk.records.size)

@@ -1,8 +1,8 @@
 import ./messages { Payload }
-import ./samples { outgoing }
+import ./samples { chunk_of }
 
 fn only_chunk_of(position: Size) -> Request {
-  payload = Payload.chunk(outgoing(position, []).chunk_at(0, 40))
+  payload = Payload.chunk(chunk_of(position, [], 0, 40))
   Request { to: 2, sent_at: 0s, confirmed: position, payload }
 }
 

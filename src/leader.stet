@@ -339,7 +339,7 @@ pub fn Leader.act(
       }
     } else if peer.status is some(status) {
       plan_transfer(edit @replica, status, peer.was_probed, @policy, edit events)
-      payload = next_payload(@replica.disk, status, @policy, edit events) else continue
+      payload = next_payload(edit @replica, status, @policy, edit events) else continue
     }
 
     peer.pending = next
@@ -495,7 +495,7 @@ fn plan_transfer(
   reason = reason_for_snapshot(replica.disk, status, policy) else return
   replica.keep_for(node, policy.message_bytes)
   snapshot = replica.disk.outgoing[node]
-  start = Start { reason, records: snapshot.records.size, bytes: snapshot.bytes }
+  start = Start { reason, records: snapshot.total, bytes: snapshot.bytes }
   events.push(:transfer(node, snapshot.position, :started(start)))
 }
 
@@ -516,7 +516,17 @@ fn give_up_on(edit replica: Replica, node: NodeId, edit events: List<Event>) {
 }
 
 // Returns none if the follower is up to date.
-fn next_payload(disk: Disk, status: Status, policy: Policy, edit events: List<Event>) -> Payload? {
+fn next_payload(
+  edit replica: Replica,
+  status: Status,
+  policy: Policy,
+  edit events: List<Event>,
+) -> Payload? {
+  spec disk = (old replica).disk
+  claim every history: List<Write> {
+    if (old replica).matches(history) { replica.matches(history) }
+  }
+
   claim every history: List<Write> {
     if disk.matches(history) and result is some(payload) { payload.matches(history) }
   }
@@ -540,14 +550,15 @@ fn next_payload(disk: Disk, status: Status, policy: Policy, edit events: List<Ev
       and (writes.size > 0 or after == disk.log.last())
   }
 
-  if disk.outgoing.get(status.node) is some(snapshot) {
-    chunk = snapshot.chunk_at(status.records_of(snapshot.position), policy.message_bytes)
+  if replica.disk.outgoing.get(status.node)?.position is some(position) {
+    chunk = replica.chunk_for(status.node, status.records_of(position), policy.message_bytes)
     events.push(
       :transfer(status.node, chunk.position, :chunk_sent(chunk.records.sum(record_bytes)))
     )
     return :chunk(chunk)
   }
 
-  if status.last == disk.log.last() and status.confirmed == disk.confirmed { return none }
-  :entries(status.last, disk.log.batch_after(status.last, policy.message_bytes))
+  log = replica.disk.log
+  if status.last == log.last() and status.confirmed == replica.disk.confirmed { return none }
+  :entries(status.last, log.batch_after(status.last, policy.message_bytes))
 }

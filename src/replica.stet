@@ -45,6 +45,10 @@ pub fn Replica.keep_for(edit self, node: NodeId, message_bytes: Size) {
   @disk.keep_for(node, message_bytes)
 }
 
+pub fn Replica.chunk_for(edit self, node: NodeId, offset: Size, max_bytes: Int) -> Chunk {
+  @disk.chunk_for(node, offset, max_bytes)
+}
+
 pub fn Replica.release_through(edit self, node: NodeId, last: Int) {
   @disk.release_through(node, last)
 }

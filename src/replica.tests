@@ -1,5 +1,5 @@
-import ./samples { Edit, outgoing, put, recovered, replay }
-import ./snapshot { Outgoing }
+import ./catalog { Record }
+import ./samples { Edit, chunk_of, put, recovered, replay }
 
 // Appends and confirms `count` writes of 20 bytes each.
 fn fill(edit replica: Replica, count: Int) {
@@ -69,17 +69,19 @@ test "a power cut at any save loses nothing" (edits: List<Edit>, budget: Budget,
 }
 
 // A snapshot of four records, which goes in two chunks of 40 bytes.
-fn snapshot_at(position: Size) -> Outgoing {
-  outgoing(position, replay(["p", "q", "r", "s"].map(sku => put(sku, u32(position)))))
+fn records_at(position: Size) -> List<Record> {
+  replay(["p", "q", "r", "s"].map(sku => put(sku, u32(position))))
 }
 
-fn chunk(position: Size, offset: Size) -> Chunk { snapshot_at(position).chunk_at(offset, 40) }
+fn chunk(position: Size, offset: Size, max_bytes: Int = 40) -> Chunk {
+  chunk_of(position, records_at(position), offset, max_bytes)
+}
 
 test "a chunk stops at its limit, but always has a record if one is left" {
-  expect snapshot_at(9).chunk_at(0, 59).records.size == 2
-  expect snapshot_at(9).chunk_at(0, 60).records.size == 3
-  expect snapshot_at(9).chunk_at(3, 1).records.size == 1
-  expect snapshot_at(9).chunk_at(4, 60).records.is_empty()
+  expect chunk(9, 0, 59).records.size == 2
+  expect chunk(9, 0, 60).records.size == 3
+  expect chunk(9, 3, 1).records.size == 1
+  expect chunk(9, 4, 60).records.is_empty()
 }
 
 test "the old catalog serves until the last chunk, wherever the power fails" {
@@ -97,7 +99,7 @@ test "the old catalog serves until the last chunk, wherever the power fails" {
   saved = replica.disk.partial?.records.size else 0
   if saved == 0 { expect not replica.receive_chunk(chunk(9, 0)) }
   expect replica.receive_chunk(chunk(9, max(saved, 2)))
-  expect replica.catalog.records() == snapshot_at(9).records
+  expect replica.catalog.records() == records_at(9)
   expect replica.disk.confirmed == 9 and replica.disk.bytes() == 80
 }
 
@@ -108,7 +110,7 @@ test "chunks of two snapshots are never mixed" {
   }
 
   expect replica.receive_chunk(chunk(9, 2))
-  expect replica.catalog.records() == snapshot_at(9).records
+  expect replica.catalog.records() == records_at(9)
   expect not replica.receive_chunk(chunk(9, 0)) and replica.disk.partial is none
 }
 
@@ -122,7 +124,7 @@ test "a partial snapshot is dropped once the log overtakes it" {
 test "an empty snapshot empties the catalog" {
   var replica = Replica(100)
   fill(edit replica, 2)
-  expect replica.receive_chunk(outgoing(9, []).chunk_at(0, 40))
+  expect replica.receive_chunk(chunk_of(9, [], 0, 40))
   expect replica.catalog.records().is_empty()
 }
 
@@ -175,5 +177,5 @@ test "a snapshot that's partly received outlasts compacting" {
   replica.compact()
   expect replica.disk.bytes() == 20 + 40
   expect replica.receive_chunk(chunk(9, 2))
-  expect replica.catalog.records() == snapshot_at(9).records
+  expect replica.catalog.records() == records_at(9)
 }

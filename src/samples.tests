@@ -1,7 +1,8 @@
 // Sample writes for the tests, and a plain model of what they do.
-import ./catalog { Product, Record, Write, record_bytes }
+import ./catalog { Catalog, Product, Record, Write }
 import ./disk { Disk }
-import ./snapshot { Outgoing }
+import ./outgoing { Outgoing }
+import ./snapshot { Chunk, Snapshot }
 
 // With only a few SKUs, generated writes often name the same one.
 pub type Sku = apple | bolt | cup | drum
@@ -21,8 +22,11 @@ pub fn put(sku: Str, stock: u32 = 1) -> Write {
   :put(sku, Product { name: "Toy", cents: 100, stock })
 }
 
-pub fn outgoing(position: Size, records: [Record]) -> Outgoing {
-  Outgoing { position, records, bytes: records.sum(record_bytes) }
+// A chunk of a snapshot that has these records.
+pub fn chunk_of(position: Size, records: [Record], offset: Size, max_bytes: Int) -> Chunk {
+  catalog = Catalog.of(records)
+  var outgoing = Outgoing.of(Snapshot { position, catalog })
+  outgoing.chunk_at(offset, max_bytes, catalog)
 }
 
 // The records that a node would recover from nothing but its disk.

@@ -49,3 +49,33 @@ pub proof fn replayed_is_sorted(history: [Write], position: Int) {
     write_keeps_order(replayed(history, position - 1), history[position - 1])
   }
 }
+
+pub proof fn write_leaves_other_skus(
+  records: [Record],
+  write: Write,
+  other: sorted.WrappedKey<Text>,
+) {
+  require sorted.is_ascending(records)
+  claim if other.key != write.sku() {
+    sorted.lookup(after_write(records, write), other.key) == sorted.lookup(records, other.key)
+  }
+
+  if other.key == write.sku() { return }
+  match write {
+    :put(sku, product) =>
+      sorted.edits_leave_other_keys(records, Record { key: sku, value: product }, other)
+    :remove(sku) => {
+      any_product = Product { name: "", cents: 0, stock: 0 }
+      sorted.edits_leave_other_keys(records, Record { key: sku, value: any_product }, other)
+    }
+    :adjust(sku, change) => if sorted.lookup(records, sku) is some(product) {
+      if u32.of(Int(product.stock) + change) is some(stock) {
+        sorted.edits_leave_other_keys(
+          records,
+          Record { key: sku, value: Product { ..product, stock } },
+          other,
+        )
+      }
+    }
+  }
+}
