@@ -113,6 +113,7 @@ fn Outgoing.copy_first(edit self, count: Int, latest: Catalog) {
   }
 
   while @copied.size < count {
+    // What's copied is right, and the two iterators have just what's needed for the rest.
     invariant @copied.size <= count and @copied.is_prefix_of(@records)
     invariant current.is_valid() and originals.is_valid()
     invariant not current.is_reversed() and not originals.is_reversed()

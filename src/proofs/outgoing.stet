@@ -48,15 +48,7 @@ proof fn looks_only_above<V: Any>(entries: [sorted.Entry<Text, V>], last: Text, 
     sorted.lookup(above, sku) is none
   }
 
-  looks_at_first(entries, sku)
-  if entries.size > 0 and entries[0].key < last {
-    prove identical(above, sorted.entries_above(entries[1..], last))
-    looks_only_above(entries[1..], last, sku)
-  } else if entries.size > 0 and entries[0].key == last {
-    prove identical(above, entries[1..])
-  } else {
-    prove identical(above, entries)
-  }
+  if entries.size > 0 and entries[0].key < last { looks_only_above(entries[1..], last, sku) }
 }
 
 // The merge can go on from the last record that was copied.
@@ -76,9 +68,7 @@ proof fn merge_resumes(records: [Record], latest: [Record], originals: [Original
     sorted.lookup(records[at + 1..], sku.key) == restored(rest_of_latest, rest_of_originals, sku)
   } by {
     looks_only_above(records, last, sku.key)
-    looks_only_above(latest, last, sku.key)
     looks_only_above(originals, last, sku.key)
-    prove sorted.lookup(records, sku.key) == restored(latest, originals, sku)
   }
 }
 
@@ -109,19 +99,17 @@ proof fn merge_steps(records: [Record], latest: [Record], originals: [OriginalEn
     records.size > 0 and records[0] == latest[0]
   }
 
+  // Every record comes from one of the two lists, so none is before the least SKU.
   if records.size > 0 {
     looks_at_first(records, records[0].key)
     looks_at_first(latest, records[0].key)
     looks_at_first(originals, records[0].key)
-    prove sorted.lookup(records, records[0].key)
-      == restored(latest, originals, Sku { key: records[0].key })
   }
 
   prove starts_from(records, least.key)
-  looks_at_first(records, least.key)
+
   looks_at_first(latest, least.key)
   looks_at_first(originals, least.key)
-  prove sorted.lookup(records, least.key) == restored(latest, originals, least)
   prove every sku: Sku {
     sorted.lookup(past(records, least.key), sku.key)
       == restored(past(latest, least.key), past(originals, least.key), sku)
@@ -129,7 +117,6 @@ proof fn merge_steps(records: [Record], latest: [Record], originals: [OriginalEn
     looks_at_first(records, sku.key)
     looks_at_first(latest, sku.key)
     looks_at_first(originals, sku.key)
-    prove sorted.lookup(records, sku.key) == restored(latest, originals, sku)
   }
 }
 
