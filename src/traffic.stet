@@ -16,15 +16,18 @@ const names = List.filled_by(colors.size * goods.size, index => {
 })
 
 fn sku_of(number: Int) -> Text { "sku-{number.zero_pad(4)}" }
-fn name_of(number: Int) -> Text { names[number % names.size] }
+fn name_of(number: Int) -> Str { names[number % names.size] }
 
 // The size of the largest `put` of one of this traffic's products. Its other writes are smaller.
 pub fn Traffic.max_write_bytes(self) -> Int {
-  // The names come round again and SKUs never get shorter, so only the last round matters.
-  var largest = 0
-  for number in max(@products - names.size, 0) + 1..=@products {
-    product = Product { name: name_of(number), cents: 0, stock: 0 }
-    largest = max(largest, Write.put(sku_of(number), product).bytes())
+  // The names come round again, and an earlier SKU is never longer. So only the last round matters,
+  // and going back through it, only a name that's longer than any so far.
+  var largest = 0, longest_name = 0
+  for number in reverse max(@products - names.size, 0) + 1..=@products {
+    name = name_of(number)
+    if name.size <= longest_name { continue }
+    longest_name = name.size
+    largest = max(largest, Write.put(sku_of(number), Product { name, cents: 0, stock: 0 }).bytes())
   }
 
   largest
