@@ -1125,3 +1125,140 @@ test "a longer SKU counts only with the names that it comes with" with scenarios
     expect run_command("", input: input) == CommandResult { exit_code: 2, stderr }
   })
 }
+
+test "a transfer that follows an abandoned one sends its own snapshot, though a newer one is saved"
+    with scenarios {
+  input = """
+    budget 200
+    chunk 20
+    delay 10ms 10ms
+    patience 0s
+    crash 3
+    put a 100 1 Toy
+    put b 200 2 Mug
+    put c 300 3 Rug
+    put d 400 4 Tea
+    wait 1s
+    compact 1
+    restart 3
+    wait until 3 has 50%
+    disconnect 3
+    remove a
+    adjust d 5
+    wait 1s
+    compact 1
+    wait 5s
+    reconnect 3
+    wait until 3 has 30%
+    remove c
+    adjust d 1
+    wait 25ms
+    compact 1
+    """
+
+  stdout = """
+    Ended at 0d 00:00:12.214
+    Writes: 8 made, 8 confirmed
+    Messages: 56 sent, 0 lost, 0 repeated
+
+    Transfer 1: snapshot at 4 (4 records, 80 bytes) to node 3
+      0d 00:00:01.343  started, as entry 1 was trimmed
+      0d 00:00:01.373  node 3 disconnected
+      0d 00:00:02.686  abandoned, as the node was silent and there's a newer snapshot
+      sent 40 bytes in 2 chunks, resumed 0 times
+
+    Transfer 2: snapshot at 6 (3 records, 60 bytes) to node 3
+      0d 00:00:12.114  started, as entry 1 was trimmed
+      0d 00:00:12.164  installed
+      sent 60 bytes in 3 chunks, resumed 0 times
+
+    Space in bytes, with a budget of 200 for each log
+      node  entries  log  peak log  snapshot  at  taken  installed  disk  peak disk
+         1        1   17        80        40   7      3          0    57        174
+         2        8  148       148        60   6      1          0   208        208
+         3        2   34        34        60   6      0          1    94         94
+
+    Catalog of nodes 1, 2, 3: 2 products at position 8
+      SKU  price  stock  name
+      b     2.00      2  Mug
+      d     4.00     10  Tea
+
+    """
+
+  with_tool(() => {
+    expect run_command("", input: input) == CommandResult { exit_code: 0, stdout }
+  })
+}
+
+test "restarted nodes have their snapshots and the confirmed entries after them" with scenarios {
+  input = """
+    budget 200
+    chunk 20
+    delay 10ms 10ms
+    put a 100 1 Toy
+    put b 200 2 Mug
+    wait 1s
+    compact 2
+    adjust a 5
+    remove b
+    wait 1s
+    restart 2
+    restart 1
+    wait 1s
+    restart 2
+    adjust a 10
+    wait 15ms
+    crash 1
+    restart 2
+    """
+
+  stdout = """
+    Ended at 0d 00:00:03.015
+    Writes: 5 made, 4 confirmed
+    Messages: 36 sent, 0 lost, 0 repeated
+
+    No snapshot was sent.
+
+    Space in bytes, with a budget of 200 for each log
+      node  entries  log  peak log  snapshot  at  taken  installed  disk  peak disk
+         1        5   91        91         0   0      0          0    91         91
+         2        3   51        51        40   2      1          0    91         91
+         3        5   91        91         0   0      0          0    91         91
+
+    Catalog of nodes 1 (down), 2, 3: 1 product at position 4, 1 write behind
+      SKU  price  stock  name
+      a     1.00      6  Toy
+
+    """
+
+  with_tool(() => {
+    expect run_command("", input: input) == CommandResult { exit_code: 1, stdout }
+  })
+}
+
+test "a name is the rest of its line, with single spaces" with scenarios {
+  input = "delay 10ms 10ms\nput a 1 1 Green \t tea # note\n"
+
+  stdout = """
+    Ended at 0d 00:00:00.060
+    Writes: 1 made, 1 confirmed
+    Messages: 12 sent, 0 lost, 0 repeated
+
+    No snapshot was sent.
+
+    Space in bytes, with a budget of 4,000 for each log
+      node  entries  log  peak log  snapshot  at  taken  installed  disk  peak disk
+         1        1   33        33         0   0      0          0    33         33
+         2        1   33        33         0   0      0          0    33         33
+         3        1   33        33         0   0      0          0    33         33
+
+    Catalog of nodes 1, 2, 3: 1 product at position 1
+      SKU  price  stock  name
+      a     0.01      1  Green tea # note
+
+    """
+
+  with_tool(() => {
+    expect run_command("", input: input) == CommandResult { exit_code: 0, stdout }
+  })
+}
