@@ -1,11 +1,7 @@
 # Notes
 
 ## Open questions about the spec
-- What should `compact` do with entries that the node doesn't yet know to be confirmed? The ticket has
-  it trim its whole log. But its snapshot is of its catalog, which has only confirmed writes (rule 6),
-  and only what a snapshot covers may be trimmed (rule 2). The program keeps those rules, so such
-  entries stay, and `entries` and `log` aren't 0 then. Trimming them could lose a write that the leader
-  has counted toward a majority.
+None.
 
 ## Rules that must always hold
 1. A partly received snapshot never replaces a working catalog.
@@ -33,11 +29,13 @@
 - A node that joins has an empty disk, and is up and connected. It's a learner: a follower in every
   way, except that it neither counts toward a majority nor raises it. The leader probes it at once.
 - A learner becomes a member once its latest answer shows that its log has every confirmed write. One
-  that steady writes outrun stays a learner until it catches up.
+  that steady writes outrun stays a learner until it catches up. A one-member cluster confirms each
+  write at once, so there steady writes can keep a learner from becoming a member until they pause.
 - A learner that's asked to retire does so straight away. A member retires once a majority of the
   members that would remain are known to have every confirmed write, and until then counts as before.
   The leader goes by its own log and their latest answers, which its crash loses. Neither the scenario
   nor any write waits for a retirement.
+- So a member may retire on the last answer of one that has since crashed, which can hold up writes.
 - Until a write is confirmed, every member is known to have every confirmed write, whether it has
   answered or not. A learner must still answer first.
 - A retired node stops, with its disk as it was. The leader sends it nothing more, messages on their
@@ -132,5 +130,8 @@
 - The chunks of an abandoned transfer stay on the node's disk until a newer snapshot replaces them or
   its log gets as far. A `wait until … has` doesn't count them. A transfer whose leader is down
   still counts.
-- A `crash … after` that hasn't happened yet is called off by any other crash of that node.
+- An abandoned transfer may still be installed, if its last chunk was on its way or saved already.
+  Then the report shows both.
+- A `crash … after` that hasn't happened yet is called off by any other crash of that node. One that
+  never happens isn't reported.
 - A node that's down is reported with the catalog that it would recover from its disk.

@@ -70,11 +70,11 @@ starts with `#` is a comment. Durations look like `250ms`, `90s` or `3d`.
 
 | Command | What it does |
 |-|-|
-| `put tea 450 12 Green tea` | Adds or replaces a product: its SKU, price in cents, stock and name |
+| `put tea 450 12 Green tea` | Adds or replaces a product: its SKU, price in cents, stock and name. The name is the rest of the line, `#` included, with single spaces between its words |
 | `adjust tea -3`, `remove tea` | Changes a product's stock, or removes the product |
 | `traffic 5000 writes to 24 products over 4d` | Starts random writes, which go on in the background |
 | `wait 3d` | Lets time pass. Only waits do |
-| `wait until 3 has 40%` | Waits until node 3 has that much of a snapshot that the leader is still sending it, or installs one during the wait |
+| `wait until 3 has 40%` | Waits until node 3 has that much of a snapshot that the leader is still sending it, or installs one during the wait. It counts records, not bytes |
 | `wait until 4 is a member` | Waits until node 4 counts toward a majority, unless it does already |
 | `crash 3` | Stops a node, which keeps only its disk |
 | `crash 3 after 5 saves` | Cuts its power in the middle of its work, just before its sixth save from now |
@@ -92,7 +92,8 @@ A run's time grows with the square of the number of nodes: 1,000 writes take und
 nodes, and about ten seconds on 400. It also grows in step with the length of an absence, since every
 probe of the missing node is played. In a cluster of three, each year away takes almost a second.
 A retired node isn't probed, and replacing one follower after another until all 65,535 numbers are used
-takes about five seconds.
+takes about five seconds. Heavy loss makes a run slow, since every lost message is followed by probes:
+with `loss 99%`, 5,000 writes take about a minute.
 
 ## What's proved
 These hold for a whole cluster of any size, in any order of writes, losses, repeats, crashes,
@@ -184,8 +185,8 @@ record is taken as the code gives it, and the proofs say nothing of a run that p
   that's taken for them, are compared with a plain model, with and without compacting.
 - Probes, timeouts and the patience, including the keeping that it ends, and what each fault command
   does, including which changes of members and which steps of a compaction count as a save.
-- Reading scenarios, refusing a write that's too large or a wrong `join`, `retire` or `compact`, and
-  making their writes in order.
+- Reading scenarios with any mix of line endings, refusing a write or traffic that's too large or a
+  wrong `join`, `retire` or `compact`, and making their writes in order.
 - The size of one entry or record, and the report with its members, transfers, space, catalogs and
   exit codes.
 - A run of 500,000 writes to 50,000 products, whose final catalog is compared with one from awk.
@@ -197,8 +198,8 @@ record is taken as the code gives it, and the proofs say nothing of a run that p
   thousands of transfers that end early take about as long whatever the catalog's size.
 
 ## What's checked at run time
-Indexes, arithmetic and log positions that the compiler can't show to be in range, and that only a
-follower is asked to retire, and only once.
+Indexes, arithmetic and log positions that the compiler can't show to be in range, that a transfer
+doesn't run out of records early, and that only a follower is asked to retire, and only once.
 
 ## The code
 The nodes' rules are in src/leader.stet, follower.stet and replica.stet, which build on disk.stet,
