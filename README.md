@@ -62,7 +62,7 @@ starts with `#` is a comment. Durations look like `250ms`, `90s` or `3d`.
 
 | Setting, with its default | What it sets |
 |-|-|
-| `nodes 3` | How many nodes start as members. Node 1 leads |
+| `nodes 3` | How many nodes start as members. Node 1 always leads |
 | `budget 4000` | The most bytes that each log may take |
 | `chunk 500` | The most bytes of records or entries in a message, which always has room for one |
 | `delay 5ms 20ms` | The shortest and longest time that a message takes |
@@ -104,16 +104,16 @@ restarts, joins, retirements and compactions. The numbers are those of the rules
    node's position, even if it was restored by a snapshot and kept entries. So does every saved
    snapshot, at its own position. A node's catalog is also always the one that it would recover from
    its disk, even after a power cut, which is why the simulation needn't rebuild it at a restart.
-4. No log takes more than the budget. Snapshots and the entries kept for stragglers are outside it, so
-   a disk can take much more.
-5. A crash leaves every disk as it was, with its chunks and the snapshots and entries that it keeps
+   A crash leaves every disk as it was, with its chunks and the snapshots and entries that it keeps
    for followers. So too the members, and the requests to change them. No catalog or log returns to an
    earlier position, and saved chunks go only for a newer snapshot or once the node has reached their
    position. A retired node stays retired, with its disk as it was.
-6. A majority of the current members have always saved every write that's confirmed or in any catalog,
+4. No log takes more than the budget. Snapshots and the entries kept for stragglers are outside it, so
+   a disk can take much more.
+5. A majority of the current members have always saved every write that's confirmed or in any catalog,
    as an entry or in a snapshot. If any half of the members were lost, one of the other members would
    still have every write that was applied.
-7. A leader that's up never stops trying: a message or a timeout is due until every recorded change of
+6. A leader that's up never stops trying: a message or a timeout is due until every recorded change of
    members is made, and every node that isn't retired has applied every write. If the cluster settles
    with those nodes up and connected, all of that is done. Both suppose that no write is larger than
    half the budget. That a cluster does settle is only tested.
@@ -134,7 +134,7 @@ The rest are proved of one decision at a time. Four things that they rely on are
   needs.
 
 **Members**
-- A learner never holds up or confirms a write (rule 10). The leader confirms just what a majority of
+- A learner never holds up or confirms a write (rule 7). The leader confirms just what a majority of
   the members are known to have, and neither a learner's joining nor its log changes that majority.
 - A learner becomes a member only when its latest answer shows that it has every confirmed write.
 - A node retires only on request. Of the recorded requests that NOTES.md allows, the first goes first.
@@ -153,7 +153,7 @@ The rest are proved of one decision at a time. Four things that they rely on are
 - The leader chooses between entries and a snapshot as NOTES.md says, by the true sums of their sizes.
   It counts the entries that are kept for that follower, and for no other.
 - Every chunk has just the records that its transfer's snapshot had there, however many newer snapshots
-  have been saved since (rule 12).
+  have been saved since (rule 3).
 - A follower reports the chunks that it has saved. The leader's next chunk starts there, from the same
   snapshot, and the follower's disk never ignores the chunk that it needs next.
 - A batch or a chunk keeps to the size of a message unless it has just one item, and is never empty
