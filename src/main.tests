@@ -1,5 +1,5 @@
 // These tests run the real main on a simulated machine.
-import server/scenarios { CommandResult, run_command, write_file }
+import server/scenarios { CommandResult, run_command }
 
 // With a fixed delay and no traffic, the report can be worked out by hand. Each entry takes 16
 // bytes and those of its texts.
@@ -13,8 +13,14 @@ const small = """
   remove mug
   """
 
-fn with_tool(scene: fn()) {
-  scenarios.run(main, autostart: false, files: [("small", small)], scene)
+// Runs main on a simulated machine that has just these files.
+pub fn run_tool(arguments: Str, input: [u8] = [], files: [(Str, [u8])] = []) -> CommandResult {
+  var result: CommandResult? = none
+  scenarios.run(main, autostart: false, files: files, () => {
+    result = run_command(arguments, input: input)
+  })
+
+  result else panic("the scene runs the command")
 }
 
 test "the report has the space used and each different catalog" with scenarios {
@@ -42,29 +48,21 @@ test "the report has the space used and each different catalog" with scenarios {
 
     """
 
-  with_tool(() => {
-    expect run_command("small") == CommandResult { exit_code: 1, stdout }
-  })
+  expect run_tool("small", files: [("small", small)]) == CommandResult { exit_code: 1, stdout }
 }
 
 test "a run in which every node catches up exits with 0" with scenarios {
-  with_tool(() => {
-    result = run_command("--brief", input: "{small}\nrestart 3")
-    expect result.exit_code == 0
-    expect result.stdout.ends_with("\nCatalog of nodes 1, 2, 3: 1 product at position 4\n")
-    expect run_command("", input: "").exit_code == 0
-  })
+  result = run_tool("--brief", "{small}\nrestart 3")
+  expect result.exit_code == 0
+  expect result.stdout.ends_with("\nCatalog of nodes 1, 2, 3: 1 product at position 4\n")
+  expect run_tool("", "").exit_code == 0
 }
 
 test "a write that every node has saved, but none has applied, doesn't count" with scenarios {
   input = "delay 10ms 10ms\nwait 1s\nremove tea\nwait 10ms\ncrash 1"
-  with_tool(() => {
-    result = run_command("", input: input)
-    expect result.exit_code == 1 and result.stdout.contains("Writes: 1 made, 0 confirmed\n")
-    expect result.stdout.ends_with(
-      "nodes 1 (down), 2, 3: 0 products at position 0, 1 write behind\n"
-    )
-  })
+  result = run_tool("", input)
+  expect result.exit_code == 1 and result.stdout.contains("Writes: 1 made, 0 confirmed\n")
+  expect result.stdout.ends_with("nodes 1 (down), 2, 3: 0 products at position 0, 1 write behind\n")
 }
 
 test "catalogs at different positions are listed apart, even if their records agree"
@@ -76,26 +74,20 @@ test "catalogs at different positions are listed apart, even if their records ag
 
     """
 
-  with_tool(() => {
-    expect run_command("", input: "disconnect 3\nremove tea").stdout.ends_with(catalogs)
-  })
+  expect run_tool("", "disconnect 3\nremove tea").stdout.ends_with(catalogs)
 }
 
 test "the seed decides the run" with scenarios {
   input = "loss 20%\ntraffic 50 writes to 9 products over 5s"
-  with_tool(() => {
-    expect run_command("--seed 7", input: input) == run_command("--seed 7", input: input)
-    expect run_command("--seed 7", input: input) != run_command("--seed 8", input: input)
-  })
+  expect run_tool("--seed 7", input) == run_tool("--seed 7", input)
+  expect run_tool("--seed 7", input) != run_tool("--seed 8", input)
 }
 
 test "a scenario that can't be read or played exits with 2" with scenarios {
-  with_tool(() => {
-    expect run_command("x")
-      == CommandResult { exit_code: 2, stderr: "catchup: \"x\": no such file or folder\n" }
-    expect run_command("", input: "\njump")
-      == CommandResult { exit_code: 2, stderr: "catchup: line 2: there's no command 'jump'\n" }
-  })
+  expect run_tool("x")
+    == CommandResult { exit_code: 2, stderr: "catchup: \"x\": no such file or folder\n" }
+  expect run_tool("", "\njump")
+    == CommandResult { exit_code: 2, stderr: "catchup: line 2: there's no command 'jump'\n" }
 }
 
 const straggler: [u8] = embed "../examples/straggler.txt"
@@ -128,20 +120,15 @@ test "the report tells how a transfer got through crashes at both ends" with sce
 
     """
 
-  with_tool(() => {
-    write_file("straggler", straggler)
-    expect run_command("straggler --brief") == CommandResult { exit_code: 0, stdout }
-  })
+  expect run_tool("straggler --brief", files: [("straggler", straggler)])
+    == CommandResult { exit_code: 0, stdout }
 }
 
 test "the report tells why each snapshot was sent" with scenarios {
-  with_tool(() => {
-    write_file("choices", choices)
-    stdout = run_command("choices").stdout
-    expect stdout.contains("to node 5\n  0d 03:23:00.467  started, as entry 1 was trimmed\n")
-    expect stdout.contains("to node 6\n  0d 03:23:00.481  started, as the entries would take 2,346")
-    expect not stdout.contains("to node 7")
-  })
+  stdout = run_tool("choices", files: [("choices", choices)]).stdout
+  expect stdout.contains("to node 5\n  0d 03:23:00.467  started, as entry 1 was trimmed\n")
+  expect stdout.contains("to node 6\n  0d 03:23:00.481  started, as the entries would take 2,346")
+  expect not stdout.contains("to node 7")
 }
 
 test "the report tells of a transfer that entries overtook" with scenarios {
@@ -152,11 +139,8 @@ test "the report tells of a transfer that entries overtook" with scenarios {
       sent 200 bytes in 1 chunk, resumed 0 times
     """
 
-  with_tool(() => {
-    write_file("overtaken", overtaken)
-    result = run_command("overtaken")
-    expect result.exit_code == 0 and result.stdout.contains(story)
-  })
+  result = run_tool("overtaken", files: [("overtaken", overtaken)])
+  expect result.exit_code == 0 and result.stdout.contains(story)
 }
 
 test "the report tells of transfers that didn't finish" with scenarios {
@@ -169,12 +153,10 @@ test "the report tells of transfers that didn't finish" with scenarios {
     disconnect 3
     """
 
-  with_tool(() => {
-    expect run_command("", input: cut_off).stdout
-      .contains("node 3 disconnected\n  unfinished at the end of the run\n")
-    expect run_command("", input: "{cut_off}\ntraffic 300 writes to 99 products over 2h").stdout
-      .contains("abandoned, as the node was silent and there's a newer snapshot\n")
-  })
+  expect run_tool("", cut_off).stdout
+    .contains("node 3 disconnected\n  unfinished at the end of the run\n")
+  expect run_tool("", "{cut_off}\ntraffic 300 writes to 99 products over 2h").stdout
+    .contains("abandoned, as the node was silent and there's a newer snapshot\n")
 }
 
 // A scenario in which the leader has saved a snapshot of 16 of its 20 mugs and trimmed its log.
@@ -232,9 +214,7 @@ test "a straggler gets one snapshot and then entries, while the writes go on" wi
 
     """
 
-  with_tool(() => {
-    expect run_command("", input: input) == CommandResult { exit_code: 0, stdout }
-  })
+  expect run_tool("", input) == CommandResult { exit_code: 0, stdout }
 }
 
 test "kept entries outlast a crash of the leader" with scenarios {
@@ -265,9 +245,7 @@ test "kept entries outlast a crash of the leader" with scenarios {
 
     """
 
-  with_tool(() => {
-    expect run_command("--brief", input: input) == CommandResult { exit_code: 0, stdout }
-  })
+  expect run_tool("--brief", input) == CommandResult { exit_code: 0, stdout }
 }
 
 test "an entry that's kept for two followers is counted once" with scenarios {
@@ -306,9 +284,7 @@ test "an entry that's kept for two followers is counted once" with scenarios {
 
     """
 
-  with_tool(() => {
-    expect run_command("--brief", input: input) == CommandResult { exit_code: 1, stdout }
-  })
+  expect run_tool("--brief", input) == CommandResult { exit_code: 1, stdout }
 }
 
 test "past the limit on kept entries, a transfer finishes and a newer one follows" with scenarios {
@@ -340,9 +316,7 @@ test "past the limit on kept entries, a transfer finishes and a newer one follow
 
     """
 
-  with_tool(() => {
-    expect run_command("--brief", input: input) == CommandResult { exit_code: 0, stdout }
-  })
+  expect run_tool("--brief", input) == CommandResult { exit_code: 0, stdout }
 }
 
 test "kept entries go when the follower has been silent for the patience" with scenarios {
@@ -370,9 +344,7 @@ test "kept entries go when the follower has been silent for the patience" with s
 
     """
 
-  with_tool(() => {
-    expect run_command("--brief", input: input) == CommandResult { exit_code: 1, stdout }
-  })
+  expect run_tool("--brief", input) == CommandResult { exit_code: 1, stdout }
 }
 
 test "a follower that's back within the patience gets the kept entries" with scenarios {
@@ -400,9 +372,7 @@ test "a follower that's back within the patience gets the kept entries" with sce
 
     """
 
-  with_tool(() => {
-    expect run_command("--brief", input: input) == CommandResult { exit_code: 0, stdout }
-  })
+  expect run_tool("--brief", input) == CommandResult { exit_code: 0, stdout }
 }
 
 // Node 3 leaves with 60% of a snapshot, and stays away until that transfer is abandoned.
@@ -440,17 +410,13 @@ test "a wait doesn't count the chunks of an abandoned transfer" with scenarios {
 
     """
 
-  with_tool(() => {
-    expect run_command("--brief", input: input) == CommandResult { exit_code: 0, stdout }
-  })
+  expect run_tool("--brief", input) == CommandResult { exit_code: 0, stdout }
 }
 
 test "a wait for a node that has only abandoned chunks is an error" with scenarios {
   stderr = "catchup: line 46: everything has settled, and the node isn't receiving a snapshot\n"
-  with_tool(() => {
-    expect run_command("--brief", input: after_abandoned_transfer("wait until 3 has 30%"))
-      == CommandResult { exit_code: 2, stderr }
-  })
+  expect run_tool("--brief", after_abandoned_transfer("wait until 3 has 30%"))
+    == CommandResult { exit_code: 2, stderr }
 }
 
 const replace_example: [u8] = embed "../examples/replace.txt"
@@ -462,7 +428,7 @@ fn toys(skus: Str) -> Text {
 
 // Plays the lines with a log of five toys, and a message of two.
 fn run_small(lines: Str) -> CommandResult {
-  run_command("--brief", input: "budget 100\nchunk 40\ndelay 10ms 10ms\n{lines}")
+  run_tool("--brief", "budget 100\nchunk 40\ndelay 10ms 10ms\n{lines}")
 }
 
 test "a new node replaces a dead one" with scenarios {
@@ -505,10 +471,8 @@ test "a new node replaces a dead one" with scenarios {
 
     """
 
-  with_tool(() => {
-    write_file("replace", replace_example)
-    expect run_command("replace") == CommandResult { exit_code: 0, stdout }
-  })
+  expect run_tool("replace", files: [("replace", replace_example)])
+    == CommandResult { exit_code: 0, stdout }
 }
 
 test "unfinished changes are listed in order of node" with scenarios {
@@ -548,9 +512,7 @@ test "unfinished changes are listed in order of node" with scenarios {
 
     """
 
-  with_tool(() => {
-    expect run_small(lines) == CommandResult { exit_code: 1, stdout }
-  })
+  expect run_small(lines) == CommandResult { exit_code: 1, stdout }
 }
 
 test "a member retires once a straggler has caught up, and writes go on meanwhile" with scenarios {
@@ -593,9 +555,7 @@ test "a member retires once a straggler has caught up, and writes go on meanwhil
 
     """
 
-  with_tool(() => {
-    expect run_small(lines) == CommandResult { exit_code: 0, stdout }
-  })
+  expect run_small(lines) == CommandResult { exit_code: 0, stdout }
 }
 
 test "a learner that retires in the middle of a transfer leaves nothing kept" with scenarios {
@@ -642,9 +602,7 @@ test "a learner that retires in the middle of a transfer leaves nothing kept" wi
 
     """
 
-  with_tool(() => {
-    expect run_small(lines) == CommandResult { exit_code: 0, stdout }
-  })
+  expect run_small(lines) == CommandResult { exit_code: 0, stdout }
 }
 
 test "requests wait for the leader, and the members outlast its crash" with scenarios {
@@ -688,9 +646,7 @@ test "requests wait for the leader, and the members outlast its crash" with scen
 
     """
 
-  with_tool(() => {
-    expect run_small(lines) == CommandResult { exit_code: 1, stdout }
-  })
+  expect run_small(lines) == CommandResult { exit_code: 1, stdout }
 }
 
 test "a new member lets two dead ones retire" with scenarios {
@@ -735,9 +691,7 @@ test "a new member lets two dead ones retire" with scenarios {
 
     """
 
-  with_tool(() => {
-    expect run_small(lines) == CommandResult { exit_code: 0, stdout }
-  })
+  expect run_small(lines) == CommandResult { exit_code: 0, stdout }
 }
 
 test "no node retires while the leader is down" with scenarios {
@@ -769,17 +723,12 @@ test "no node retires while the leader is down" with scenarios {
 
     """
 
-  with_tool(() => {
-    expect run_small(lines) == CommandResult { exit_code: 1, stdout }
-  })
+  expect run_small(lines) == CommandResult { exit_code: 1, stdout }
 }
 
 test "a retired node's number isn't used again" with scenarios {
   stderr = "catchup: line 3: expected 5, the next unused node number, but found '4'\n"
-  with_tool(() => {
-    expect run_command("--brief", input: "join 4\nretire 4\njoin 4\n")
-      == CommandResult { exit_code: 2, stderr }
-  })
+  expect run_tool("--brief", "join 4\nretire 4\njoin 4\n") == CommandResult { exit_code: 2, stderr }
 }
 
 test "an unfinished change exits with 1, even if no write is missing" with scenarios {
@@ -788,11 +737,9 @@ test "an unfinished change exits with 1, even if no write is missing" with scena
     ("crash 1\njoin 4\nretire 4", "node 4 is still waiting to retire"),
   )
 
-  with_tool(() => {
-    result = run_small(lines)
-    expect result.exit_code == 1 and result.stdout.count(" is still ") == 1
-    expect result.stdout.contains("\n  {unfinished}\n\nNo snapshot")
-  })
+  result = run_small(lines)
+  expect result.exit_code == 1 and result.stdout.count(" is still ") == 1
+  expect result.stdout.contains("\n  {unfinished}\n\nNo snapshot")
 }
 
 // The log has room for twice these five writes, which leave two products.
@@ -833,9 +780,7 @@ test "compacting a follower saves a snapshot and empties its log" with scenarios
 
     """
 
-  with_tool(() => {
-    expect run_command("", input: input) == CommandResult { exit_code: 0, stdout }
-  })
+  expect run_tool("", input) == CommandResult { exit_code: 0, stdout }
 }
 
 test "compacting saves no snapshot at the position of the latest one" with scenarios {
@@ -864,9 +809,7 @@ test "compacting saves no snapshot at the position of the latest one" with scena
 
     """
 
-  with_tool(() => {
-    expect run_command("--brief", input: input) == CommandResult { exit_code: 0, stdout }
-  })
+  expect run_tool("--brief", input) == CommandResult { exit_code: 0, stdout }
 }
 
 test "a follower that was away gets the snapshot once the leader has compacted" with scenarios {
@@ -900,9 +843,7 @@ test "a follower that was away gets the snapshot once the leader has compacted" 
 
     """
 
-  with_tool(() => {
-    expect run_command("--brief", input: input) == CommandResult { exit_code: 0, stdout }
-  })
+  expect run_tool("--brief", input) == CommandResult { exit_code: 0, stdout }
 }
 
 test "a disconnected node or a new one compacts, but not one that's down or retired"
@@ -948,9 +889,7 @@ test "a disconnected node or a new one compacts, but not one that's down or reti
 
     """
 
-  with_tool(() => {
-    expect run_command("--brief", input: input) == CommandResult { exit_code: 0, stdout }
-  })
+  expect run_tool("--brief", input) == CommandResult { exit_code: 0, stdout }
 }
 
 test "a node that has compacted restarts from its snapshot, and goes on by the usual rules"
@@ -986,9 +925,7 @@ test "a node that has compacted restarts from its snapshot, and goes on by the u
 
     """
 
-  with_tool(() => {
-    expect run_command("", input: input) == CommandResult { exit_code: 0, stdout }
-  })
+  expect run_tool("", input) == CommandResult { exit_code: 0, stdout }
 }
 
 test "a node that loses power as it compacts keeps what it had saved" with scenarios {
@@ -1020,17 +957,13 @@ test "a node that loses power as it compacts keeps what it had saved" with scena
 
     """
 
-  with_tool(() => {
-    expect run_command("--brief", input: input) == CommandResult { exit_code: 0, stdout }
-  })
+  expect run_tool("--brief", input) == CommandResult { exit_code: 0, stdout }
 }
 
 test "a node can't compact before it has joined" with scenarios {
   stderr = "catchup: line 2: expected a number from 1 to 3, but found '4'\n"
-  with_tool(() => {
-    expect run_command("", input: "put a 100 1 Toy\ncompact 4\njoin 4\n")
-      == CommandResult { exit_code: 2, stderr }
-  })
+  expect run_tool("", "put a 100 1 Toy\ncompact 4\njoin 4\n")
+    == CommandResult { exit_code: 2, stderr }
 }
 
 test "lines may end in a bare carriage return" with scenarios {
@@ -1058,16 +991,12 @@ test "lines may end in a bare carriage return" with scenarios {
 
     """
 
-  with_tool(() => {
-    expect run_command("", input: input) == CommandResult { exit_code: 1, stdout }
-  })
+  expect run_tool("", input) == CommandResult { exit_code: 1, stdout }
 }
 
 test "an error counts the lines however each of them ends" with scenarios {
-  with_tool(() => {
-    expect run_command("", input: "put a 1 1 x\r\n# note\rwait 1s\n\rfrob\r")
-      == CommandResult { exit_code: 2, stderr: "catchup: line 5: there's no command 'frob'\n" }
-  })
+  expect run_tool("", "put a 1 1 x\r\n# note\rwait 1s\n\rfrob\r")
+    == CommandResult { exit_code: 2, stderr: "catchup: line 5: there's no command 'frob'\n" }
 }
 
 test "traffic is played if its only product takes half the budget" with scenarios {
@@ -1096,21 +1025,15 @@ test "traffic is played if its only product takes half the budget" with scenario
 
     """
 
-  with_tool(() => {
-    expect run_command("", input: input) == CommandResult { exit_code: 0, stdout }
-  })
+  expect run_tool("", input) == CommandResult { exit_code: 0, stdout }
 }
 
 test "traffic is refused for the largest put of one of its own products" with scenarios {
-  with_tool(() => {
-    expect run_command("", input: "budget 70\ntraffic 500 writes to 1 products over 1s\n").exit_code
-      == 0
-    expect run_command("", input: "budget 67\ntraffic 500 writes to 1 products over 1s\n")
-      == CommandResult {
-        exit_code: 2,
-        stderr: "catchup: line 2: a write of 34 bytes needs a budget of at least 68\n",
-      }
-  })
+  expect run_tool("", "budget 70\ntraffic 500 writes to 1 products over 1s\n").exit_code == 0
+  expect run_tool("", "budget 67\ntraffic 500 writes to 1 products over 1s\n") == CommandResult {
+    exit_code: 2,
+    stderr: "catchup: line 2: a write of 34 bytes needs a budget of at least 68\n",
+  }
 }
 
 test "a longer SKU counts only with the names that it comes with" with scenarios {
@@ -1121,9 +1044,7 @@ test "a longer SKU counts only with the names that it comes with" with scenarios
     """
 
   stderr = "catchup: line 3: a write of 39 bytes needs a budget of at least 78\n"
-  with_tool(() => {
-    expect run_command("", input: input) == CommandResult { exit_code: 2, stderr }
-  })
+  expect run_tool("", input) == CommandResult { exit_code: 2, stderr }
 }
 
 test "a transfer that follows an abandoned one sends its own snapshot, though a newer one is saved"
@@ -1185,9 +1106,7 @@ test "a transfer that follows an abandoned one sends its own snapshot, though a 
 
     """
 
-  with_tool(() => {
-    expect run_command("", input: input) == CommandResult { exit_code: 0, stdout }
-  })
+  expect run_tool("", input) == CommandResult { exit_code: 0, stdout }
 }
 
 test "restarted nodes have their snapshots and the confirmed entries after them" with scenarios {
@@ -1231,9 +1150,7 @@ test "restarted nodes have their snapshots and the confirmed entries after them"
 
     """
 
-  with_tool(() => {
-    expect run_command("", input: input) == CommandResult { exit_code: 1, stdout }
-  })
+  expect run_tool("", input) == CommandResult { exit_code: 1, stdout }
 }
 
 test "a name is the rest of its line, with single spaces" with scenarios {
@@ -1258,7 +1175,5 @@ test "a name is the rest of its line, with single spaces" with scenarios {
 
     """
 
-  with_tool(() => {
-    expect run_command("", input: input) == CommandResult { exit_code: 0, stdout }
-  })
+  expect run_tool("", input) == CommandResult { exit_code: 0, stdout }
 }
