@@ -1,5 +1,6 @@
 // These tests run the real main on a simulated machine.
 import server/scenarios { CommandResult, run_command }
+import ./playing { fixed_settings, toys }
 
 // With a fixed delay and no traffic, the report can be worked out by hand. Each entry takes 16
 // bytes and those of its texts.
@@ -159,20 +160,28 @@ test "the report tells of transfers that didn't finish" with scenarios {
     .contains("abandoned, as the node was silent and there's a newer snapshot\n")
 }
 
-// A scenario in which the leader has saved a snapshot of 16 of its 20 mugs and trimmed its log.
-// `absence` comes before those writes, and `rest` after them.
-fn mugs(absence: Str, rest: Str) -> Text {
-  puts = List.filled_by(20, index => "put a{(index + 1).zero_pad(2)} {(index + 1) * 100} 50 Mug")
-  "budget 120\nchunk 50\ndelay 10ms 10ms\n{absence}\n{puts.join("\n")}\nwait 1s\n{rest}"
-}
+// Puts twenty products of 22 bytes. With a budget of 120, the leader saves a snapshot of 16 of
+// them, and trims its log.
+const mugs = List.filled_by(20, index => "put {mug(index)} {(index + 1) * 100} 50 Mug").join("\n")
+
+fn mug(index: Int) -> Text { "a{(index % 20 + 1).zero_pad(2)}" }
 
 // Sells one of each mug in turn. Each of these entries takes 19 bytes.
 fn sales(count: Size) -> Text {
-  List.filled_by(count, index => "adjust a{(index % 20 + 1).zero_pad(2)} -1\nwait 33ms").join("\n")
+  List.filled_by(count, index => "adjust {mug(index)} -1\nwait 33ms").join("\n")
 }
 
 test "a straggler gets one snapshot and then entries, while the writes go on" with scenarios {
-  input = mugs("crash 3", "restart 3\nwait until 3 has 10%\n{sales(30)}")
+  input = """
+    {fixed_settings(budget: 120, chunk: 50)}
+    crash 3
+    {mugs}
+    wait 1s
+    restart 3
+    wait until 3 has 10%
+    {sales(30)}
+    """
+
   stdout = """
     Ended at 0d 00:00:02.363
     Writes: 50 made, 50 confirmed
@@ -218,10 +227,22 @@ test "a straggler gets one snapshot and then entries, while the writes go on" wi
 }
 
 test "kept entries outlast a crash of the leader" with scenarios {
-  input = mugs(
-    "crash 3",
-    "restart 3\nwait until 3 has 30%\ndisconnect 3\n{sales(11)}\nwait 1s\ncrash 1\nwait 1m\nreconnect 3\nrestart 1",
-  )
+  input = """
+    {fixed_settings(budget: 120, chunk: 50)}
+    crash 3
+    {mugs}
+    wait 1s
+    restart 3
+    wait until 3 has 30%
+    disconnect 3
+    {sales(11)}
+    wait 1s
+    crash 1
+    wait 1m
+    reconnect 3
+    restart 1
+    """
+
   stdout = """
     Ended at 0d 00:01:03.036
     Writes: 31 made, 31 confirmed
@@ -249,10 +270,21 @@ test "kept entries outlast a crash of the leader" with scenarios {
 }
 
 test "an entry that's kept for two followers is counted once" with scenarios {
-  input = mugs(
-    "nodes 5\ncrash 4\ncrash 5",
-    "restart 4\nrestart 5\nwait until 5 has 30%\ncrash 4\ncrash 5\n{sales(12)}",
-  )
+  input = """
+    {fixed_settings(budget: 120, chunk: 50)}
+    nodes 5
+    crash 4
+    crash 5
+    {mugs}
+    wait 1s
+    restart 4
+    restart 5
+    wait until 5 has 30%
+    crash 4
+    crash 5
+    {sales(12)}
+    """
+
   stdout = """
     Ended at 0d 00:00:01.813
     Writes: 32 made, 32 confirmed
@@ -288,7 +320,18 @@ test "an entry that's kept for two followers is counted once" with scenarios {
 }
 
 test "past the limit on kept entries, a transfer finishes and a newer one follows" with scenarios {
-  input = mugs("crash 3", "restart 3\nwait until 3 has 30%\ncrash 3\n{sales(40)}\nrestart 3")
+  input = """
+    {fixed_settings(budget: 120, chunk: 50)}
+    crash 3
+    {mugs}
+    wait 1s
+    restart 3
+    wait until 3 has 30%
+    crash 3
+    {sales(40)}
+    restart 3
+    """
+
   stdout = """
     Ended at 0d 00:00:03.066
     Writes: 60 made, 60 confirmed
@@ -320,8 +363,19 @@ test "past the limit on kept entries, a transfer finishes and a newer one follow
 }
 
 test "kept entries go when the follower has been silent for the patience" with scenarios {
-  input =
-    mugs("patience 1m\ncrash 3", "restart 3\nwait until 3 has 100%\ncrash 3\n{sales(12)}\nwait 5m")
+  input = """
+    {fixed_settings(budget: 120, chunk: 50)}
+    patience 1m
+    crash 3
+    {mugs}
+    wait 1s
+    restart 3
+    wait until 3 has 100%
+    crash 3
+    {sales(12)}
+    wait 5m
+    """
+
   stdout = """
     Ended at 0d 00:05:01.889
     Writes: 32 made, 32 confirmed
@@ -348,10 +402,20 @@ test "kept entries go when the follower has been silent for the patience" with s
 }
 
 test "a follower that's back within the patience gets the kept entries" with scenarios {
-  input = mugs(
-    "patience 1m\ncrash 3",
-    "restart 3\nwait until 3 has 100%\ncrash 3\n{sales(12)}\nwait 20s\nrestart 3",
-  )
+  input = """
+    {fixed_settings(budget: 120, chunk: 50)}
+    patience 1m
+    crash 3
+    {mugs}
+    wait 1s
+    restart 3
+    wait until 3 has 100%
+    crash 3
+    {sales(12)}
+    wait 20s
+    restart 3
+    """
+
   stdout = """
     Ended at 0d 00:00:22.394
     Writes: 32 made, 32 confirmed
@@ -376,12 +440,20 @@ test "a follower that's back within the patience gets the kept entries" with sce
 }
 
 // Node 3 leaves with 60% of a snapshot, and stays away until that transfer is abandoned.
-fn after_abandoned_transfer(rest: Str) -> Text {
-  mugs("crash 3", "restart 3\nwait until 3 has 60%\ncrash 3\n{sales(8)}\nwait 2d\n{rest}")
-}
+const abandoned_transfer = """
+  {fixed_settings(budget: 120, chunk: 50)}
+  crash 3
+  {mugs}
+  wait 1s
+  restart 3
+  wait until 3 has 60%
+  crash 3
+  {sales(8)}
+  wait 2d
+  """
 
 test "a wait doesn't count the chunks of an abandoned transfer" with scenarios {
-  input = after_abandoned_transfer("restart 3\nwait until 3 has 30%\ncrash 3\nwait 1m\nrestart 3")
+  input = "{abandoned_transfer}\nrestart 3\nwait until 3 has 30%\ncrash 3\nwait 1m\nrestart 3"
   stdout = """
     Ended at 2d 00:01:03.145
     Writes: 28 made, 28 confirmed
@@ -415,21 +487,11 @@ test "a wait doesn't count the chunks of an abandoned transfer" with scenarios {
 
 test "a wait for a node that has only abandoned chunks is an error" with scenarios {
   stderr = "catchup: line 46: everything has settled, and the node isn't receiving a snapshot\n"
-  expect run_tool("--brief", after_abandoned_transfer("wait until 3 has 30%"))
+  expect run_tool("--brief", "{abandoned_transfer}\nwait until 3 has 30%")
     == CommandResult { exit_code: 2, stderr }
 }
 
 const replace_example: [u8] = embed "../examples/replace.txt"
-
-// Puts a product of 20 bytes for each letter.
-fn toys(skus: Str) -> Text {
-  skus.char_list().map(sku => "put {sku} 100 1 Toy").join("\n")
-}
-
-// Plays the lines with a log of five toys, and a message of two.
-fn run_small(lines: Str) -> CommandResult {
-  run_tool("--brief", "budget 100\nchunk 40\ndelay 10ms 10ms\n{lines}")
-}
 
 test "a new node replaces a dead one" with scenarios {
   stdout = """
@@ -476,7 +538,8 @@ test "a new node replaces a dead one" with scenarios {
 }
 
 test "unfinished changes are listed in order of node" with scenarios {
-  lines = """
+  input = """
+    {fixed_settings(budget: 100, chunk: 40)}
     wait 1s
     crash 3
     join 4
@@ -512,11 +575,12 @@ test "unfinished changes are listed in order of node" with scenarios {
 
     """
 
-  expect run_small(lines) == CommandResult { exit_code: 1, stdout }
+  expect run_tool("--brief", input) == CommandResult { exit_code: 1, stdout }
 }
 
 test "a member retires once a straggler has caught up, and writes go on meanwhile" with scenarios {
-  lines = """
+  input = """
+    {fixed_settings(budget: 100, chunk: 40)}
     wait 1s
     crash 3
     {toys("abc")}
@@ -555,11 +619,12 @@ test "a member retires once a straggler has caught up, and writes go on meanwhil
 
     """
 
-  expect run_small(lines) == CommandResult { exit_code: 0, stdout }
+  expect run_tool("--brief", input) == CommandResult { exit_code: 0, stdout }
 }
 
 test "a learner that retires in the middle of a transfer leaves nothing kept" with scenarios {
-  lines = """
+  input = """
+    {fixed_settings(budget: 100, chunk: 40)}
     {toys("abcdefghij")}
     wait 1s
     join 4
@@ -602,11 +667,12 @@ test "a learner that retires in the middle of a transfer leaves nothing kept" wi
 
     """
 
-  expect run_small(lines) == CommandResult { exit_code: 0, stdout }
+  expect run_tool("--brief", input) == CommandResult { exit_code: 0, stdout }
 }
 
 test "requests wait for the leader, and the members outlast its crash" with scenarios {
-  lines = """
+  input = """
+    {fixed_settings(budget: 100, chunk: 40)}
     {toys("a")}
     wait 1s
     crash 1
@@ -646,11 +712,12 @@ test "requests wait for the leader, and the members outlast its crash" with scen
 
     """
 
-  expect run_small(lines) == CommandResult { exit_code: 1, stdout }
+  expect run_tool("--brief", input) == CommandResult { exit_code: 1, stdout }
 }
 
 test "a new member lets two dead ones retire" with scenarios {
-  lines = """
+  input = """
+    {fixed_settings(budget: 100, chunk: 40)}
     {toys("a")}
     wait 1s
     crash 2
@@ -691,11 +758,12 @@ test "a new member lets two dead ones retire" with scenarios {
 
     """
 
-  expect run_small(lines) == CommandResult { exit_code: 0, stdout }
+  expect run_tool("--brief", input) == CommandResult { exit_code: 0, stdout }
 }
 
 test "no node retires while the leader is down" with scenarios {
-  lines = """
+  input = """
+    {fixed_settings(budget: 100, chunk: 40)}
     {toys("a")}
     wait 1s
     crash 1
@@ -723,7 +791,7 @@ test "no node retires while the leader is down" with scenarios {
 
     """
 
-  expect run_small(lines) == CommandResult { exit_code: 1, stdout }
+  expect run_tool("--brief", input) == CommandResult { exit_code: 1, stdout }
 }
 
 test "a retired node's number isn't used again" with scenarios {
@@ -737,26 +805,19 @@ test "an unfinished change exits with 1, even if no write is missing" with scena
     ("crash 1\njoin 4\nretire 4", "node 4 is still waiting to retire"),
   )
 
-  result = run_small(lines)
+  result = run_tool("--brief", "{fixed_settings(budget: 100, chunk: 40)}\n{lines}")
   expect result.exit_code == 1 and result.stdout.count(" is still ") == 1
   expect result.stdout.contains("\n  {unfinished}\n\nNo snapshot")
 }
 
-// The log has room for twice these five writes, which leave two products.
-const roomy = "budget 200\nchunk 40\ndelay 10ms 10ms"
-const five_writes = """
-  put a 100 1 Toy
-  put b 250 4 Toy
-  adjust a 5
-  remove b
-  put c 75 2 Toy
-  wait 1s
-  """
+// These leave two products, and take 94 bytes.
+const five_writes = "put a 100 1 Toy\nput b 250 4 Toy\nadjust a 5\nremove b\nput c 75 2 Toy"
 
 test "compacting a follower saves a snapshot and empties its log" with scenarios {
   input = """
-    {roomy}
+    {fixed_settings(budget: 200, chunk: 40)}
     {five_writes}
+    wait 1s
     compact 2
     """
 
@@ -785,9 +846,10 @@ test "compacting a follower saves a snapshot and empties its log" with scenarios
 
 test "compacting saves no snapshot at the position of the latest one" with scenarios {
   input = """
-    {roomy}
+    {fixed_settings(budget: 200, chunk: 40)}
     compact 3
     {five_writes}
+    wait 1s
     compact 1
     compact 1
     """
@@ -814,8 +876,9 @@ test "compacting saves no snapshot at the position of the latest one" with scena
 
 test "a follower that was away gets the snapshot once the leader has compacted" with scenarios {
   input = """
-    {roomy}
+    {fixed_settings(budget: 200, chunk: 40)}
     {five_writes}
+    wait 1s
     crash 3
     put d 100 1 Toy
     wait 1s
@@ -850,8 +913,9 @@ test "a disconnected node or a new one compacts, but not one that's down or reti
     with scenarios {
   input = """
     nodes 4
-    {roomy}
+    {fixed_settings(budget: 200, chunk: 40)}
     {five_writes}
+    wait 1s
     retire 4
     join 5
     wait 1s
@@ -895,8 +959,9 @@ test "a disconnected node or a new one compacts, but not one that's down or reti
 test "a node that has compacted restarts from its snapshot, and goes on by the usual rules"
     with scenarios {
   input = """
-    {roomy}
+    {fixed_settings(budget: 200, chunk: 40)}
     {five_writes}
+    wait 1s
     compact 2
     restart 2
     adjust c 1
@@ -930,8 +995,9 @@ test "a node that has compacted restarts from its snapshot, and goes on by the u
 
 test "a node that loses power as it compacts keeps what it had saved" with scenarios {
   input = """
-    {roomy}
+    {fixed_settings(budget: 200, chunk: 40)}
     {five_writes}
+    wait 1s
     crash 2 after 3 saves
     compact 2
     crash 3 after 1 save
@@ -1001,8 +1067,7 @@ test "an error counts the lines however each of them ends" with scenarios {
 
 test "traffic is played if its only product takes half the budget" with scenarios {
   input = """
-    budget 68
-    delay 10ms 10ms
+    {fixed_settings(budget: 68)}
     traffic 8 writes to 1 products over 0s
     """
 
@@ -1050,9 +1115,7 @@ test "a longer SKU counts only with the names that it comes with" with scenarios
 test "a transfer that follows an abandoned one sends its own snapshot, though a newer one is saved"
     with scenarios {
   input = """
-    budget 200
-    chunk 20
-    delay 10ms 10ms
+    {fixed_settings(budget: 200, chunk: 20)}
     patience 0s
     crash 3
     put a 100 1 Toy
@@ -1111,9 +1174,7 @@ test "a transfer that follows an abandoned one sends its own snapshot, though a 
 
 test "restarted nodes have their snapshots and the confirmed entries after them" with scenarios {
   input = """
-    budget 200
-    chunk 20
-    delay 10ms 10ms
+    {fixed_settings(budget: 200, chunk: 20)}
     put a 100 1 Toy
     put b 200 2 Mug
     wait 1s

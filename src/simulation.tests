@@ -1,8 +1,5 @@
-import ./samples { replay }
-import ./scenario { parse }
+import ./playing { fixed_settings, has_every_write, play }
 import ./transfers { Milestone }
-
-fn play(text: Str, seed: Int = 1) -> Cluster { run(parse(text), seed) }
 
 fn positions(cluster: Cluster) -> List<Int> {
   List.filled_by(
@@ -42,9 +39,7 @@ test "a scenario can stop partway through a transfer" {
 test "a crash at any save of a transfer, at either end, only delays it" {
   crash = "crash {each(1, 3)} after {each(0..16)} saves"
   cluster = play("{straggler}\nwait until 3 has 0%\n{crash}\nwait 30s\nrestart 1\nrestart 3")
-  for node in 1..=3 {
-    expect cluster.replica(node).catalog.records() == replay(cluster.writes)
-  }
+  for node in 1..=3 { expect has_every_write(cluster, node) }
 }
 
 const race: [u8] = embed "../examples/overtaken.txt"
@@ -58,7 +53,7 @@ test "whether a snapshot or a late copy of the entries wins, the straggler ends 
     _ = stories.add(story)
 
     replica = cluster.replica(3)
-    expect replica.disk.confirmed == 11 and replica.catalog.records() == replay(cluster.writes)
+    expect replica.disk.confirmed == 11 and has_every_write(cluster, 3)
     expect replica.disk.usage.snapshots_installed == story.count(step => step == :installed)
     expect replica.disk.partial is none and cluster.replica(1).disk.outgoing.is_empty()
   }
@@ -77,7 +72,7 @@ test "a run that can't go on says which line it stopped at" {
 
 // With this delay, a write that's made at the end reaches the followers in 10ms, and their answers
 // are back in 20ms.
-const quiet = "nodes 2\ndelay 10ms 10ms\nwait 1s"
+const quiet = "nodes 2\n{fixed_settings()}\nwait 1s"
 
 test "a message is dropped if either end is cut off when it arrives" {
   fault = each("disconnect 1", "disconnect 2", "crash 1", "crash 2")
