@@ -1,6 +1,8 @@
-// These tests play scenarios in which compacting meets writes on their way, transfers and crashes.
-// Every message takes 10ms.
+// These tests play scenarios in which nodes compact, amid writes on their way, transfers and
+// crashes. Every message takes 10ms.
+import server/scenarios { CommandResult }
 import ./cluster { Cluster }
+import ./main { run_tool }
 import ./playing { fixed_settings, has_every_write, play, toys }
 import ./transfers
 
@@ -111,4 +113,220 @@ test "nothing is kept for a follower that has reached the latest snapshot, so it
   expect sent(after_four_toys(installed)) == [4]
   cluster = after_four_toys("{installed}\ncompact 1")
   expect sent(cluster) == [4, 7] and has_every_write(cluster, 4)
+}
+
+// These leave two products, and take 94 bytes.
+const five_writes = "put a 100 1 Toy\nput b 250 4 Toy\nadjust a 5\nremove b\nput c 75 2 Toy"
+
+test "compacting a follower saves a snapshot and empties its log" with scenarios {
+  input = """
+    {fixed_settings(budget: 200, chunk: 40)}
+    {five_writes}
+    wait 1s
+    compact 2
+    """
+
+  stdout = """
+    Ended at 0d 00:00:01.000
+    Writes: 5 made, 5 confirmed
+    Messages: 20 sent, 0 lost, 0 repeated
+
+    No snapshot was sent.
+
+    Space in bytes, with a budget of 200 for each log
+      node  entries  log  peak log  snapshot  at  taken  installed  disk  peak disk
+         1        5   94        94         0   0      0          0    94         94
+         2        0    0        94        40   5      1          0    40        134
+         3        5   94        94         0   0      0          0    94         94
+
+    Catalog of nodes 1, 2, 3: 2 products at position 5
+      SKU  price  stock  name
+      a     1.00      6  Toy
+      c     0.75      2  Toy
+
+    """
+
+  expect run_tool("", input) == CommandResult { exit_code: 0, stdout }
+}
+
+test "compacting saves no snapshot at the position of the latest one" with scenarios {
+  input = """
+    {fixed_settings(budget: 200, chunk: 40)}
+    compact 3
+    {five_writes}
+    wait 1s
+    compact 1
+    compact 1
+    """
+
+  stdout = """
+    Ended at 0d 00:00:01.000
+    Writes: 5 made, 5 confirmed
+    Messages: 20 sent, 0 lost, 0 repeated
+
+    No snapshot was sent.
+
+    Space in bytes, with a budget of 200 for each log
+      node  entries  log  peak log  snapshot  at  taken  installed  disk  peak disk
+         1        0    0        94        40   5      1          0    40        134
+         2        5   94        94         0   0      0          0    94         94
+         3        5   94        94         0   0      0          0    94         94
+
+    Catalog of nodes 1, 2, 3: 2 products at position 5
+
+    """
+
+  expect run_tool("--brief", input) == CommandResult { exit_code: 0, stdout }
+}
+
+test "a follower that was away gets the snapshot once the leader has compacted" with scenarios {
+  input = """
+    {fixed_settings(budget: 200, chunk: 40)}
+    {five_writes}
+    wait 1s
+    crash 3
+    put d 100 1 Toy
+    wait 1s
+    compact 1
+    restart 3
+    """
+
+  stdout = """
+    Ended at 0d 00:00:02.383
+    Writes: 6 made, 6 confirmed
+    Messages: 36 sent, 0 lost, 0 repeated
+
+    Transfer 1: snapshot at 6 (3 records, 60 bytes) to node 3
+      0d 00:00:02.343  started, as entry 6 was trimmed
+      0d 00:00:02.373  installed
+      sent 60 bytes in 2 chunks, resumed 0 times
+
+    Space in bytes, with a budget of 200 for each log
+      node  entries  log  peak log  snapshot  at  taken  installed  disk  peak disk
+         1        0    0       114        60   6      1          0    60        174
+         2        6  114       114         0   0      0          0   114        114
+         3        0    0        94        60   6      0          1    60        154
+
+    Catalog of nodes 1, 2, 3: 3 products at position 6
+
+    """
+
+  expect run_tool("--brief", input) == CommandResult { exit_code: 0, stdout }
+}
+
+test "a disconnected node or a new one compacts, but not one that's down or retired"
+    with scenarios {
+  input = """
+    nodes 4
+    {fixed_settings(budget: 200, chunk: 40)}
+    {five_writes}
+    wait 1s
+    retire 4
+    join 5
+    wait 1s
+    crash 2
+    disconnect 3
+    compact 2
+    compact 3
+    compact 4
+    compact 5
+    restart 2
+    """
+
+  stdout = """
+    Ended at 0d 00:00:02.000
+    Writes: 5 made, 5 confirmed
+    Messages: 40 sent, 0 lost, 0 repeated
+
+    Members at the end: 1, 2, 3, 5
+      0d 00:00:01.000  node 4 was asked to retire
+      0d 00:00:01.000  node 4 retired
+      0d 00:00:01.000  node 5 started as a learner
+      0d 00:00:01.080  node 5 became a member
+
+    No snapshot was sent.
+
+    Space in bytes, with a budget of 200 for each log
+      node  entries  log  peak log  snapshot  at  taken  installed  disk  peak disk
+         1        5   94        94         0   0      0          0    94         94
+         2        5   94        94         0   0      0          0    94         94
+         3        0    0        94        40   5      1          0    40        134
+         4        5   94        94         0   0      0          0    94         94
+         5        0    0        94        40   5      1          0    40        134
+
+    Catalog of nodes 1, 2, 3 (disconnected), 4 (retired), 5: 2 products at position 5
+
+    """
+
+  expect run_tool("--brief", input) == CommandResult { exit_code: 0, stdout }
+}
+
+test "a node that has compacted restarts from its snapshot, and goes on by the usual rules"
+    with scenarios {
+  input = """
+    {fixed_settings(budget: 200, chunk: 40)}
+    {five_writes}
+    wait 1s
+    compact 2
+    restart 2
+    adjust c 1
+    put d 100 1 Toy
+    wait 1s
+    """
+
+  stdout = """
+    Ended at 0d 00:00:02.000
+    Writes: 7 made, 7 confirmed
+    Messages: 32 sent, 0 lost, 0 repeated
+
+    No snapshot was sent.
+
+    Space in bytes, with a budget of 200 for each log
+      node  entries  log  peak log  snapshot  at  taken  installed  disk  peak disk
+         1        7  131       131         0   0      0          0   131        131
+         2        2   37        94        40   5      1          0    77        134
+         3        7  131       131        40   6      1          0   171        171
+
+    Catalog of nodes 1, 2, 3: 3 products at position 7
+      SKU  price  stock  name
+      a     1.00      6  Toy
+      c     0.75      3  Toy
+      d     1.00      1  Toy
+
+    """
+
+  expect run_tool("", input) == CommandResult { exit_code: 0, stdout }
+}
+
+test "a node that loses power as it compacts keeps what it had saved" with scenarios {
+  input = """
+    {fixed_settings(budget: 200, chunk: 40)}
+    {five_writes}
+    wait 1s
+    crash 2 after 3 saves
+    compact 2
+    crash 3 after 1 save
+    compact 3
+    restart 3
+    compact 3
+    """
+
+  stdout = """
+    Ended at 0d 00:00:01.000
+    Writes: 5 made, 5 confirmed
+    Messages: 20 sent, 0 lost, 0 repeated
+
+    No snapshot was sent.
+
+    Space in bytes, with a budget of 200 for each log
+      node  entries  log  peak log  snapshot  at  taken  installed  disk  peak disk
+         1        5   94        94         0   0      0          0    94         94
+         2        3   54        94        40   5      1          0    94        134
+         3        0    0        94        40   5      1          0    40        134
+
+    Catalog of nodes 1, 2 (down), 3: 2 products at position 5
+
+    """
+
+  expect run_tool("--brief", input) == CommandResult { exit_code: 0, stdout }
 }

@@ -491,627 +491,6 @@ test "a wait for a node that has only abandoned chunks is an error" with scenari
     == CommandResult { exit_code: 2, stderr }
 }
 
-const replace_example: [u8] = embed "../examples/replace.txt"
-
-test "a new node replaces a dead one" with scenarios {
-  stdout = """
-    Ended at 0d 00:00:02.140
-    Writes: 8 made, 8 confirmed
-    Messages: 46 sent, 0 lost, 0 repeated
-
-    Members at the end: 1, 2, 4
-      0d 00:00:02.000  node 4 started as a learner
-      0d 00:00:02.100  node 4 became a member
-      0d 00:00:02.100  node 3 was asked to retire
-      0d 00:00:02.100  node 3 retired
-
-    Transfer 1: snapshot at 4 (4 records, 80 bytes) to node 4
-      0d 00:00:02.020  started, as entry 1 was trimmed
-      0d 00:00:02.050  installed
-      sent 80 bytes in 2 chunks, resumed 0 times
-
-    Space in bytes, with a budget of 100 for each log
-      node  entries  log  peak log  snapshot  at  taken  installed  disk  peak disk
-         1        5   97       100       140   7      2          0   237        320
-         2        5   97       100       140   7      2          0   237        320
-         3        1   20        20         0   0      0          0    20         20
-         4        4   77        77       140   7      1          1   217        280
-
-    Catalog of nodes 1, 2, 4: 7 products at position 8
-      SKU  price  stock  name
-      a     1.00      6  Toy
-      b     1.00      1  Toy
-      c     1.00      1  Toy
-      d     1.00      1  Toy
-      e     1.00      1  Toy
-      f     1.00      1  Toy
-      g     1.00      1  Toy
-
-    Catalog of node 3 (retired): 1 product at position 1, 7 writes behind
-      SKU  price  stock  name
-      a     1.00      1  Toy
-
-    """
-
-  expect run_tool("replace", files: [("replace", replace_example)])
-    == CommandResult { exit_code: 0, stdout }
-}
-
-test "unfinished changes are listed in order of node" with scenarios {
-  input = """
-    {fixed_settings(budget: 100, chunk: 40)}
-    wait 1s
-    crash 3
-    join 4
-    crash 4
-    {toys("ab")}
-    wait 1s
-    retire 2
-    """
-
-  stdout = """
-    Ended at 0d 00:00:02.000
-    Writes: 2 made, 2 confirmed
-    Messages: 22 sent, 0 lost, 0 repeated
-
-    Members at the end: 1, 2, 3
-      0d 00:00:01.000  node 4 started as a learner
-      0d 00:00:02.000  node 2 was asked to retire
-      node 2 is still waiting to retire
-      node 4 is still a learner
-
-    No snapshot was sent.
-
-    Space in bytes, with a budget of 100 for each log
-      node  entries  log  peak log  snapshot  at  taken  installed  disk  peak disk
-         1        2   40        40         0   0      0          0    40         40
-         2        2   40        40         0   0      0          0    40         40
-         3        0    0         0         0   0      0          0     0          0
-         4        0    0         0         0   0      0          0     0          0
-
-    Catalog of nodes 1, 2: 2 products at position 2
-
-    Catalog of nodes 3 (down), 4 (down): 0 products at position 0, 2 writes behind
-
-    """
-
-  expect run_tool("--brief", input) == CommandResult { exit_code: 1, stdout }
-}
-
-test "a member retires once a straggler has caught up, and writes go on meanwhile" with scenarios {
-  input = """
-    {fixed_settings(budget: 100, chunk: 40)}
-    wait 1s
-    crash 3
-    {toys("abc")}
-    wait 1s
-    retire 2
-    {toys("defg")}
-    wait 1s
-    restart 3
-    wait 5s
-    {toys("h")}
-    """
-
-  stdout = """
-    Ended at 0d 00:00:08.040
-    Writes: 8 made, 8 confirmed
-    Messages: 39 sent, 0 lost, 0 repeated
-
-    Members at the end: 1, 3
-      0d 00:00:02.000  node 2 was asked to retire
-      0d 00:00:03.767  node 2 retired
-
-    Transfer 1: snapshot at 6 (6 records, 120 bytes) to node 3
-      0d 00:00:03.687  started, as entry 1 was trimmed
-      0d 00:00:03.737  installed
-      sent 120 bytes in 3 chunks, resumed 0 times
-
-    Space in bytes, with a budget of 100 for each log
-      node  entries  log  peak log  snapshot  at  taken  installed  disk  peak disk
-         1        5  100       100       120   6      2          0   220        280
-         2        5  100       100       120   6      2          0   220        280
-         3        2   40        40       120   6      0          1   160        160
-
-    Catalog of nodes 1, 3: 8 products at position 8
-
-    Catalog of node 2 (retired): 7 products at position 7, 1 write behind
-
-    """
-
-  expect run_tool("--brief", input) == CommandResult { exit_code: 0, stdout }
-}
-
-test "a learner that retires in the middle of a transfer leaves nothing kept" with scenarios {
-  input = """
-    {fixed_settings(budget: 100, chunk: 40)}
-    {toys("abcdefghij")}
-    wait 1s
-    join 4
-    wait until 4 has 30%
-    disconnect 4
-    {toys("klmnop")}
-    wait 1s
-    retire 4
-    reconnect 4
-    restart 4
-    wait 1m
-    """
-
-  stdout = """
-    Ended at 0d 00:01:02.050
-    Writes: 16 made, 16 confirmed
-    Messages: 59 sent, 0 lost, 0 repeated
-
-    Members at the end: 1, 2, 3
-      0d 00:00:01.000  node 4 started as a learner
-      0d 00:00:02.050  node 4 was asked to retire
-      0d 00:00:02.050  node 4 retired
-
-    Transfer 1: snapshot at 8 (8 records, 160 bytes) to node 4
-      0d 00:00:01.020  started, as entry 1 was trimmed
-      0d 00:00:01.050  node 4 disconnected
-      0d 00:00:02.050  abandoned, as the node retired
-      sent 80 bytes in 2 chunks, resumed 0 times
-
-    Space in bytes, with a budget of 100 for each log
-      node  entries  log  peak log  snapshot  at  taken  installed  disk  peak disk
-         1        5  100       100       300  15      4          0   400        820
-         2        5  100       100       300  15      4          0   400        620
-         3        5  100       100       300  15      4          0   400        620
-         4        0    0         0         0   0      0          0    80         80
-
-    Catalog of nodes 1, 2, 3: 16 products at position 16
-
-    Catalog of node 4 (retired): 0 products at position 0, 16 writes behind
-
-    """
-
-  expect run_tool("--brief", input) == CommandResult { exit_code: 0, stdout }
-}
-
-test "requests wait for the leader, and the members outlast its crash" with scenarios {
-  input = """
-    {fixed_settings(budget: 100, chunk: 40)}
-    {toys("a")}
-    wait 1s
-    crash 1
-    retire 3
-    join 4
-    wait 1s
-    restart 1
-    wait 1s
-    restart 1
-    crash 2
-    {toys("b")}
-    """
-
-  stdout = """
-    Ended at 0d 00:00:03.060
-    Writes: 2 made, 2 confirmed
-    Messages: 28 sent, 0 lost, 0 repeated
-
-    Members at the end: 1, 2, 4
-      0d 00:00:01.000  node 3 was asked to retire
-      0d 00:00:01.000  node 4 started as a learner
-      0d 00:00:02.020  node 3 retired
-      0d 00:00:02.040  node 4 became a member
-
-    No snapshot was sent.
-
-    Space in bytes, with a budget of 100 for each log
-      node  entries  log  peak log  snapshot  at  taken  installed  disk  peak disk
-         1        2   40        40         0   0      0          0    40         40
-         2        1   20        20         0   0      0          0    20         20
-         3        1   20        20         0   0      0          0    20         20
-         4        2   40        40         0   0      0          0    40         40
-
-    Catalog of nodes 1, 4: 2 products at position 2
-
-    Catalog of nodes 2 (down), 3 (retired): 1 product at position 1, 1 write behind
-
-    """
-
-  expect run_tool("--brief", input) == CommandResult { exit_code: 1, stdout }
-}
-
-test "a new member lets two dead ones retire" with scenarios {
-  input = """
-    {fixed_settings(budget: 100, chunk: 40)}
-    {toys("a")}
-    wait 1s
-    crash 2
-    crash 3
-    restart 1
-    {toys("b")}
-    retire 3
-    retire 2
-    wait 1s
-    join 4
-    """
-
-  stdout = """
-    Ended at 0d 00:00:02.060
-    Writes: 2 made, 2 confirmed
-    Messages: 30 sent, 0 lost, 0 repeated
-
-    Members at the end: 1, 4
-      0d 00:00:01.000  node 3 was asked to retire
-      0d 00:00:01.000  node 2 was asked to retire
-      0d 00:00:02.000  node 4 started as a learner
-      0d 00:00:02.040  node 4 became a member
-      0d 00:00:02.040  node 3 retired
-      0d 00:00:02.040  node 2 retired
-
-    No snapshot was sent.
-
-    Space in bytes, with a budget of 100 for each log
-      node  entries  log  peak log  snapshot  at  taken  installed  disk  peak disk
-         1        2   40        40         0   0      0          0    40         40
-         2        1   20        20         0   0      0          0    20         20
-         3        1   20        20         0   0      0          0    20         20
-         4        2   40        40         0   0      0          0    40         40
-
-    Catalog of nodes 1, 4: 2 products at position 2
-
-    Catalog of nodes 2 (retired), 3 (retired): 1 product at position 1, 1 write behind
-
-    """
-
-  expect run_tool("--brief", input) == CommandResult { exit_code: 0, stdout }
-}
-
-test "no node retires while the leader is down" with scenarios {
-  input = """
-    {fixed_settings(budget: 100, chunk: 40)}
-    {toys("a")}
-    wait 1s
-    crash 1
-    retire 2
-    """
-
-  stdout = """
-    Ended at 0d 00:00:01.000
-    Writes: 1 made, 1 confirmed
-    Messages: 12 sent, 0 lost, 0 repeated
-
-    Members at the end: 1, 2, 3
-      0d 00:00:01.000  node 2 was asked to retire
-      node 2 is still waiting to retire
-
-    No snapshot was sent.
-
-    Space in bytes, with a budget of 100 for each log
-      node  entries  log  peak log  snapshot  at  taken  installed  disk  peak disk
-         1        1   20        20         0   0      0          0    20         20
-         2        1   20        20         0   0      0          0    20         20
-         3        1   20        20         0   0      0          0    20         20
-
-    Catalog of nodes 1 (down), 2, 3: 1 product at position 1
-
-    """
-
-  expect run_tool("--brief", input) == CommandResult { exit_code: 1, stdout }
-}
-
-test "a retired node's number isn't used again" with scenarios {
-  stderr = "catchup: line 3: expected 5, the next unused node number, but found '4'\n"
-  expect run_tool("--brief", "join 4\nretire 4\njoin 4\n") == CommandResult { exit_code: 2, stderr }
-}
-
-test "an unfinished change exits with 1, even if no write is missing" with scenarios {
-  (lines, unfinished) = each(
-    ("join 4\ncrash 4", "node 4 is still a learner"),
-    ("crash 1\njoin 4\nretire 4", "node 4 is still waiting to retire"),
-  )
-
-  result = run_tool("--brief", "{fixed_settings(budget: 100, chunk: 40)}\n{lines}")
-  expect result.exit_code == 1 and result.stdout.count(" is still ") == 1
-  expect result.stdout.contains("\n  {unfinished}\n\nNo snapshot")
-}
-
-// These leave two products, and take 94 bytes.
-const five_writes = "put a 100 1 Toy\nput b 250 4 Toy\nadjust a 5\nremove b\nput c 75 2 Toy"
-
-test "compacting a follower saves a snapshot and empties its log" with scenarios {
-  input = """
-    {fixed_settings(budget: 200, chunk: 40)}
-    {five_writes}
-    wait 1s
-    compact 2
-    """
-
-  stdout = """
-    Ended at 0d 00:00:01.000
-    Writes: 5 made, 5 confirmed
-    Messages: 20 sent, 0 lost, 0 repeated
-
-    No snapshot was sent.
-
-    Space in bytes, with a budget of 200 for each log
-      node  entries  log  peak log  snapshot  at  taken  installed  disk  peak disk
-         1        5   94        94         0   0      0          0    94         94
-         2        0    0        94        40   5      1          0    40        134
-         3        5   94        94         0   0      0          0    94         94
-
-    Catalog of nodes 1, 2, 3: 2 products at position 5
-      SKU  price  stock  name
-      a     1.00      6  Toy
-      c     0.75      2  Toy
-
-    """
-
-  expect run_tool("", input) == CommandResult { exit_code: 0, stdout }
-}
-
-test "compacting saves no snapshot at the position of the latest one" with scenarios {
-  input = """
-    {fixed_settings(budget: 200, chunk: 40)}
-    compact 3
-    {five_writes}
-    wait 1s
-    compact 1
-    compact 1
-    """
-
-  stdout = """
-    Ended at 0d 00:00:01.000
-    Writes: 5 made, 5 confirmed
-    Messages: 20 sent, 0 lost, 0 repeated
-
-    No snapshot was sent.
-
-    Space in bytes, with a budget of 200 for each log
-      node  entries  log  peak log  snapshot  at  taken  installed  disk  peak disk
-         1        0    0        94        40   5      1          0    40        134
-         2        5   94        94         0   0      0          0    94         94
-         3        5   94        94         0   0      0          0    94         94
-
-    Catalog of nodes 1, 2, 3: 2 products at position 5
-
-    """
-
-  expect run_tool("--brief", input) == CommandResult { exit_code: 0, stdout }
-}
-
-test "a follower that was away gets the snapshot once the leader has compacted" with scenarios {
-  input = """
-    {fixed_settings(budget: 200, chunk: 40)}
-    {five_writes}
-    wait 1s
-    crash 3
-    put d 100 1 Toy
-    wait 1s
-    compact 1
-    restart 3
-    """
-
-  stdout = """
-    Ended at 0d 00:00:02.383
-    Writes: 6 made, 6 confirmed
-    Messages: 36 sent, 0 lost, 0 repeated
-
-    Transfer 1: snapshot at 6 (3 records, 60 bytes) to node 3
-      0d 00:00:02.343  started, as entry 6 was trimmed
-      0d 00:00:02.373  installed
-      sent 60 bytes in 2 chunks, resumed 0 times
-
-    Space in bytes, with a budget of 200 for each log
-      node  entries  log  peak log  snapshot  at  taken  installed  disk  peak disk
-         1        0    0       114        60   6      1          0    60        174
-         2        6  114       114         0   0      0          0   114        114
-         3        0    0        94        60   6      0          1    60        154
-
-    Catalog of nodes 1, 2, 3: 3 products at position 6
-
-    """
-
-  expect run_tool("--brief", input) == CommandResult { exit_code: 0, stdout }
-}
-
-test "a disconnected node or a new one compacts, but not one that's down or retired"
-    with scenarios {
-  input = """
-    nodes 4
-    {fixed_settings(budget: 200, chunk: 40)}
-    {five_writes}
-    wait 1s
-    retire 4
-    join 5
-    wait 1s
-    crash 2
-    disconnect 3
-    compact 2
-    compact 3
-    compact 4
-    compact 5
-    restart 2
-    """
-
-  stdout = """
-    Ended at 0d 00:00:02.000
-    Writes: 5 made, 5 confirmed
-    Messages: 40 sent, 0 lost, 0 repeated
-
-    Members at the end: 1, 2, 3, 5
-      0d 00:00:01.000  node 4 was asked to retire
-      0d 00:00:01.000  node 4 retired
-      0d 00:00:01.000  node 5 started as a learner
-      0d 00:00:01.080  node 5 became a member
-
-    No snapshot was sent.
-
-    Space in bytes, with a budget of 200 for each log
-      node  entries  log  peak log  snapshot  at  taken  installed  disk  peak disk
-         1        5   94        94         0   0      0          0    94         94
-         2        5   94        94         0   0      0          0    94         94
-         3        0    0        94        40   5      1          0    40        134
-         4        5   94        94         0   0      0          0    94         94
-         5        0    0        94        40   5      1          0    40        134
-
-    Catalog of nodes 1, 2, 3 (disconnected), 4 (retired), 5: 2 products at position 5
-
-    """
-
-  expect run_tool("--brief", input) == CommandResult { exit_code: 0, stdout }
-}
-
-test "a node that has compacted restarts from its snapshot, and goes on by the usual rules"
-    with scenarios {
-  input = """
-    {fixed_settings(budget: 200, chunk: 40)}
-    {five_writes}
-    wait 1s
-    compact 2
-    restart 2
-    adjust c 1
-    put d 100 1 Toy
-    wait 1s
-    """
-
-  stdout = """
-    Ended at 0d 00:00:02.000
-    Writes: 7 made, 7 confirmed
-    Messages: 32 sent, 0 lost, 0 repeated
-
-    No snapshot was sent.
-
-    Space in bytes, with a budget of 200 for each log
-      node  entries  log  peak log  snapshot  at  taken  installed  disk  peak disk
-         1        7  131       131         0   0      0          0   131        131
-         2        2   37        94        40   5      1          0    77        134
-         3        7  131       131        40   6      1          0   171        171
-
-    Catalog of nodes 1, 2, 3: 3 products at position 7
-      SKU  price  stock  name
-      a     1.00      6  Toy
-      c     0.75      3  Toy
-      d     1.00      1  Toy
-
-    """
-
-  expect run_tool("", input) == CommandResult { exit_code: 0, stdout }
-}
-
-test "a node that loses power as it compacts keeps what it had saved" with scenarios {
-  input = """
-    {fixed_settings(budget: 200, chunk: 40)}
-    {five_writes}
-    wait 1s
-    crash 2 after 3 saves
-    compact 2
-    crash 3 after 1 save
-    compact 3
-    restart 3
-    compact 3
-    """
-
-  stdout = """
-    Ended at 0d 00:00:01.000
-    Writes: 5 made, 5 confirmed
-    Messages: 20 sent, 0 lost, 0 repeated
-
-    No snapshot was sent.
-
-    Space in bytes, with a budget of 200 for each log
-      node  entries  log  peak log  snapshot  at  taken  installed  disk  peak disk
-         1        5   94        94         0   0      0          0    94         94
-         2        3   54        94        40   5      1          0    94        134
-         3        0    0        94        40   5      1          0    40        134
-
-    Catalog of nodes 1, 2 (down), 3: 2 products at position 5
-
-    """
-
-  expect run_tool("--brief", input) == CommandResult { exit_code: 0, stdout }
-}
-
-test "a node can't compact before it has joined" with scenarios {
-  stderr = "catchup: line 2: expected a number from 1 to 3, but found '4'\n"
-  expect run_tool("", "put a 100 1 Toy\ncompact 4\njoin 4\n")
-    == CommandResult { exit_code: 2, stderr }
-}
-
-test "lines may end in a bare carriage return" with scenarios {
-  input = "# Two products\rdelay 10ms 10ms\rput a 1 1 x\rput b 2 2 y\rcrash 3\r"
-
-  stdout = """
-    Ended at 0d 00:00:00.060
-    Writes: 2 made, 2 confirmed
-    Messages: 8 sent, 0 lost, 0 repeated
-
-    No snapshot was sent.
-
-    Space in bytes, with a budget of 4,000 for each log
-      node  entries  log  peak log  snapshot  at  taken  installed  disk  peak disk
-         1        2   36        36         0   0      0          0    36         36
-         2        2   36        36         0   0      0          0    36         36
-         3        0    0         0         0   0      0          0     0          0
-
-    Catalog of nodes 1, 2: 2 products at position 2
-      SKU  price  stock  name
-      a     0.01      1  x
-      b     0.02      2  y
-
-    Catalog of node 3 (down): 0 products at position 0, 2 writes behind
-
-    """
-
-  expect run_tool("", input) == CommandResult { exit_code: 1, stdout }
-}
-
-test "an error counts the lines however each of them ends" with scenarios {
-  expect run_tool("", "put a 1 1 x\r\n# note\rwait 1s\n\rfrob\r")
-    == CommandResult { exit_code: 2, stderr: "catchup: line 5: there's no command 'frob'\n" }
-}
-
-test "traffic is played if its only product takes half the budget" with scenarios {
-  input = """
-    {fixed_settings(budget: 68)}
-    traffic 8 writes to 1 products over 0s
-    """
-
-  stdout = """
-    Ended at 0d 00:00:00.200
-    Writes: 8 made, 8 confirmed
-    Messages: 40 sent, 0 lost, 0 repeated
-
-    No snapshot was sent.
-
-    Space in bytes, with a budget of 68 for each log
-      node  entries  log  peak log  snapshot  at  taken  installed  disk  peak disk
-         1        2   48        68        34   6      3          0    82        126
-         2        2   48        68        34   6      3          0    82        126
-         3        2   48        68        34   6      3          0    82        126
-
-    Catalog of nodes 1, 2, 3: 1 product at position 8
-      SKU       price  stock  name
-      sku-0001  35.30    105  Blue bench
-
-    """
-
-  expect run_tool("", input) == CommandResult { exit_code: 0, stdout }
-}
-
-test "traffic is refused for the largest put of one of its own products" with scenarios {
-  expect run_tool("", "budget 70\ntraffic 500 writes to 1 products over 1s\n").exit_code == 0
-  expect run_tool("", "budget 67\ntraffic 500 writes to 1 products over 1s\n") == CommandResult {
-    exit_code: 2,
-    stderr: "catchup: line 2: a write of 34 bytes needs a budget of at least 68\n",
-  }
-}
-
-test "a longer SKU counts only with the names that it comes with" with scenarios {
-  input = """
-    budget 76
-    traffic 5 writes to 10042 products over 1s
-    traffic 5 writes to 10043 products over 1s
-    """
-
-  stderr = "catchup: line 3: a write of 39 bytes needs a budget of at least 78\n"
-  expect run_tool("", input) == CommandResult { exit_code: 2, stderr }
-}
-
 test "a transfer that follows an abandoned one sends its own snapshot, though a newer one is saved"
     with scenarios {
   input = """
@@ -1212,29 +591,4 @@ test "restarted nodes have their snapshots and the confirmed entries after them"
     """
 
   expect run_tool("", input) == CommandResult { exit_code: 1, stdout }
-}
-
-test "a name is the rest of its line, with single spaces" with scenarios {
-  input = "delay 10ms 10ms\nput a 1 1 Green \t tea # note\n"
-
-  stdout = """
-    Ended at 0d 00:00:00.060
-    Writes: 1 made, 1 confirmed
-    Messages: 12 sent, 0 lost, 0 repeated
-
-    No snapshot was sent.
-
-    Space in bytes, with a budget of 4,000 for each log
-      node  entries  log  peak log  snapshot  at  taken  installed  disk  peak disk
-         1        1   33        33         0   0      0          0    33         33
-         2        1   33        33         0   0      0          0    33         33
-         3        1   33        33         0   0      0          0    33         33
-
-    Catalog of nodes 1, 2, 3: 1 product at position 1
-      SKU  price  stock  name
-      a     0.01      1  Green tea # note
-
-    """
-
-  expect run_tool("", input) == CommandResult { exit_code: 0, stdout }
 }

@@ -1,8 +1,10 @@
 // These tests play scenarios in which nodes join and retire. Every message takes 10ms, so a probe
 // is answered in 20ms, and one batch of entries in 20ms more.
+import server/scenarios { CommandResult }
 import ./cluster { Cluster }
 import ./events { Change }
-import ./playing { fixed_settings, play }
+import ./main { run_tool }
+import ./playing { fixed_settings, play, toys }
 import ./scenario { ScenarioError }
 
 // The lines start at 1s, when every node has applied one write.
@@ -164,4 +166,318 @@ test "a retirement is one save of the leader's, with all that it frees" {
   expect cluster.roster().is_retired(4) == has_retired and cluster.machine(1).is_up == has_retired
   expect disk.outgoing.is_empty() == has_retired and disk.keeping.is_empty() == has_retired
   expect (disk.log.dropped == disk.log.trimmed) == has_retired
+}
+
+const replace_example: [u8] = embed "../examples/replace.txt"
+
+test "a new node replaces a dead one" with scenarios {
+  stdout = """
+    Ended at 0d 00:00:02.140
+    Writes: 8 made, 8 confirmed
+    Messages: 46 sent, 0 lost, 0 repeated
+
+    Members at the end: 1, 2, 4
+      0d 00:00:02.000  node 4 started as a learner
+      0d 00:00:02.100  node 4 became a member
+      0d 00:00:02.100  node 3 was asked to retire
+      0d 00:00:02.100  node 3 retired
+
+    Transfer 1: snapshot at 4 (4 records, 80 bytes) to node 4
+      0d 00:00:02.020  started, as entry 1 was trimmed
+      0d 00:00:02.050  installed
+      sent 80 bytes in 2 chunks, resumed 0 times
+
+    Space in bytes, with a budget of 100 for each log
+      node  entries  log  peak log  snapshot  at  taken  installed  disk  peak disk
+         1        5   97       100       140   7      2          0   237        320
+         2        5   97       100       140   7      2          0   237        320
+         3        1   20        20         0   0      0          0    20         20
+         4        4   77        77       140   7      1          1   217        280
+
+    Catalog of nodes 1, 2, 4: 7 products at position 8
+      SKU  price  stock  name
+      a     1.00      6  Toy
+      b     1.00      1  Toy
+      c     1.00      1  Toy
+      d     1.00      1  Toy
+      e     1.00      1  Toy
+      f     1.00      1  Toy
+      g     1.00      1  Toy
+
+    Catalog of node 3 (retired): 1 product at position 1, 7 writes behind
+      SKU  price  stock  name
+      a     1.00      1  Toy
+
+    """
+
+  expect run_tool("replace", files: [("replace", replace_example)])
+    == CommandResult { exit_code: 0, stdout }
+}
+
+test "unfinished changes are listed in order of node" with scenarios {
+  input = """
+    {fixed_settings(budget: 100, chunk: 40)}
+    wait 1s
+    crash 3
+    join 4
+    crash 4
+    {toys("ab")}
+    wait 1s
+    retire 2
+    """
+
+  stdout = """
+    Ended at 0d 00:00:02.000
+    Writes: 2 made, 2 confirmed
+    Messages: 22 sent, 0 lost, 0 repeated
+
+    Members at the end: 1, 2, 3
+      0d 00:00:01.000  node 4 started as a learner
+      0d 00:00:02.000  node 2 was asked to retire
+      node 2 is still waiting to retire
+      node 4 is still a learner
+
+    No snapshot was sent.
+
+    Space in bytes, with a budget of 100 for each log
+      node  entries  log  peak log  snapshot  at  taken  installed  disk  peak disk
+         1        2   40        40         0   0      0          0    40         40
+         2        2   40        40         0   0      0          0    40         40
+         3        0    0         0         0   0      0          0     0          0
+         4        0    0         0         0   0      0          0     0          0
+
+    Catalog of nodes 1, 2: 2 products at position 2
+
+    Catalog of nodes 3 (down), 4 (down): 0 products at position 0, 2 writes behind
+
+    """
+
+  expect run_tool("--brief", input) == CommandResult { exit_code: 1, stdout }
+}
+
+test "a member retires once a straggler has caught up, and writes go on meanwhile" with scenarios {
+  input = """
+    {fixed_settings(budget: 100, chunk: 40)}
+    wait 1s
+    crash 3
+    {toys("abc")}
+    wait 1s
+    retire 2
+    {toys("defg")}
+    wait 1s
+    restart 3
+    wait 5s
+    {toys("h")}
+    """
+
+  stdout = """
+    Ended at 0d 00:00:08.040
+    Writes: 8 made, 8 confirmed
+    Messages: 39 sent, 0 lost, 0 repeated
+
+    Members at the end: 1, 3
+      0d 00:00:02.000  node 2 was asked to retire
+      0d 00:00:03.767  node 2 retired
+
+    Transfer 1: snapshot at 6 (6 records, 120 bytes) to node 3
+      0d 00:00:03.687  started, as entry 1 was trimmed
+      0d 00:00:03.737  installed
+      sent 120 bytes in 3 chunks, resumed 0 times
+
+    Space in bytes, with a budget of 100 for each log
+      node  entries  log  peak log  snapshot  at  taken  installed  disk  peak disk
+         1        5  100       100       120   6      2          0   220        280
+         2        5  100       100       120   6      2          0   220        280
+         3        2   40        40       120   6      0          1   160        160
+
+    Catalog of nodes 1, 3: 8 products at position 8
+
+    Catalog of node 2 (retired): 7 products at position 7, 1 write behind
+
+    """
+
+  expect run_tool("--brief", input) == CommandResult { exit_code: 0, stdout }
+}
+
+test "a learner that retires in the middle of a transfer leaves nothing kept" with scenarios {
+  input = """
+    {fixed_settings(budget: 100, chunk: 40)}
+    {toys("abcdefghij")}
+    wait 1s
+    join 4
+    wait until 4 has 30%
+    disconnect 4
+    {toys("klmnop")}
+    wait 1s
+    retire 4
+    reconnect 4
+    restart 4
+    wait 1m
+    """
+
+  stdout = """
+    Ended at 0d 00:01:02.050
+    Writes: 16 made, 16 confirmed
+    Messages: 59 sent, 0 lost, 0 repeated
+
+    Members at the end: 1, 2, 3
+      0d 00:00:01.000  node 4 started as a learner
+      0d 00:00:02.050  node 4 was asked to retire
+      0d 00:00:02.050  node 4 retired
+
+    Transfer 1: snapshot at 8 (8 records, 160 bytes) to node 4
+      0d 00:00:01.020  started, as entry 1 was trimmed
+      0d 00:00:01.050  node 4 disconnected
+      0d 00:00:02.050  abandoned, as the node retired
+      sent 80 bytes in 2 chunks, resumed 0 times
+
+    Space in bytes, with a budget of 100 for each log
+      node  entries  log  peak log  snapshot  at  taken  installed  disk  peak disk
+         1        5  100       100       300  15      4          0   400        820
+         2        5  100       100       300  15      4          0   400        620
+         3        5  100       100       300  15      4          0   400        620
+         4        0    0         0         0   0      0          0    80         80
+
+    Catalog of nodes 1, 2, 3: 16 products at position 16
+
+    Catalog of node 4 (retired): 0 products at position 0, 16 writes behind
+
+    """
+
+  expect run_tool("--brief", input) == CommandResult { exit_code: 0, stdout }
+}
+
+test "requests wait for the leader, and the members outlast its crash" with scenarios {
+  input = """
+    {fixed_settings(budget: 100, chunk: 40)}
+    {toys("a")}
+    wait 1s
+    crash 1
+    retire 3
+    join 4
+    wait 1s
+    restart 1
+    wait 1s
+    restart 1
+    crash 2
+    {toys("b")}
+    """
+
+  stdout = """
+    Ended at 0d 00:00:03.060
+    Writes: 2 made, 2 confirmed
+    Messages: 28 sent, 0 lost, 0 repeated
+
+    Members at the end: 1, 2, 4
+      0d 00:00:01.000  node 3 was asked to retire
+      0d 00:00:01.000  node 4 started as a learner
+      0d 00:00:02.020  node 3 retired
+      0d 00:00:02.040  node 4 became a member
+
+    No snapshot was sent.
+
+    Space in bytes, with a budget of 100 for each log
+      node  entries  log  peak log  snapshot  at  taken  installed  disk  peak disk
+         1        2   40        40         0   0      0          0    40         40
+         2        1   20        20         0   0      0          0    20         20
+         3        1   20        20         0   0      0          0    20         20
+         4        2   40        40         0   0      0          0    40         40
+
+    Catalog of nodes 1, 4: 2 products at position 2
+
+    Catalog of nodes 2 (down), 3 (retired): 1 product at position 1, 1 write behind
+
+    """
+
+  expect run_tool("--brief", input) == CommandResult { exit_code: 1, stdout }
+}
+
+test "a new member lets two dead ones retire" with scenarios {
+  input = """
+    {fixed_settings(budget: 100, chunk: 40)}
+    {toys("a")}
+    wait 1s
+    crash 2
+    crash 3
+    restart 1
+    {toys("b")}
+    retire 3
+    retire 2
+    wait 1s
+    join 4
+    """
+
+  stdout = """
+    Ended at 0d 00:00:02.060
+    Writes: 2 made, 2 confirmed
+    Messages: 30 sent, 0 lost, 0 repeated
+
+    Members at the end: 1, 4
+      0d 00:00:01.000  node 3 was asked to retire
+      0d 00:00:01.000  node 2 was asked to retire
+      0d 00:00:02.000  node 4 started as a learner
+      0d 00:00:02.040  node 4 became a member
+      0d 00:00:02.040  node 3 retired
+      0d 00:00:02.040  node 2 retired
+
+    No snapshot was sent.
+
+    Space in bytes, with a budget of 100 for each log
+      node  entries  log  peak log  snapshot  at  taken  installed  disk  peak disk
+         1        2   40        40         0   0      0          0    40         40
+         2        1   20        20         0   0      0          0    20         20
+         3        1   20        20         0   0      0          0    20         20
+         4        2   40        40         0   0      0          0    40         40
+
+    Catalog of nodes 1, 4: 2 products at position 2
+
+    Catalog of nodes 2 (retired), 3 (retired): 1 product at position 1, 1 write behind
+
+    """
+
+  expect run_tool("--brief", input) == CommandResult { exit_code: 0, stdout }
+}
+
+test "no node retires while the leader is down" with scenarios {
+  input = """
+    {fixed_settings(budget: 100, chunk: 40)}
+    {toys("a")}
+    wait 1s
+    crash 1
+    retire 2
+    """
+
+  stdout = """
+    Ended at 0d 00:00:01.000
+    Writes: 1 made, 1 confirmed
+    Messages: 12 sent, 0 lost, 0 repeated
+
+    Members at the end: 1, 2, 3
+      0d 00:00:01.000  node 2 was asked to retire
+      node 2 is still waiting to retire
+
+    No snapshot was sent.
+
+    Space in bytes, with a budget of 100 for each log
+      node  entries  log  peak log  snapshot  at  taken  installed  disk  peak disk
+         1        1   20        20         0   0      0          0    20         20
+         2        1   20        20         0   0      0          0    20         20
+         3        1   20        20         0   0      0          0    20         20
+
+    Catalog of nodes 1 (down), 2, 3: 1 product at position 1
+
+    """
+
+  expect run_tool("--brief", input) == CommandResult { exit_code: 1, stdout }
+}
+
+test "an unfinished change exits with 1, even if no write is missing" with scenarios {
+  (lines, unfinished) = each(
+    ("join 4\ncrash 4", "node 4 is still a learner"),
+    ("crash 1\njoin 4\nretire 4", "node 4 is still waiting to retire"),
+  )
+
+  result = run_tool("--brief", "{fixed_settings(budget: 100, chunk: 40)}\n{lines}")
+  expect result.exit_code == 1 and result.stdout.count(" is still ") == 1
+  expect result.stdout.contains("\n  {unfinished}\n\nNo snapshot")
 }

@@ -1,3 +1,6 @@
+import server/scenarios { CommandResult }
+import ./main { run_tool }
+import ./playing { fixed_settings }
 import ./traffic { Schedule }
 
 const every_kind_of_line = """
@@ -54,6 +57,31 @@ test "every kind of line is read" {
   ]
 }
 
+test "a name is the rest of its line, with single spaces" with scenarios {
+  input = "delay 10ms 10ms\nput a 1 1 Green \t tea # note\n"
+
+  stdout = """
+    Ended at 0d 00:00:00.060
+    Writes: 1 made, 1 confirmed
+    Messages: 12 sent, 0 lost, 0 repeated
+
+    No snapshot was sent.
+
+    Space in bytes, with a budget of 4,000 for each log
+      node  entries  log  peak log  snapshot  at  taken  installed  disk  peak disk
+         1        1   33        33         0   0      0          0    33         33
+         2        1   33        33         0   0      0          0    33         33
+         3        1   33        33         0   0      0          0    33         33
+
+    Catalog of nodes 1, 2, 3: 1 product at position 1
+      SKU  price  stock  name
+      a     0.01      1  Green tea # note
+
+    """
+
+  expect run_tool("", input) == CommandResult { exit_code: 0, stdout }
+}
+
 fn complaint(text: Str) -> Text {
   _ = parse(text) catch e { return "{e.line_number}: {e.message}" }
   "none"
@@ -91,6 +119,11 @@ test "a node joins with the next number, and can't be named before that" {
     == "2: expected 5, the next unused node number, but found '{number}'"
 }
 
+test "a retired node's number isn't used again" with scenarios {
+  stderr = "catchup: line 3: expected 5, the next unused node number, but found '4'\n"
+  expect run_tool("--brief", "join 4\nretire 4\njoin 4\n") == CommandResult { exit_code: 2, stderr }
+}
+
 test "any node but the leader may be asked to retire, once" {
   expect complaint("join 4\nretire 4\nretire 3\nretire 2\nrestart 4") == "none"
   expect complaint("retire 1") == "1: the leader can't retire"
@@ -105,6 +138,45 @@ test "a compact names one node that has been started" {
   node = each("0", "4", "all")
   expect complaint("compact {node}\njoin 4")
     == "1: expected a number from 1 to 3, but found '{node}'"
+}
+
+test "a node can't compact before it has joined" with scenarios {
+  stderr = "catchup: line 2: expected a number from 1 to 3, but found '4'\n"
+  expect run_tool("", "put a 100 1 Toy\ncompact 4\njoin 4\n")
+    == CommandResult { exit_code: 2, stderr }
+}
+
+test "lines may end in a bare carriage return" with scenarios {
+  input = "# Two products\rdelay 10ms 10ms\rput a 1 1 x\rput b 2 2 y\rcrash 3\r"
+
+  stdout = """
+    Ended at 0d 00:00:00.060
+    Writes: 2 made, 2 confirmed
+    Messages: 8 sent, 0 lost, 0 repeated
+
+    No snapshot was sent.
+
+    Space in bytes, with a budget of 4,000 for each log
+      node  entries  log  peak log  snapshot  at  taken  installed  disk  peak disk
+         1        2   36        36         0   0      0          0    36         36
+         2        2   36        36         0   0      0          0    36         36
+         3        0    0         0         0   0      0          0     0          0
+
+    Catalog of nodes 1, 2: 2 products at position 2
+      SKU  price  stock  name
+      a     0.01      1  x
+      b     0.02      2  y
+
+    Catalog of node 3 (down): 0 products at position 0, 2 writes behind
+
+    """
+
+  expect run_tool("", input) == CommandResult { exit_code: 1, stdout }
+}
+
+test "an error counts the lines however each of them ends" with scenarios {
+  expect run_tool("", "put a 1 1 x\r\n# note\rwait 1s\n\rfrob\r")
+    == CommandResult { exit_code: 2, stderr: "catchup: line 5: there's no command 'frob'\n" }
 }
 
 table Ending | text: Str {
@@ -145,6 +217,53 @@ test "each line is read on its own and under its number, however the lines end" 
   }
 
   expect parse(text).lines == expected
+}
+
+test "traffic is played if its only product takes half the budget" with scenarios {
+  input = """
+    {fixed_settings(budget: 68)}
+    traffic 8 writes to 1 products over 0s
+    """
+
+  stdout = """
+    Ended at 0d 00:00:00.200
+    Writes: 8 made, 8 confirmed
+    Messages: 40 sent, 0 lost, 0 repeated
+
+    No snapshot was sent.
+
+    Space in bytes, with a budget of 68 for each log
+      node  entries  log  peak log  snapshot  at  taken  installed  disk  peak disk
+         1        2   48        68        34   6      3          0    82        126
+         2        2   48        68        34   6      3          0    82        126
+         3        2   48        68        34   6      3          0    82        126
+
+    Catalog of nodes 1, 2, 3: 1 product at position 8
+      SKU       price  stock  name
+      sku-0001  35.30    105  Blue bench
+
+    """
+
+  expect run_tool("", input) == CommandResult { exit_code: 0, stdout }
+}
+
+test "traffic is refused for the largest put of one of its own products" with scenarios {
+  expect run_tool("", "budget 70\ntraffic 500 writes to 1 products over 1s\n").exit_code == 0
+  expect run_tool("", "budget 67\ntraffic 500 writes to 1 products over 1s\n") == CommandResult {
+    exit_code: 2,
+    stderr: "catchup: line 2: a write of 34 bytes needs a budget of at least 68\n",
+  }
+}
+
+test "a longer SKU counts only with the names that it comes with" with scenarios {
+  input = """
+    budget 76
+    traffic 5 writes to 10042 products over 1s
+    traffic 5 writes to 10043 products over 1s
+    """
+
+  stderr = "catchup: line 3: a write of 39 bytes needs a budget of at least 78\n"
+  expect run_tool("", input) == CommandResult { exit_code: 2, stderr }
 }
 
 // The size of the largest write that the traffic makes. With this many writes to so few products,
