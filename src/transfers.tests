@@ -1,3 +1,8 @@
+// These tests follow transfers from start to end, by the stories that the report tells of them.
+import server/scenarios { CommandResult }
+import ./main { run_tool }
+import ./playing { fixed_settings, has_every_write, play }
+
 const start = Start { reason: :trimmed(1), records: 4, bytes: 80 }
 
 fn step(step: TransferStep) -> Event { :transfer(3, 9, step) }
@@ -34,4 +39,153 @@ test "a retirement ends only that node's transfer, and only if it's open" {
   expect milestones([:change(2, :retired), :change(3, :asked_to_retire)]).is_empty()
   expect milestones([step(:installed), :change(3, :retired)]) == [:installed]
   expect milestones([step(:abandoned), :change(3, :retired)]) == [:abandoned]
+}
+
+const straggler: [u8] = embed "../examples/straggler.txt"
+const choices: [u8] = embed "../examples/choices.txt"
+const overtaken: [u8] = embed "../examples/overtaken.txt"
+
+test "the report tells how a transfer got through crashes at both ends" with scenarios {
+  // README.md shows this report.
+  stdout = """
+    Ended at 3d 23:58:51.051
+    Writes: 5,000 made, 5,000 confirmed
+    Messages: 56,643 sent, 5,712 lost, 2,603 repeated
+
+    Transfer 1: snapshot at 3,785 (17 records, 600 bytes) to node 3
+      3d 01:00:13.852  started, as entry 54 was trimmed
+      3d 01:00:13.996  node 3 crashed
+      3d 01:05:14.462  resumed with 6 records already saved
+      3d 01:05:14.532  node 1 crashed
+      3d 01:07:14.596  resumed with 12 records already saved
+      3d 01:07:14.655  installed
+      sent 671 bytes in 10 chunks, resumed 3 times
+
+    Space in bytes, with a budget of 2,000 for each log
+      node  entries    log  peak log  snapshot     at  taken  installed   disk  peak disk
+         1       63  1,968     2,000       775  4,973    150          0  2,743      3,646
+         2       63  1,968     2,000       775  4,973    150          0  2,743      3,646
+         3       63  1,968     2,000       775  4,973     37          1  2,743      3,611
+
+    Catalog of nodes 1, 2, 3: 24 products at position 5,000
+
+    """
+
+  expect run_tool("straggler --brief", files: [("straggler", straggler)])
+    == CommandResult { exit_code: 0, stdout }
+}
+
+test "the report tells why each snapshot was sent" with scenarios {
+  stdout = run_tool("choices", files: [("choices", choices)]).stdout
+  expect stdout.contains("to node 5\n  0d 03:23:00.467  started, as entry 1 was trimmed\n")
+  expect stdout.contains("to node 6\n  0d 03:23:00.481  started, as the entries would take 2,346")
+  expect not stdout.contains("to node 7")
+}
+
+test "the report tells of a transfer that entries overtook" with scenarios {
+  story = """
+    Transfer 1: snapshot at 10 (10 records, 200 bytes) to node 3
+      0d 00:00:01.061  started, as entry 1 was trimmed
+      0d 00:00:01.081  dropped, as entries got there first
+      sent 200 bytes in 1 chunk, resumed 0 times
+    """
+
+  result = run_tool("overtaken", files: [("overtaken", overtaken)])
+  expect result.exit_code == 0 and result.stdout.contains(story)
+}
+
+test "whether a snapshot or a late copy of the entries wins, the straggler ends up right" {
+  var stories = Set<List<Milestone>>()
+  for seed in 0..60 {
+    cluster = play(overtaken.utf8_lossy(), seed)
+    story =
+      from_journal(cluster.journal).flat_map(transfer => transfer.timeline.map(entry => entry.1))
+    _ = stories.add(story)
+
+    replica = cluster.replica(3)
+    expect replica.disk.confirmed == 11 and has_every_write(cluster, 3)
+    expect replica.disk.usage.snapshots_installed == story.count(step => step == :installed)
+    expect replica.disk.partial is none and cluster.replica(1).disk.outgoing.is_empty()
+  }
+
+  expect stories.size == 3
+  expect stories.has([])
+    and stories.has([:started, :overtaken])
+    and stories.has([:started, :installed])
+}
+
+test "the report tells of transfers that didn't finish" with scenarios {
+  cut_off = """
+    crash 3
+    traffic 300 writes to 99 products over 0s
+    wait 1m
+    restart 3
+    wait until 3 has 1%
+    disconnect 3
+    """
+
+  expect run_tool("", cut_off).stdout
+    .contains("node 3 disconnected\n  unfinished at the end of the run\n")
+  expect run_tool("", "{cut_off}\ntraffic 300 writes to 99 products over 2h").stdout
+    .contains("abandoned, as the node was silent and there's a newer snapshot\n")
+}
+
+test "a transfer that follows an abandoned one sends its own snapshot, though a newer one is saved"
+    with scenarios {
+  input = """
+    {fixed_settings(budget: 200, chunk: 20)}
+    patience 0s
+    crash 3
+    put a 100 1 Toy
+    put b 200 2 Mug
+    put c 300 3 Rug
+    put d 400 4 Tea
+    wait 1s
+    compact 1
+    restart 3
+    wait until 3 has 50%
+    disconnect 3
+    remove a
+    adjust d 5
+    wait 1s
+    compact 1
+    wait 5s
+    reconnect 3
+    wait until 3 has 30%
+    remove c
+    adjust d 1
+    wait 25ms
+    compact 1
+    """
+
+  stdout = """
+    Ended at 0d 00:00:12.214
+    Writes: 8 made, 8 confirmed
+    Messages: 56 sent, 0 lost, 0 repeated
+
+    Transfer 1: snapshot at 4 (4 records, 80 bytes) to node 3
+      0d 00:00:01.343  started, as entry 1 was trimmed
+      0d 00:00:01.373  node 3 disconnected
+      0d 00:00:02.686  abandoned, as the node was silent and there's a newer snapshot
+      sent 40 bytes in 2 chunks, resumed 0 times
+
+    Transfer 2: snapshot at 6 (3 records, 60 bytes) to node 3
+      0d 00:00:12.114  started, as entry 1 was trimmed
+      0d 00:00:12.164  installed
+      sent 60 bytes in 3 chunks, resumed 0 times
+
+    Space in bytes, with a budget of 200 for each log
+      node  entries  log  peak log  snapshot  at  taken  installed  disk  peak disk
+         1        1   17        80        40   7      3          0    57        174
+         2        8  148       148        60   6      1          0   208        208
+         3        2   34        34        60   6      0          1    94         94
+
+    Catalog of nodes 1, 2, 3: 2 products at position 8
+      SKU  price  stock  name
+      b     2.00      2  Mug
+      d     4.00     10  Tea
+
+    """
+
+  expect run_tool("", input) == CommandResult { exit_code: 0, stdout }
 }
