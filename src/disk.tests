@@ -1,4 +1,5 @@
-// These tests follow the space that a disk takes, and the snapshots that it sends.
+// These tests follow the entries that a disk trims, the space that it takes, and the snapshots
+// that it sends.
 import ./catalog { Record }
 import ./samples { chunk_of, put, replay }
 
@@ -10,6 +11,13 @@ fn Disk.grow(edit self) {
   expect @append(put("{@confirmed}"))
   @confirm(@confirmed + 1)
   @save_snapshot()
+}
+
+test "a disk refuses an entry rather than trim one that no snapshot covers" {
+  var disk = Disk.new(40)
+  expect disk.append(put("a")) and disk.append(put("b"))
+  disk.confirm(2)
+  expect not disk.append(put("c")) and disk.log.trimmed == 0
 }
 
 test "a snapshot is counted once, for as long as any transfer keeps it" {
@@ -36,6 +44,13 @@ test "chunks take space as they arrive, and the peaks outlast the install" {
   expect disk.install_if_whole() and disk.bytes() == 80
   expect disk.append(:remove("0")) and disk.log.bytes == 17
   expect disk.usage.peak_log_bytes == 20 and disk.usage.peak_bytes == 120
+}
+
+test "a chunk stops at its limit, but always has a record if one is left" {
+  expect chunk_of(9, records(4), 0, 59).records.size == 2
+  expect chunk_of(9, records(4), 0, 60).records.size == 3
+  expect chunk_of(9, records(4), 3, 1).records.size == 1
+  expect chunk_of(9, records(4), 4, 60).records.is_empty()
 }
 
 // A step of a leader that sends snapshots to nodes 2 and 3.

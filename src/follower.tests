@@ -1,5 +1,16 @@
 import ./messages { Payload }
-import ./samples { chunk_of }
+import ./samples { chunk_of, put, replay }
+
+test "a follower skips entries that it has, and those that would leave a gap" {
+  var replica = Replica(200), events = List<Event>()
+  writes = [put("a"), put("b"), put("c"), put("d")]
+  for (from, to, last) in [(0, 2, 2), (0, 1, 2), (3, 4, 2), (1, 3, 3)] {
+    payload = Payload.entries(from, writes[from..to])
+    request = Request { to: 2, sent_at: 0s, confirmed: 4, payload }
+    expect answer(edit replica, request, edit events).last == last
+    expect replica.catalog.records() == replay(writes[..last])
+  }
+}
 
 fn only_chunk_of(position: Size) -> Request {
   payload = Payload.chunk(chunk_of(position, [], 0, 40))

@@ -73,17 +73,6 @@ test "a probe is never given less time than a round trip" {
   }
 }
 
-test "a follower skips entries that it has, and those that would leave a gap" {
-  var replica = new_follower()
-  writes = [put("a"), put("b"), put("c"), put("d")]
-  for (from, to, last) in [(0, 2, 2), (0, 1, 2), (3, 4, 2), (1, 3, 3)] {
-    payload = Payload.entries(from, writes[from..to])
-    request = Request { to: 2, sent_at: 0s, confirmed: 4, payload }
-    expect answer(edit replica, request).last == last
-    expect replica.catalog.records() == replay(writes[..last])
-  }
-}
-
 // A leader, a follower that keeps up, and a straggler, which is node 3.
 type Trio { leader: Leader, steady: Replica, straggler: Replica, now: Duration = 0s }
 

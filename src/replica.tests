@@ -36,13 +36,6 @@ test "a write waits while unconfirmed ones fill half the budget" {
   expect replica.append(put("c"))
 }
 
-test "a disk refuses an entry rather than trim one that no snapshot covers" {
-  var disk = Disk.new(40)
-  expect disk.append(put("a")) and disk.append(put("b"))
-  disk.confirm(2)
-  expect not disk.append(put("c")) and disk.log.trimmed == 0
-}
-
 type Budget = Int where 48 <= it <= 200
 
 test "a power cut at any save loses nothing" (edits: List<Edit>, budget: Budget, saves: u8) {
@@ -73,15 +66,8 @@ fn records_at(position: Size) -> List<Record> {
   replay(["p", "q", "r", "s"].map(sku => put(sku, u32(position))))
 }
 
-fn chunk(position: Size, offset: Size, max_bytes: Int = 40) -> Chunk {
-  chunk_of(position, records_at(position), offset, max_bytes)
-}
-
-test "a chunk stops at its limit, but always has a record if one is left" {
-  expect chunk(9, 0, 59).records.size == 2
-  expect chunk(9, 0, 60).records.size == 3
-  expect chunk(9, 3, 1).records.size == 1
-  expect chunk(9, 4, 60).records.is_empty()
+fn chunk(position: Size, offset: Size) -> Chunk {
+  chunk_of(position, records_at(position), offset, 40)
 }
 
 test "the old catalog serves until the last chunk, wherever the power fails" {
