@@ -5,7 +5,12 @@ import ./samples { put, recovered, replay }
 import ./transfers
 
 // A cluster, and what has been seen of each of its nodes so far.
-type Watched { cluster: Cluster, rng: random.Rng, seen: List<Seen> }
+type Watched {
+  cluster: Cluster,
+  rng: random.Rng,
+  seen: List<Seen>,
+  compactions: List<Compaction> = [],
+}
 
 type Seen {
   confirmed: Int = 0,
@@ -186,13 +191,44 @@ fn Watched.check_stories(self) {
   }
 }
 
-fn stormy_run(settings: Settings, seed: Int, ends_in_restart: Bool = false) -> List<TimedEvent> {
+// Every run ends this way.
+fn Watched.finish(edit self) {
+  @heal()
+  @check_stories()
+}
+
+// Each round has a fault or some writes. Before that, one round in so many may ask for a change of
+// members, or have a node compact.
+table Weather | rounds: Int | change_one_in: Int? | compact_one_in: Int? {
+  stormy      | 150         | none                | none
+  changing    | 80          | 10                  | none
+  compacting  | 80          | 20                  | 2
+}
+
+fn random_run(
+  weather: Weather,
+  settings: Settings,
+  seed: Int,
+  ends_in_restart: Bool = false,
+) -> Watched {
   var watched = Watched(settings, seed)
-  for _ in 0..150 { watched.disturb() }
+  for _ in 0..weather.rounds {
+    if watched.happens(weather.change_one_in) { watched.ask_for_change() }
+    if watched.happens(weather.compact_one_in) {
+      compaction = watched.compact()
+      watched.compactions.push(compaction)
+    }
+
+    watched.disturb()
+  }
+
   if ends_in_restart { watched.restart_all() }
-  watched.heal()
-  watched.check_stories()
-  watched.cluster.journal
+  watched.finish()
+  watched
+}
+
+fn Watched.happens(edit self, one_in: Int?) -> Bool {
+  one_in is some(odds) and @rng.below(odds) == 0
 }
 
 type FewNodes = u16 where 1 <= it <= 5
@@ -207,13 +243,14 @@ test "the rules hold whatever fails, and everyone catches up afterward" (
   ends_in_restart: Bool,
 ) {
   settings = Settings { node_count, budget, message_bytes, patience: patience_ms * 10ms }
-  _ = stormy_run(settings, seed, ends_in_restart)
+  _ = random_run(:stormy, settings, seed, ends_in_restart)
 }
 
 test "those runs reach every kind of step in a transfer" {
+  settings = Settings { budget: 300, message_bytes: 50, patience: 300ms }
   var steps = List<TransferStep>()
   for seed in 0..10 {
-    for timed in stormy_run(Settings { budget: 300, message_bytes: 50, patience: 300ms }, seed) {
+    for timed in random_run(:stormy, settings, seed).cluster.journal {
       if timed.event is :transfer(_, _, step) { steps.push(step) }
     }
   }
@@ -222,19 +259,6 @@ test "those runs reach every kind of step in a transfer" {
   expect steps.any(step => step is :started(start) and start.reason is :smaller(_))
   expect steps.any(step => step is :resumed(offset) and offset > 0)
   expect steps.has(:installed) and steps.has(:abandoned)
-}
-
-fn changing_run(settings: Settings, seed: Int, ends_in_restart: Bool = false) -> List<TimedEvent> {
-  var watched = Watched(settings, seed)
-  for _ in 0..80 {
-    if watched.rng.below(10) == 0 { watched.ask_for_change() }
-    watched.disturb()
-  }
-
-  if ends_in_restart { watched.restart_all() }
-  watched.heal()
-  watched.check_stories()
-  watched.cluster.journal
 }
 
 test "the rules hold as nodes join and retire, and every change finishes afterward" (
@@ -246,12 +270,12 @@ test "the rules hold as nodes join and retire, and every change finishes afterwa
   ends_in_restart: Bool,
 ) {
   settings = Settings { node_count, budget, message_bytes, patience: patience_ms * 10ms }
-  _ = changing_run(settings, seed, ends_in_restart)
+  _ = random_run(:changing, settings, seed, ends_in_restart)
 }
 
 test "those runs have new members, retirements that wait, and ones that end a transfer" {
-  journals =
-    List.filled_by(20, seed => changing_run(Settings { budget: 100, message_bytes: 1 }, seed))
+  settings = Settings { budget: 100, message_bytes: 1 }
+  journals = List.filled_by(20, seed => random_run(:changing, settings, seed).cluster.journal)
   expect journals.count(journal => journal.any(timed => timed.event is :change(_, :promoted))) >= 10
   expect journals.count(has_delayed_retirement) >= 10
   stories = journals.flat_map(journal => transfers.from_journal(journal))
@@ -265,19 +289,6 @@ fn has_delayed_retirement(journal: List<TimedEvent>) -> Bool {
   })
 }
 
-fn compacting_run(settings: Settings, seed: Int) -> List<Compaction> {
-  var watched = Watched(settings, seed), compactions = List<Compaction>()
-  for _ in 0..80 {
-    if watched.rng.below(20) == 0 { watched.ask_for_change() }
-    if watched.rng.below(2) == 0 { compactions.push(watched.compact()) }
-    watched.disturb()
-  }
-
-  watched.heal()
-  watched.check_stories()
-  compactions
-}
-
 test "the rules hold whenever nodes compact, and everyone catches up afterward" (
   seed: Int,
   node_count: FewNodes,
@@ -286,12 +297,12 @@ test "the rules hold whenever nodes compact, and everyone catches up afterward" 
   patience_ms: u8,
 ) {
   settings = Settings { node_count, budget, message_bytes, patience: patience_ms * 10ms }
-  _ = compacting_run(settings, seed)
+  _ = random_run(:compacting, settings, seed)
 }
 
 test "compacting ends in every way in those runs" {
-  runs = List.filled_by(10, seed => compacting_run(Settings { budget: 300 }, seed))
-  for compaction in Compaction.all { expect runs.any(run => run.has(compaction)) }
+  runs = List.filled_by(10, seed => random_run(:compacting, Settings { budget: 300 }, seed))
+  for compaction in Compaction.all { expect runs.any(run => run.compactions.has(compaction)) }
 }
 
 // Entries overtake a snapshot only if a batch is missed, the log is trimmed, and a copy of the
@@ -308,8 +319,7 @@ fn flickering_run(seed: Int) -> List<TimedEvent> {
     watched.wait(watched.rng.below(1000) * 1ms)
   }
 
-  watched.heal()
-  watched.check_stories()
+  watched.finish()
   watched.cluster.journal
 }
 
@@ -331,5 +341,5 @@ test "a straggler holds up no write, and gains ground even if trimming outruns i
   }
 
   expect watched.cluster.replica(3).disk.confirmed > 250
-  watched.heal()
+  watched.finish()
 }
