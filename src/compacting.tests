@@ -330,3 +330,34 @@ test "a node that loses power as it compacts keeps what it had saved" with scena
 
   expect run_tool("--brief", input) == CommandResult { exit_code: 0, stdout }
 }
+
+test "a leader that has confirmed nothing has nothing to compact, and further writes wait"
+    with scenarios {
+  input = """
+    {fixed_settings(budget: 200, chunk: 40)}
+    crash 2
+    disconnect 3
+    {toys("abcdefg")}
+    wait 1s
+    compact 1
+    """
+
+  stdout = """
+    Ended at 0d 00:00:01.000
+    Writes: 7 made, 0 confirmed
+    Messages: 12 sent, 0 lost, 0 repeated
+
+    No snapshot was sent.
+
+    Space in bytes, with a budget of 200 for each log
+      node  entries  log  peak log  snapshot  at  taken  installed  disk  peak disk
+         1        5  100       100         0   0      0          0   100        100
+         2        0    0         0         0   0      0          0     0          0
+         3        0    0         0         0   0      0          0     0          0
+
+    Catalog of nodes 1, 2 (down), 3 (disconnected): 0 products at position 0, 7 writes behind
+
+    """
+
+  expect run_tool("--brief", input) == CommandResult { exit_code: 1, stdout }
+}

@@ -392,6 +392,75 @@ test "requests wait for the leader, and the members outlast its crash" with scen
   expect run_tool("--brief", input) == CommandResult { exit_code: 1, stdout }
 }
 
+test "a member may retire on the last answer of one that has since crashed" with scenarios {
+  input = """
+    {fixed_settings(budget: 200, chunk: 40)}
+    {toys("a")}
+    wait 1s
+    crash 2
+    retire 3
+    {toys("b")}
+    """
+
+  stdout = """
+    Ended at 0d 00:00:01.000
+    Writes: 2 made, 1 confirmed
+    Messages: 13 sent, 0 lost, 0 repeated
+
+    Members at the end: 1, 2
+      0d 00:00:01.000  node 3 was asked to retire
+      0d 00:00:01.000  node 3 retired
+
+    No snapshot was sent.
+
+    Space in bytes, with a budget of 200 for each log
+      node  entries  log  peak log  snapshot  at  taken  installed  disk  peak disk
+         1        2   40        40         0   0      0          0    40         40
+         2        1   20        20         0   0      0          0    20         20
+         3        1   20        20         0   0      0          0    20         20
+
+    Catalog of nodes 1, 2 (down), 3 (retired): 1 product at position 1, 1 write behind
+
+    """
+
+  expect run_tool("--brief", input) == CommandResult { exit_code: 1, stdout }
+}
+
+test "steady writes keep the learner of a one-member cluster waiting until they pause"
+    with scenarios {
+  input = """
+    nodes 1
+    {fixed_settings(budget: 200, chunk: 40)}
+    {toys("a")}
+    join 2
+    {"wait 15ms\nadjust a 1\n".repeat(8)}
+    """
+
+  stdout = """
+    Ended at 0d 00:00:00.160
+    Writes: 9 made, 9 confirmed
+    Messages: 16 sent, 0 lost, 0 repeated
+
+    Members at the end: 1, 2
+      0d 00:00:00.000  node 2 started as a learner
+      0d 00:00:00.160  node 2 became a member
+
+    No snapshot was sent.
+
+    Space in bytes, with a budget of 200 for each log
+      node  entries  log  peak log  snapshot  at  taken  installed  disk  peak disk
+         1        9  156       156        20   6      1          0   176        176
+         2        9  156       156        20   6      1          0   176        176
+
+    Catalog of nodes 1, 2: 1 product at position 9
+      SKU  price  stock  name
+      a     1.00      9  Toy
+
+    """
+
+  expect run_tool("", input) == CommandResult { exit_code: 0, stdout }
+}
+
 test "a new member lets two dead ones retire" with scenarios {
   input = """
     {fixed_settings(budget: 100, chunk: 40)}

@@ -108,6 +108,11 @@ test complaint {
 expect complaint("budget 73\ntraffic 1 writes to 9 products over 1s")
   == "2: a write of 37 bytes needs a budget of at least 74"
 
+test "a setting is refused after a command, under its own line number" with scenarios {
+  stderr = "catchup: line 3: settings have to come before the first command\n"
+  expect run_tool("", "put a 100 1 Toy\n\nbudget 200\n") == CommandResult { exit_code: 2, stderr }
+}
+
 test "a node joins with the next number, and can't be named before that" {
   expect complaint("join 4\njoin 5\ncrash 5") == "none"
   expect complaint("nodes 65534\njoin 65535") == "none"

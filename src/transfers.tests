@@ -1,7 +1,7 @@
 // These tests follow transfers from start to end, by the stories that the report tells of them.
 import server/scenarios { CommandResult }
 import ./main { run_tool }
-import ./playing { fixed_settings, has_every_write, play }
+import ./playing { fixed_settings, has_every_write, play, toys }
 
 const start = Start { reason: :trimmed(1), records: 4, bytes: 80 }
 
@@ -80,6 +80,77 @@ test "the report tells why each snapshot was sent" with scenarios {
   expect stdout.contains("to node 5\n  0d 03:23:00.467  started, as entry 1 was trimmed\n")
   expect stdout.contains("to node 6\n  0d 03:23:00.481  started, as the entries would take 2,346")
   expect not stdout.contains("to node 7")
+}
+
+test "a snapshot is sent in place of entries that are still in the log, if it's smaller"
+    with scenarios {
+  input = """
+    {fixed_settings(budget: 200, chunk: 40)}
+    crash 3
+    {toys("a")}
+    {"adjust a 1\nwait 50ms\n".repeat(7)}
+    wait 1s
+    restart 3
+    """
+
+  stdout = """
+    Ended at 0d 00:00:02.727
+    Writes: 8 made, 8 confirmed
+    Messages: 43 sent, 0 lost, 0 repeated
+
+    Transfer 1: snapshot at 6 (1 record, 20 bytes) to node 3
+      0d 00:00:02.687  started, as the entries would take 105 bytes
+      0d 00:00:02.697  installed
+      sent 20 bytes in 1 chunk, resumed 0 times
+
+    Space in bytes, with a budget of 200 for each log
+      node  entries  log  peak log  snapshot  at  taken  installed  disk  peak disk
+         1        8  139       139        20   6      1          0   159        159
+         2        8  139       139        20   6      1          0   159        159
+         3        2   34        34        20   6      0          1    54         54
+
+    Catalog of nodes 1, 2, 3: 1 product at position 8
+      SKU  price  stock  name
+      a     1.00      8  Toy
+
+    """
+
+  expect run_tool("", input) == CommandResult { exit_code: 0, stdout }
+}
+
+test "an empty snapshot is sent as one chunk, and empties the straggler's catalog" with scenarios {
+  input = """
+    {fixed_settings(budget: 200, chunk: 40)}
+    {toys("a")}
+    wait 1s
+    crash 3
+    remove a
+    wait 1s
+    compact 1
+    restart 3
+    """
+
+  stdout = """
+    Ended at 0d 00:00:02.363
+    Writes: 2 made, 2 confirmed
+    Messages: 26 sent, 0 lost, 0 repeated
+
+    Transfer 1: snapshot at 2 (0 records, 0 bytes) to node 3
+      0d 00:00:02.343  started, as entry 2 was trimmed
+      0d 00:00:02.353  installed
+      sent 0 bytes in 1 chunk, resumed 0 times
+
+    Space in bytes, with a budget of 200 for each log
+      node  entries  log  peak log  snapshot  at  taken  installed  disk  peak disk
+         1        0    0        37         0   2      1          0     0         37
+         2        2   37        37         0   0      0          0    37         37
+         3        0    0        20         0   2      0          1     0         20
+
+    Catalog of nodes 1, 2, 3: 0 products at position 2
+
+    """
+
+  expect run_tool("", input) == CommandResult { exit_code: 0, stdout }
 }
 
 test "the report tells of a transfer that entries overtook" with scenarios {

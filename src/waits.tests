@@ -11,6 +11,47 @@ test "a scenario can stop partway through a transfer" {
   expect positions(play("{long_absence}\nwait until 3 has 100%\ncrash 3"))[2] > 0
 }
 
+test "a wait counts records, and not bytes" with scenarios {
+  input = """
+    {fixed_settings(budget: 200, chunk: 20)}
+    crash 3
+    put a 1 1 Toy
+    put b 1 1 Toy
+    put c 1 1 Toy
+    put d 1 1 Long name Long name Long name Long name Long name Long name
+    wait 1s
+    compact 1
+    restart 3
+    wait until 3 has 75%
+    crash 3
+    """
+
+  stdout = """
+    Ended at 0d 00:00:01.393
+    Writes: 4 made, 4 confirmed
+    Messages: 26 sent, 0 lost, 0 repeated
+
+    Transfer 1: snapshot at 4 (4 records, 136 bytes) to node 3
+      0d 00:00:01.343  started, as entry 1 was trimmed
+      0d 00:00:01.393  node 3 crashed
+      unfinished at the end of the run
+      sent 60 bytes in 3 chunks, resumed 0 times
+
+    Space in bytes, with a budget of 200 for each log
+      node  entries  log  peak log  snapshot  at  taken  installed  disk  peak disk
+         1        0    0       136       136   4      1          0   136        272
+         2        4  136       136         0   0      0          0   136        136
+         3        0    0         0         0   0      0          0    60         60
+
+    Catalog of nodes 1, 2: 4 products at position 4
+
+    Catalog of node 3 (down): 0 products at position 0, 4 writes behind
+
+    """
+
+  expect run_tool("--brief", input) == CommandResult { exit_code: 1, stdout }
+}
+
 // Node 3 leaves with 60% of a snapshot, and stays away until that transfer is abandoned.
 const abandoned_transfer = """
   {fixed_settings(budget: 120, chunk: 50)}
