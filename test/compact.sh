@@ -2,6 +2,7 @@
 # Compacts a very long log once, and then a large catalog after every write. A compaction mustn't take
 # longer for the records that haven't changed, so this takes seconds.
 set -eu
+. "$(dirname "$0")/timing"
 
 awk 'BEGIN {
   print "budget 4294967295\nchunk 16000\ncrash 3"
@@ -10,7 +11,7 @@ awk 'BEGIN {
   for (i = 1; i <= 100000; i++) print "put tea 450", i, "Tea\nwait 1s\ncompact 1\ncompact 2\ncompact 3"
 }' > scenario
 
-(ulimit -t 60 && exec "$PROGRAM" scenario --brief > out)
+play_within 60
 grep -q '^Catalog of nodes 1, 2, 3: .* at position 600,000$' out
 test "$(grep -c '^Transfer' out)" = 1
 grep -q '^Transfer 1: snapshot at 500,000 .* to node 3$' out

@@ -2,6 +2,7 @@
 # Replaces a dead follower again and again, until every node number has been used. Each new node needs
 # a snapshot. A step mustn't take longer for all the nodes that have retired, so this takes seconds.
 set -eu
+. "$(dirname "$0")/timing"
 
 awk 'BEGIN {
   print "budget 100\ntraffic 20 writes to 5 products over 20s\nwait 1m\nloss 5%\nrepeat 5%"
@@ -15,7 +16,7 @@ awk 'BEGIN {
   }
 }' > scenario
 
-(ulimit -t 60 && exec "$PROGRAM" scenario --brief > out)
+play_within 60
 grep -q '^Members at the end: 1, 65534, 65535$' out
 grep -q '^Catalog of nodes 1, 65534, 65535: .* at position 65,552$' out
 test "$(grep -c '  node [0-9]* retired$' out)" = 65532

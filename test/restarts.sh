@@ -11,13 +11,13 @@ rounds() {
 
 large_catalog='traffic 500000 writes to 200000 products over 1d\nwait 1d'
 rounds "$large_catalog" 8760 1h 'disconnect 2\nreconnect 2'
-set_pace
+set_pace 3
 rounds "$large_catalog" 8760 1h 'restart 2'
 keep_pace
 
 long_log='budget 100000000\ntraffic 200000 writes to 20 products over 1d\nwait 1d'
 rounds "$long_log" 500 1h 'disconnect 2\nreconnect 2'
-set_pace
+set_pace 3
 rounds "$long_log" 500 1h 'restart 2'
 keep_pace
 
@@ -33,7 +33,7 @@ retired_nodes=$(awk 'BEGIN {
 for state in "$catalog" "$log" "$kept_entries" "$retired_nodes"; do
   rounds "$state" 20000 1s 'disconnect 2\nput tea 1 1 Tea\nwait 1s\nreconnect 2'
   echo 'reconnect 3' >> scenario
-  set_pace
+  set_pace 3
   for node in 1 2 3; do
     power_cut="crash $node after 0 saves\nput tea 1 1 Tea\nwait 1s\nrestart $node"
     rounds "$state" 20000 1s "$power_cut\nrestart $node\ncrash $node\ncrash $node\nrestart $node"

@@ -1,15 +1,7 @@
 #!/bin/sh
-# Checks that long scenarios are played in seconds. It counts processor time, which other load on the
-# machine hardly changes.
+# Checks that long scenarios are played in seconds.
 set -eu
-
-# Plays the file `scenario`, in which every node catches up, within $1 seconds.
-play_within() {
-  (ulimit -t "$1" && exec "$PROGRAM" scenario --brief > out) && return
-  echo "this failed, or took over $1 seconds:"
-  head scenario
-  exit 1
-}
+. "$(dirname "$0")/timing"
 
 echo 'traffic 500000 writes to 50000 products over 3d' > scenario
 play_within 30
@@ -24,8 +16,7 @@ play_within 30
 # same number of writes as this plain one, and gets ten times as long, and a second to spare.
 writes=100000
 echo "traffic $writes writes to 10 products over 1d" > scenario
-("$PROGRAM" scenario > out && times > times)
-limit=$(awk -F '[ms ]+' 'NR == 2 { print int(($1 * 60 + $2) * 10) + 2 }' times)
+set_pace 10
 
 # Catalogs and logs of each size. The straggler leaves in the middle of a transfer, so that the
 # leader keeps an old snapshot for it, and comes back when the writes have ended.
@@ -35,7 +26,7 @@ for products in 1000 1000000; do
     straggler='crash 3\nwait 12h\nrestart 3\nwait until 3 has 50%\ncrash 3\nwait 12h\nrestart 3'
     for faults in '' "$straggler"; do
       printf '%b\n' "$traffic" "$faults" > scenario
-      play_within "$limit"
+      keep_pace
     done
   done
 done
@@ -46,6 +37,6 @@ for lines in 100 20000; do
   for duration in 0s 1m 1h 1y; do
     awk -v lines=$lines -v line="traffic $((writes / lines)) writes to 10 products over $duration" \
       'BEGIN { while (lines--) print line "\nwait 1m" }' > scenario
-    play_within "$limit"
+    keep_pace
   done
 done

@@ -1,16 +1,20 @@
-# Helpers for the scripts that compare one run's time with another's. They count processor time, which
-# other load on the machine hardly changes. Every node has to catch up in both runs.
+# Helpers for the scripts that time a run. They count processor time, which other load on the machine
+# hardly changes. Each plays the file `scenario`, in which every node has to catch up, and leaves its
+# report in `out`.
 
-# Plays the file `scenario`, and allows later runs three times as long, and a second to spare.
-set_pace() {
-  ("$PROGRAM" scenario --brief > out && times > times)
-  limit=$(awk -F '[ms ]+' 'NR == 2 { print int(($1 * 60 + $2 + $3 * 60 + $4) * 3) + 2 }' times)
-}
-
-# Plays the file `scenario` within that time, and leaves its report in `out`.
-keep_pace() {
-  (ulimit -t "$limit" && exec "$PROGRAM" scenario --brief > out) && return
-  echo "this failed, or took over $limit seconds:"
+# Plays it within $1 seconds.
+play_within() {
+  (ulimit -t "$1" && exec "$PROGRAM" scenario --brief > out) && return
+  echo "this failed, or took over $1 seconds:"
   head -12 scenario
   exit 1
 }
+
+# Plays it, and allows later runs $1 times as long, and a second to spare.
+set_pace() {
+  ("$PROGRAM" scenario --brief > out && times > times)
+  pace=$(awk -F '[ms ]+' -v factor="$1" 'NR == 2 { print int(($1 * 60 + $2) * factor) + 2 }' times)
+}
+
+# Plays it within the time that `set_pace` allowed.
+keep_pace() { play_within "$pace"; }

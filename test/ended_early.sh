@@ -1,5 +1,5 @@
 #!/bin/sh
-# Checks that a transfer takes time for the records that it sends, and not for those that it doesn't.
+# Checks that a transfer that ends early takes time for the records that it sent, and not for the rest.
 set -eu
 . "$(dirname "$0")/timing"
 
@@ -17,7 +17,7 @@ END
 }
 
 lossy 1h
-set_pace
+set_pace 3
 lossy 0s
 keep_pace
 test "$(grep -c '^Transfer' out)" = 6270
@@ -40,7 +40,7 @@ cut_short() {
 # However such transfers end, the catalog's size hardly matters.
 compare_sizes() {
   cut_short 1000 "$1" "$2"
-  set_pace
+  set_pace 3
   cut_short 1000000 "$1" "$2"
   keep_pace
   test "$(grep -c '  abandoned, ' out)" = 2000
