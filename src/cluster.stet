@@ -165,7 +165,6 @@ pub fn Cluster.new(settings: Settings, seed: Int) -> Cluster {
   cluster
 }
 
-// For a node that's down, this is what it will recover from its disk.
 pub fn Cluster.replica(self, node: NodeId) -> read Replica {
   // A working catalog is that of a replica that applied the whole log to the same position.
   claim result.catalog.contents() == replayed(@writes, result.disk.confirmed)
@@ -245,7 +244,12 @@ pub fn Cluster.set_connected(edit self, node: NodeId, is_connected: Bool) {
   @machines[node - 1].is_connected = is_connected
 }
 
-// Stops the node, and keeps nothing but its disk, and the leader's roster.
+// Stops the node, and calls off any power cut that's still to come. The leader also forgets what it
+// knew of its followers.
+//
+// A real node would lose its working catalog too, and rebuild it from its disk as it restarts. That
+// always gives the catalog that it had, as `Cluster.replica` claims. So the catalog stays in memory
+// and nothing is rebuilt, which makes a restart as quick for a large catalog as for a small one.
 pub fn Cluster.crash(edit self, node: NodeId) {
   // Every disk stays as it was, with its chunks and all that it keeps for followers.
   claim @leader.replica.disk.holds_the_same_as((old @leader).replica.disk)
@@ -257,7 +261,12 @@ pub fn Cluster.crash(edit self, node: NodeId) {
   claim @leader.roster == (old @leader).roster
 
   if @leader.roster.is_retired(node) { return }
-  if node == leader_id { @leader.recover() } else { @followers[node - first_follower_id].recover() }
+  if node == leader_id {
+    @leader.restore_power()
+    @leader.forget_followers()
+  } else {
+    @followers[node - first_follower_id].restore_power()
+  }
 
   if @machine(node).is_up { @record([:fault(node, :crashed)]) }
   @machines[node - 1].is_up = false

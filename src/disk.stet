@@ -1,4 +1,4 @@
-// A node's simulated disk, which is all that survives a crash.
+// A node's simulated disk.
 //
 // Each change is one save, which happens whole or not at all. The power can fail between any two
 // saves, and so in the middle of whatever the node was doing.
@@ -129,8 +129,11 @@ pub fn Disk.new(budget: Size) -> Disk {
   }
 }
 
-// Lets `saves` more saves through, and fails the rest. With none, the power stays on.
-pub fn Disk.cut_power_after(edit self, saves: Size?) { @power.saves_left = saves }
+// Lets `saves` more saves through, and fails the rest.
+pub fn Disk.cut_power_after(edit self, saves: Size) { @power.saves_left = saves }
+
+// Lets every save through again, whether the power has failed or was still to.
+pub fn Disk.restore_power(edit self) { @power.saves_left = none }
 
 // Stands for a save of something that's stored beside the log and snapshots, and takes no space.
 pub fn Disk.spend_save(edit self) { @power.spend_save() }

@@ -84,15 +84,15 @@ pub fn Leader.new(budget: Size, take roster: Roster, policy: Policy) -> Leader {
 
 // A crash loses all that the leader knew of its followers. No rule reads what it knew of a retired
 // node, and there may be very many, so they're skipped.
-pub fn Leader.recover(edit self) {
+pub fn Leader.forget_followers(edit self) {
   claim every node in @roster.followers { @heard()[node - first_follower_id] is none }
   claim every index, status in @heard() { status is none or status == (old self).heard()[index] }
 
-  @replica.recover()
   for node in @roster.followers { @peers[node - first_follower_id] = Peer {} }
 }
 
 pub fn Leader.cut_power_after(edit self, saves: Size) { @replica.cut_power_after(saves) }
+pub fn Leader.restore_power(edit self) { @replica.restore_power() }
 pub fn Leader.compact(edit self) { @replica.compact() }
 
 // Adds a client's write to the log. Returns false if it has to wait for earlier ones.

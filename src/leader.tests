@@ -128,7 +128,7 @@ test "a transfer resumes after either end crashes, though there's a newer snapsh
   trio.write(4, 10)
   expect trio.leader.replica.disk.snapshot.position == 12
   expect trio.leader.replica.disk.bytes() == 200 + 200 + 120
-  if each(true, false) { trio.leader.recover() } else { trio.straggler.recover() }
+  if each(true, false) { trio.leader.forget_followers() } else { trio.straggler.restore_power() }
 
   for step in ["probe", "snapshot 6 from 2", "snapshot 6 from 4", "entries after 6"] {
     expect trio.serve() == step

@@ -1,5 +1,5 @@
-// The rules that the leader and the followers share: how to keep a catalog, save snapshots of it,
-// and recover it after a crash.
+// The rules that the leader and the followers share: how to apply entries to a catalog, when to
+// save a snapshot of it, and how a received snapshot replaces it.
 //
 // The budget is split in two. Unconfirmed entries may fill one half, and a snapshot is saved when
 // confirmed entries that none covers fill the other. So trimming can always make room, as
@@ -26,15 +26,13 @@ pub fn Replica.new(budget: Size) -> Replica {
   Replica { disk: Disk.new(budget), catalog: Catalog.of([]) }
 }
 
-// Turns the power back on after a crash. A real node would now rebuild its catalog from its disk.
-// That gives the catalog that it has already, as `Cluster.replica` claims, so the work is skipped.
-pub fn Replica.recover(edit self) {
+pub fn Replica.restore_power(edit self) {
   claim @disk.holds_the_same_as(old @disk) and @disk.has_steady_power()
   claim every history: List<Write> {
     if (old self).matches(history) { @matches(history) }
   }
 
-  @disk.cut_power_after(none)
+  @disk.restore_power()
 }
 
 pub fn Replica.cut_power_after(edit self, saves: Size) { @disk.cut_power_after(saves) }

@@ -9,8 +9,9 @@ fn fill(edit replica: Replica, count: Int) {
   }
 }
 
+// After a crash, the catalog has to be the one that the disk would give.
 fn restart(edit replica: Replica) {
-  replica.recover()
+  replica.restore_power()
   expect replica.catalog.records() == recovered(replica.disk)
 }
 

@@ -123,7 +123,7 @@ fn Bench.pause(edit self) {
 }
 
 fn Bench.restart_leader(edit self) {
-  @leader.recover()
+  @leader.forget_followers()
   for _, edit model in @models { model.silent_since = @now }
   @act()
 }
