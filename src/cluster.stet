@@ -111,7 +111,7 @@ spec fn Cluster.takes_nothing_back_from(self, before: Cluster) -> Bool {
 }
 
 spec fn Cluster.leaves_retired_alone(self, before: Cluster) -> Bool {
-  @leader.roster.keeps_retired_of(before.leader.roster)
+  @leader.roster.has_all_retired_of(before.leader.roster)
     and @followers.size >= before.followers.size
     and every index, earlier in before.followers {
       if before.leader.roster.is_retired(first_follower_id + index) {
@@ -251,7 +251,7 @@ pub fn Cluster.set_connected(edit self, node: NodeId, is_connected: Bool) {
 // always gives the catalog that it had, as `Cluster.replica` claims. So the catalog stays in memory
 // and nothing is rebuilt, which makes a restart as quick for a large catalog as for a small one.
 pub fn Cluster.crash(edit self, node: NodeId) {
-  // Every disk stays as it was, with its chunks and all that it keeps for followers.
+  // Every disk stays as it was, with its chunks and its reservations.
   claim @leader.replica.disk.holds_the_same_as((old @leader).replica.disk)
   claim every index, replica in @followers {
     replica.disk.holds_the_same_as((old @followers)[index].disk)

@@ -55,7 +55,7 @@ fn Watched.check(edit self) {
 
     if @cluster.roster().is_retired(node) {
       leader_disk = @cluster.replica(leader_id).disk
-      expect not leader_disk.outgoing.has(node) and not leader_disk.keeping.has(node)
+      expect not leader_disk.reservations.has(node)
       held = (disk.bytes(), disk.log.last(), Int(disk.confirmed))
       expect (seen.retired_with else held) == held
       seen.retired_with = held
@@ -166,7 +166,7 @@ fn Watched.heal(edit self) {
 
   expect @cluster.is_settled() and @cluster.next_due() is none
   leader_disk = @cluster.replica(leader_id).disk
-  expect leader_disk.outgoing.is_empty() and leader_disk.keeping.is_empty()
+  expect leader_disk.reservations.is_empty()
   expect leader_disk.bytes() == leader_disk.log.bytes + leader_disk.snapshot.catalog.bytes
   expect @cluster.roster().retiring.is_empty()
   for node in @unretired() {

@@ -6,13 +6,10 @@ import ./catalog { Catalog, Record, Write, record_bytes }
 import ./log { Log }
 import ./messages { NodeId }
 import ./outgoing { Outgoing }
+import ./reservation { Keeping, Reservation }
 import ./snapshot { Chunk, Partial, Snapshot }
 
 pub type PowerCut {}
-
-// The trimmed entries past `after` are kept for a follower, so that it can go on from its snapshot.
-// They may take as many bytes as the latest snapshot or one message, whichever is larger.
-pub data Keeping { after: Size, message_bytes: Size }
 
 pub type Disk {
   pub readonly budget: Size,  // the most bytes that the log may take
@@ -20,11 +17,7 @@ pub type Disk {
   pub readonly snapshot: Snapshot,
   pub readonly confirmed: Size = 0,  // a majority is known to have saved the log up to here
   pub readonly partial: Partial? = none,
-
-  // The snapshot that's being sent to each follower. It outlasts newer snapshots and crashes, so
-  // that its transfer can be finished.
-  pub readonly outgoing: Map<NodeId, Outgoing> = Map(),
-  pub readonly keeping: Map<NodeId, Keeping> = Map(),
+  pub readonly reservations: Map<NodeId, Reservation> = Map(),  // Only a leader has any.
   pub readonly usage: Usage = Usage {},
   power: Power = Power {},
 }
@@ -33,22 +26,31 @@ pub type Disk {
   claim @snapshot.position <= @confirmed <= @log.last()
   claim @log.bytes <= @budget
   claim if @partial is some(partial) { partial.position > @log.last() }
-  claim every _, kept in @outgoing { kept.position <= @snapshot.position }
-  claim every _, kept in @outgoing { kept.can_be_read_from(@snapshot.catalog.contents()) }
+  claim every _, reservation in @reservations {
+    if reservation.outgoing() is some(outgoing) {
+      outgoing.position <= @snapshot.position
+        and outgoing.can_be_read_from(@snapshot.catalog.contents())
+    }
+  }
 
   // The trimmed entries that are stored are just those that are kept for some follower.
-  claim every _, keeping in @keeping { @log.dropped <= keeping.after <= @snapshot.position }
-  claim @log.dropped == @log.trimmed or any _, keeping in @keeping { keeping.after == @log.dropped }
+  claim every _, reservation in @reservations {
+    if reservation.keeping() is some(keeping) {
+      @log.dropped <= keeping.after <= @snapshot.position
+    }
+  }
+  claim @log.dropped == @log.trimmed
+    or any _, reservation in @reservations { reservation.keeping()?.after == @log.dropped }
 
   claim every method { @takes_nothing_back_from(old self) }
 
 // The catalog's position, the end of the log and a transfer's chunks only ever move on.
 pub spec fn Disk.takes_nothing_back_from(self, before: Disk) -> Bool {
-  @confirmed >= before.confirmed and @log.last() >= before.log.last() and @keeps_chunks_of(before)
+  @confirmed >= before.confirmed and @log.last() >= before.log.last() and @loses_no_chunk_of(before)
 }
 
 // Saved chunks go only for a newer snapshot, or once the log has reached their position.
-spec fn Disk.keeps_chunks_of(self, before: Disk) -> Bool {
+spec fn Disk.loses_no_chunk_of(self, before: Disk) -> Bool {
   earlier = before.partial else return true
   if @log.last() >= earlier.position { return true }
   later = @partial else return false
@@ -63,17 +65,22 @@ pub spec fn Disk.holds_the_same_as(self, other: Disk) -> Bool {
 
 // True if the two are sending the same snapshots to the same followers.
 pub spec fn Disk.sends_the_same_as(self, other: Disk) -> Bool {
-  (every node, _ in @outgoing { other.outgoing.has(node) })
-    and every node, earlier in other.outgoing {
-      @outgoing.get(node) is some(kept) and kept.is_same_snapshot_as(earlier)
+  every node: NodeId {
+    if other.outgoing_to(node) is some(earlier) {
+      @outgoing_to(node) is some(outgoing) and outgoing.is_same_snapshot_as(earlier)
+    } else {
+      @outgoing_to(node) is none
     }
+  }
 }
 
 pub spec fn Disk.matches(self, history: [Write]) -> Bool {
   @log.matches(history)
     and @snapshot.matches(history)
     and (if @partial is some(partial) { partial.matches(history) } else { true })
-    and every _, kept in @outgoing { kept.matches(history) }
+    and every _, reservation in @reservations {
+      if reservation.outgoing() is some(outgoing) { outgoing.matches(history) }
+    }
 }
 
 // The records of the snapshot, after the confirmed entries that follow it.
@@ -84,8 +91,8 @@ pub spec fn Disk.recovered(self) -> List<Record> {
 // True if trimming as far as `trimmed` would make a follower's kept entries take more bytes than
 // both the latest snapshot and one message.
 spec fn Disk.is_past_limit(self, keeping: Keeping, trimmed: Int) -> Bool {
-  kept = @log.size_of(keeping.after, trimmed)
-  kept > @snapshot.catalog.contents().sum(record_bytes) and kept > keeping.message_bytes
+  bytes = @log.size_of(keeping.after, trimmed)
+  bytes > @snapshot.catalog.contents().sum(record_bytes) and bytes > keeping.message_bytes
 }
 
 // The furthest position that the catalog has reached, or would by finishing its partial snapshot.
@@ -139,22 +146,33 @@ pub fn Disk.restore_power(edit self) { @power.saves_left = none }
 pub fn Disk.spend_save(edit self) { @power.spend_save() }
 
 pub fn Disk.bytes(self) -> Int {
-  kept_bytes = @log.bytes_between(@log.dropped, @log.trimmed)
-  var bytes = @log.bytes + kept_bytes + @snapshot.catalog.bytes + (@partial?.bytes else 0)
+  kept_entry_bytes = @log.bytes_between(@log.dropped, @log.trimmed)
+  var bytes = @log.bytes + kept_entry_bytes + @snapshot.catalog.bytes + (@partial?.bytes else 0)
 
   // A snapshot is stored once, however many followers it's being sent to.
   var counted = Set<Int>()
-  for _, kept in @outgoing {
-    if kept.position != @snapshot.position and counted.add(kept.position) { bytes += kept.bytes }
+  for _, reservation in @reservations {
+    outgoing = reservation.outgoing() else continue
+    if outgoing.position != @snapshot.position and counted.add(outgoing.position) {
+      bytes += outgoing.bytes
+    }
   }
 
   bytes
 }
 
+// The snapshot that's being sent to the follower, if any is.
+pub fn Disk.outgoing_to(self, node: NodeId) -> read Outgoing? {
+  (try @reservations.get(node)).outgoing()
+}
+
+// Which entries are kept for the follower, if any are.
+pub fn Disk.keeping_for(self, node: NodeId) -> Keeping? { (try @reservations.get(node)).keeping() }
+
 // The position just before the first entry that the follower may be sent. Entries that are kept for
 // another follower don't count.
 pub fn Disk.trimmed_for(self, node: NodeId) -> Int {
-  min(@log.trimmed, @keeping.get(node)?.after else @log.trimmed)
+  min(@log.trimmed, @keeping_for(node)?.after else @log.trimmed)
 }
 
 fn Disk.measure(edit self) {
@@ -207,39 +225,62 @@ fn Disk.trim_first(edit self) {
   }
 
   claim @log.is_tail_of(old @log) and @log.trimmed == (old @log).trimmed + Int(succeeds)
-  claim every node, _ in @keeping { (old @keeping).has(node) }
-  claim every node, keeping in old @keeping {
-    if succeeds and (old self).is_past_limit(keeping, @log.trimmed) {
-      not @keeping.has(node)
+  claim @sends_the_same_as(old self)
+  claim every node: NodeId {
+    before = (old self).keeping_for(node)
+    if succeeds and before is some(keeping) and (old self).is_past_limit(keeping, @log.trimmed) {
+      @keeping_for(node) is none
     } else {
-      @keeping.get(node) == keeping
+      @keeping_for(node) == before
     }
   }
 
   @power.spend_save()
   @log.trim_first()
-  @keeping.retain((_, keeping) => {
-    keeping.after >= @log.trimmed
-      or @log.bytes_between(keeping.after, @log.trimmed)
-        <= max(@snapshot.catalog.bytes, keeping.message_bytes)
+  @reservations.retain((_, reservation) => {
+    reservation is not :entries_only(_) or not has_outgrown_limit(reservation, @log, @snapshot)
   })
 
-  drop_unkept(edit @log, @keeping)
+  for _, edit reservation in @reservations {
+    if reservation is :snapshot_and_entries(outgoing, _)
+        and has_outgrown_limit(reservation, @log, @snapshot) {
+      reservation = :snapshot_only(outgoing)
+    }
+  }
+
+  drop_unkept(edit @log, @reservations)
+}
+
+fn has_outgrown_limit(reservation: Reservation, log: Log, latest: Snapshot) -> Bool {
+  reservation.keeping() is some(keeping)
+    and keeping.after < log.trimmed
+    and log.bytes_between(keeping.after, log.trimmed)
+      > max(latest.catalog.bytes, keeping.message_bytes)
 }
 
 // Drops the trimmed entries that aren't kept for any follower.
-fn drop_unkept(edit log: Log, keeping: Map<NodeId, Keeping>) {
-  proved require every _, kept in keeping { log.dropped <= kept.after }
+fn drop_unkept(edit log: Log, reservations: Map<NodeId, Reservation>) {
+  proved require every _, reservation in reservations {
+    if reservation.keeping() is some(keeping) { log.dropped <= keeping.after }
+  }
+
   claim log.has_same_entries_as(old log)
   claim every history: List<Write> {
     if (old log).matches(history) { log.matches(history) }
   }
 
-  claim every _, kept in keeping { log.dropped <= kept.after }
-  claim log.dropped == log.trimmed or any _, kept in keeping { kept.after == log.dropped }
+  claim every _, reservation in reservations {
+    if reservation.keeping() is some(keeping) { log.dropped <= keeping.after }
+  }
+
+  claim log.dropped == log.trimmed
+    or any _, reservation in reservations { reservation.keeping()?.after == log.dropped }
 
   var position = log.trimmed
-  for _, kept in keeping { position = min(position, kept.after) }
+  for _, reservation in reservations {
+    if reservation.keeping() is some(keeping) { position = min(position, keeping.after) }
+  }
+
   log.drop_through(position)
 }
 
@@ -266,7 +307,12 @@ pub fn Disk.save_snapshot(edit self) {
   bytes_before = @bytes()
   for done in @snapshot.position..@confirmed {
     write = @log.at(done + 1)
-    for _, edit kept in @outgoing { kept.prepare_for(write, @snapshot.catalog) }
+    for _, edit reservation in @reservations {
+      if edit reservation.outgoing() is some(outgoing) {
+        outgoing.prepare_for(write, @snapshot.catalog)
+      }
+    }
+
     @snapshot.catalog.apply(write)
   }
 
@@ -297,9 +343,9 @@ pub fn Disk.compact(edit self) {
   }
 }
 
-// Keeps the latest snapshot for a follower, and from now on the entries after it, in place of any
-// that were kept for it before.
-pub fn Disk.keep_for(edit self, node: NodeId, message_bytes: Size) {
+// Reserves the latest snapshot for a follower, and from now on keeps the entries after it, in place
+// of any that were kept for it before.
+pub fn Disk.start_transfer(edit self, node: NodeId, message_bytes: Size) {
   claim every history: List<Write> {
     if (old self).matches(history) { @matches(history) }
   }
@@ -307,33 +353,50 @@ pub fn Disk.keep_for(edit self, node: NodeId, message_bytes: Size) {
   claim @log.has_same_entries_as(old @log)
 
   @power.spend_save()
-  @outgoing[node] = Outgoing.of(@snapshot)
-  @keeping[node] = Keeping { after: @snapshot.position, message_bytes }
-  drop_unkept(edit @log, @keeping)
+  @reservations[node] = :snapshot_and_entries(Outgoing.of(@snapshot), message_bytes)
+  drop_unkept(edit @log, @reservations)
 }
 
 // Reads a chunk of the snapshot that's being sent to the follower. That's no save.
 pub fn Disk.chunk_for(edit self, node: NodeId, offset: Size, max_bytes: Int) -> Chunk {
-  @outgoing[node].chunk_at(offset, max_bytes, @snapshot.catalog)
+  edit outgoing = @reservations[node].outgoing() else panic("a transfer is under way")
+  outgoing.chunk_at(offset, max_bytes, @snapshot.catalog)
 }
 
-// Frees what was kept for a follower and isn't needed, now that its log ends at `last`.
+// Frees whatever the follower no longer needs, now that its log ends at `last`. If that's nothing,
+// it's no save.
 pub fn Disk.release_through(edit self, node: NodeId, last: Int) {
-  require @outgoing.has(node) or @keeping.has(node)
   claim every history: List<Write> {
     if (old self).matches(history) { @matches(history) }
   }
 
   claim @log.has_same_entries_as(old @log)
 
+  reservation = @reservations.get(node) else return
   if last >= @snapshot.position { return @release_all_for(node) }
-  has_snapshot = @outgoing.get(node) is some(snapshot) and last >= snapshot.position
-  has_more_entries = @keeping.get(node) is some(keeping) and last > keeping.after
-  if not (has_snapshot or has_more_entries) { return }
+  match reservation {
+    :snapshot_and_entries(outgoing, message_bytes) => if last >= outgoing.position {
+      @keep_only(node, Keeping { after: last, message_bytes })
+    }
+    :snapshot_only(outgoing) => if last >= outgoing.position { @release_all_for(node) }
+    :entries_only(keeping) => if last > keeping.after {
+      @keep_only(node, Keeping { ..keeping, after: last })
+    }
+  }
+}
+
+// Cuts the follower's reservation down to these entries.
+fn Disk.keep_only(edit self, node: NodeId, keeping: Keeping) {
+  proved require @log.dropped <= keeping.after <= @snapshot.position
+  claim every history: List<Write> {
+    if (old self).matches(history) { @matches(history) }
+  }
+
+  claim @log.has_same_entries_as(old @log)
+
   @power.spend_save()
-  if has_snapshot { _ = @outgoing.swap_remove(node) }
-  if has_more_entries { @keeping[node].after = last }
-  drop_unkept(edit @log, @keeping)
+  @reservations[node] = :entries_only(keeping)
+  drop_unkept(edit @log, @reservations)
 }
 
 // Ends a follower's transfer and the keeping of its entries.
@@ -345,9 +408,8 @@ pub fn Disk.release_all_for(edit self, node: NodeId) {
   claim @log.has_same_entries_as(old @log)
 
   @power.spend_save()
-  _ = @outgoing.swap_remove(node)
-  _ = @keeping.swap_remove(node)
-  drop_unkept(edit @log, @keeping)
+  _ = @reservations.swap_remove(node)
+  drop_unkept(edit @log, @reservations)
 }
 
 spec fn Disk.needs(self, chunk: Chunk) -> Bool {
@@ -400,8 +462,7 @@ pub fn Disk.install_if_whole(edit self) -> Bool {
   @power.spend_save()
   whole = @partial.take() else panic("there's a whole snapshot")
   @log = Log.empty_after(whole.position)
-  @keeping.clear()   // Any kept entries went with the log.
-  @outgoing.clear()  // Any transfers were reading the old snapshot.
+  @reservations.clear()  // They relied on the old log and snapshot.
   @confirmed = whole.position
   @snapshot = Snapshot { position: whole.position, catalog: Catalog.of(whole.records) }
   @usage.snapshots_installed += 1

@@ -20,11 +20,11 @@ test "a disk refuses an entry rather than trim one that no snapshot covers" {
   expect not disk.append(put("c")) and disk.log.trimmed == 0
 }
 
-test "a snapshot is counted once, for as long as any transfer keeps it" {
+test "a snapshot is counted once, for as long as any transfer needs it" {
   var disk = Disk.new(100)
   disk.grow()
-  disk.keep_for(2, 40)
-  disk.keep_for(3, 40)
+  disk.start_transfer(2, 40)
+  disk.start_transfer(3, 40)
   expect disk.bytes() == 20 + 20
   disk.grow()
   expect disk.bytes() == 40 + 40 + 20
@@ -99,7 +99,7 @@ test "a transfer sends its own snapshot, however many newer ones are saved meanw
         disk.compact()
       }
       :start(is_third) => {
-        disk.keep_for(2 + Int(is_third), 40)
+        disk.start_transfer(2 + Int(is_third), 40)
         transfers[2 + Int(is_third)] = Expected { records: disk.snapshot.catalog.records() }
       }
       :send(is_third, max_bytes) => if edit transfers.get(2 + Int(is_third)) is some(expected) {

@@ -13,7 +13,7 @@ part proofs/leader
 pub data Policy {
   message_bytes: Size,  // the most entries or records that one message carries
   timeout: Duration,    // This has to be longer than a round trip.
-  patience: Duration,   // how long an old snapshot and entries are kept for a silent follower
+  patience: Duration,   // how long a silent follower's reservation lasts
 }
 
 // Probes of a silent follower slow down until they're this far apart.
@@ -39,7 +39,7 @@ pub type Leader {
 }
   claim @peers.size == @roster.node_count() - 1
   claim every method { @replica.disk.takes_nothing_back_from((old @replica).disk) }
-  claim every method { @roster.keeps_retired_of(old @roster) }
+  claim every method { @roster.has_all_retired_of(old @roster) }
 
 // The latest answer from each follower, in order of node.
 pub spec fn Leader.heard(self) -> List<Status?> { @peers.map(peer => peer.status) }
@@ -234,7 +234,7 @@ fn Leader.next_to_retire(self) -> NodeId? {
   })
 }
 
-// Changes the roster and frees all that's kept for the node, in one save.
+// Changes the roster and ends the node's reservation, in one save.
 fn Leader.retire(edit self, node: NodeId) {
   proved require @roster.retiring.has(node) and @may_retire(node)
   claim every history: List<Write> {
@@ -243,9 +243,7 @@ fn Leader.retire(edit self, node: NodeId) {
 
   claim @replica.disk.log.last() == (old @replica).disk.log.last()
   claim @roster.is_retired(node) == succeeds
-  claim if succeeds {
-    not @replica.disk.outgoing.has(node) and not @replica.disk.keeping.has(node)
-  }
+  claim if succeeds { not @replica.disk.reservations.has(node) }
 
   claim every learner in @roster.learners { (old @roster).learners.has(learner) }
   claim every ends: List<Int> {
@@ -400,7 +398,7 @@ fn Leader.saved_by_majority(self) -> Int {
 // count as part of the log.
 spec fn is_snapshot_better(disk: Disk, status: Status, policy: Policy) -> Bool {
   missing = disk.log.size_of(status.last, disk.snapshot.position)
-  is_kept = disk.keeping.get(status.node) is some(keeping) and keeping.after <= status.last
+  is_kept = disk.keeping_for(status.node) is some(keeping) and keeping.after <= status.last
   (status.last < disk.log.trimmed and not is_kept)
     or (missing > disk.snapshot.catalog.contents().sum(record_bytes)
       and missing > policy.message_bytes)
@@ -441,9 +439,9 @@ fn plan_transfer(
 
   spec disk = (old replica).disk
   claim if succeeds {
-    planned = replica.disk.outgoing.get(status.node)
-    if disk.outgoing.get(status.node) is some(kept) and status.last < kept.position {
-      planned == kept
+    planned = replica.disk.outgoing_to(status.node)
+    if disk.outgoing_to(status.node) is some(outgoing) and status.last < outgoing.position {
+      planned == outgoing
     } else if is_snapshot_better(disk, status, policy) {
       planned is some(started) and started.is_copy_of(disk.snapshot)
     } else {
@@ -453,21 +451,22 @@ fn plan_transfer(
 
   // So the leader never needs an entry that it no longer has.
   claim if succeeds {
-    replica.disk.outgoing.has(status.node) or status.last >= replica.disk.trimmed_for(status.node)
+    replica.disk.outgoing_to(status.node) is not none
+      or status.last >= replica.disk.trimmed_for(status.node)
   }
 
-  // Nothing is kept for a follower that has reached the latest snapshot.
+  // No entry is kept for a follower that has reached the latest snapshot.
   claim if succeeds and status.last >= disk.snapshot.position {
-    not replica.disk.keeping.has(status.node)
+    replica.disk.keeping_for(status.node) is none
   }
 
   // Until then, the entries are kept from the start of a transfer, and go only as it gets them.
   claim if succeeds and status.last < disk.snapshot.position {
-    sent = replica.disk.outgoing.get(status.node)?.position
-    kept_after = replica.disk.keeping.get(status.node)?.after
-    if sent is not none and sent != disk.outgoing.get(status.node)?.position {
+    sent = replica.disk.outgoing_to(status.node)?.position
+    kept_after = replica.disk.keeping_for(status.node)?.after
+    if sent is not none and sent != disk.outgoing_to(status.node)?.position {
       kept_after == sent
-    } else if disk.keeping.get(status.node) is some(keeping) {
+    } else if disk.keeping_for(status.node) is some(keeping) {
       kept_after is some(after) and after == max(keeping.after, status.last)
     } else {
       kept_after is none
@@ -475,11 +474,8 @@ fn plan_transfer(
   }
 
   node = status.node
-  sending = replica.disk.outgoing.get(node)?.position
-  if sending is not none or replica.disk.keeping.has(node) {
-    replica.release_through(node, status.last)
-  }
-
+  sending = replica.disk.outgoing_to(node)?.position
+  replica.release_through(node, status.last)
   if sending is some(position) {
     if status.last < position {
       if was_probed {
@@ -493,14 +489,14 @@ fn plan_transfer(
   }
 
   reason = reason_for_snapshot(replica.disk, status, policy) else return
-  replica.keep_for(node, policy.message_bytes)
-  snapshot = replica.disk.outgoing[node]
-  start = Start { reason, records: snapshot.total, bytes: snapshot.bytes }
+  replica.start_transfer(node, policy.message_bytes)
+  snapshot = replica.disk.snapshot
+  start = Start { reason, records: snapshot.catalog.products.size, bytes: snapshot.catalog.bytes }
   events.push(:transfer(node, snapshot.position, :started(start)))
 }
 
-// Frees what was kept for a follower that has gone away. A transfer of the latest snapshot takes no
-// extra space, so that one goes on.
+// Frees what was reserved for a follower that has gone away. A transfer of the latest snapshot
+// takes no extra space, so that one goes on.
 fn give_up_on(edit replica: Replica, node: NodeId, edit events: List<Event>) {
   claim every history: List<Write> {
     if (old replica).matches(history) { replica.matches(history) }
@@ -508,9 +504,9 @@ fn give_up_on(edit replica: Replica, node: NodeId, edit events: List<Event>) {
 
   claim replica.disk.log.last() == (old replica).disk.log.last()
 
-  sending = replica.disk.outgoing.get(node)?.position
+  reservation = replica.disk.reservations.get(node) else return
+  sending = reservation.outgoing()?.position
   if sending == replica.disk.snapshot.position { return }
-  if sending is none and not replica.disk.keeping.has(node) { return }
   replica.release_all_for(node)
   if sending is some(position) { events.push(:transfer(node, position, :abandoned)) }
 }
@@ -532,7 +528,7 @@ fn next_payload(
   }
 
   // A transfer goes on from the records that the follower has saved, and entries from its last one.
-  claim if disk.outgoing.get(status.node) is some(snapshot) {
+  claim if disk.outgoing_to(status.node) is some(snapshot) {
     result is some(:chunk(chunk))
       and chunk.position == snapshot.position
       and chunk.offset
@@ -550,7 +546,7 @@ fn next_payload(
       and (writes.size > 0 or after == disk.log.last())
   }
 
-  if replica.disk.outgoing.get(status.node)?.position is some(position) {
+  if replica.disk.outgoing_to(status.node)?.position is some(position) {
     chunk = replica.chunk_for(status.node, status.records_of(position), policy.message_bytes)
     events.push(
       :transfer(status.node, chunk.position, :chunk_sent(chunk.records.sum(record_bytes)))

@@ -152,11 +152,11 @@ test "after a long silence, a transfer starts over only if there's a newer snaps
   expect trio.serve() == "probe" and trio.serve() == next
 }
 
-test "an old snapshot is kept for just as long as the patience" {
-  (silence, is_kept) = each((1h - 1ms, true), (1h, false))
+test "an old snapshot is reserved for just as long as the patience" {
+  (silence, is_reserved) = each((1h - 1ms, true), (1h, false))
   var trio = trio_in_transfer()
   silent_since = trio.now
   trio.write(2, 10)
   expect trio.leader.request_to(3, silent_since + silence)?.payload == :probe
-  expect trio.leader.replica.disk.outgoing.has(3) == is_kept
+  expect (trio.leader.replica.disk.outgoing_to(3) is not none) == is_reserved
 }

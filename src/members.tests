@@ -164,7 +164,8 @@ test "a retirement is one save of the leader's, with all that it frees" {
   disk = cluster.replica(1).disk
   has_retired = saves == 1
   expect cluster.roster().is_retired(4) == has_retired and cluster.machine(1).is_up == has_retired
-  expect disk.outgoing.is_empty() == has_retired and disk.keeping.is_empty() == has_retired
+  expect disk.reservations.is_empty() == has_retired
+  expect has_retired or disk.reservations.get(4) is some(:snapshot_and_entries(_, _))
   expect (disk.log.dropped == disk.log.trimmed) == has_retired
 }
 

@@ -39,8 +39,8 @@ pub fn Replica.cut_power_after(edit self, saves: Size) { @disk.cut_power_after(s
 pub fn Replica.spend_save(edit self) { @disk.spend_save() }
 pub fn Replica.compact(edit self) { @disk.compact() }
 
-pub fn Replica.keep_for(edit self, node: NodeId, message_bytes: Size) {
-  @disk.keep_for(node, message_bytes)
+pub fn Replica.start_transfer(edit self, node: NodeId, message_bytes: Size) {
+  @disk.start_transfer(node, message_bytes)
 }
 
 pub fn Replica.chunk_for(edit self, node: NodeId, offset: Size, max_bytes: Int) -> Chunk {

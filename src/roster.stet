@@ -58,7 +58,7 @@ pub proof fn only_members_count(roster: Roster, ends: [Int], other_ends: [Int]) 
   }
 }
 
-pub spec fn Roster.keeps_retired_of(self, before: Roster) -> Bool {
+pub spec fn Roster.has_all_retired_of(self, before: Roster) -> Bool {
   every node in 1..=before.node_count() {
     if before.is_retired(node) { @is_retired(node) }
   }

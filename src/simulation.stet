@@ -75,7 +75,7 @@ fn Simulation.wait_for_transfer(edit self, node: NodeId, percent: Percent) {
   claim if succeeds {
     received = @cluster.replica(node).disk
     received.usage.snapshots_installed > disk_before.usage.snapshots_installed
-      or (@cluster.replica(leader_id).disk.outgoing.get(node) is some(sending)
+      or (@cluster.replica(leader_id).disk.outgoing_to(node) is some(sending)
         and received.partial is some(partial)
         and partial.position == sending.position
         and partial.records.size * 100 >= partial.total * percent)
@@ -85,7 +85,7 @@ fn Simulation.wait_for_transfer(edit self, node: NodeId, percent: Percent) {
   loop {
     disk = @cluster.replica(node).disk
     if disk.usage.snapshots_installed > installed { return }
-    sent_position = @cluster.replica(leader_id).disk.outgoing.get(node)?.position
+    sent_position = @cluster.replica(leader_id).disk.outgoing_to(node)?.position
     if disk.partial is some(partial)
         and partial.position == sent_position
         and partial.records.size * 100 >= partial.total * percent {

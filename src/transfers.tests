@@ -176,7 +176,7 @@ test "whether a snapshot or a late copy of the entries wins, the straggler ends 
     replica = cluster.replica(3)
     expect replica.disk.confirmed == 11 and has_every_write(cluster, 3)
     expect replica.disk.usage.snapshots_installed == story.count(step => step == :installed)
-    expect replica.disk.partial is none and cluster.replica(1).disk.outgoing.is_empty()
+    expect replica.disk.partial is none and cluster.replica(1).disk.reservations.is_empty()
   }
 
   expect stories.size == 3
