@@ -4,12 +4,14 @@ import ./events { Event, TimedEvent }
 import ./follower
 import ./leader { Leader, Policy, all_match, all_within, are_no_further, is_up_to_date }
 import ./log { applying_continues_replay }
-import ./messages { NodeId, Request, first_follower_id, leader_id }
+import ./messages { NodeId, Request, index_of, leader_id }
 import ./network { Delay, LossPercent, Network, Percent }
 import ./replica { Replica }
 import ./roster { Roster, end_of }
 
 part proofs/cluster
+
+const leader_index = index_of(leader_id)
 
 pub type NodeCount = u16 where it >= 1
 
@@ -30,9 +32,9 @@ pub data Machine { is_up: Bool = true, is_connected: Bool = true }
 
 pub type Cluster {
   pub readonly settings: Settings,
+  replicas: List<Replica>,  // one for each node
+  machines: List<Machine>,  // likewise
   leader: Leader,
-  followers: List<Replica>,
-  machines: List<Machine>,
   pub readonly network: Network,
 
   // Every write that the client has made, in order. It hands the leader the one after the end of
@@ -41,27 +43,26 @@ pub type Cluster {
   pub readonly now: Duration = 0s,
   pub readonly journal: List<TimedEvent> = [],
 }
+  claim @replicas.size == @machines.size == @leader.heard().size == @leader.roster.node_count()
+
   // Whatever has crashed or been lost, all that the nodes hold or have sent is true to the writes.
-  claim @leader.replica.matches(@writes)
-  claim every replica in @followers { replica.matches(@writes) }
+  claim every replica in @replicas { replica.matches(@writes) }
   claim @network.matches(@writes)
 
-  claim @machines.size == @leader.roster.node_count()
-
   // Every log has the budget that the scenario set.
-  claim @leader.replica.disk.budget == @settings.budget
-  claim every replica in @followers { replica.disk.budget == @settings.budget }
+  claim every replica in @replicas { replica.disk.budget == @settings.budget }
 
   // A majority of the members have saved all that the leader has confirmed, and no follower is
   // ahead of the leader.
-  claim @leader.majority_has_confirmed(log_ends(@followers))
-  claim every replica in @followers { replica.disk.reach() <= @leader.replica.disk.confirmed }
+  claim @leader.majority_has_confirmed(@replicas[leader_index].disk, log_ends(@replicas))
+  claim every replica in @replicas {
+    replica.disk.reach() <= @replicas[leader_index].disk.confirmed
+  }
 
   // That lasts because no message, and nothing that the leader has heard, overstates what's saved.
-  claim @network.is_within(@leader.replica.disk.confirmed, @followers)
-  claim @followers.size == @leader.heard().size == @machines.size - 1
+  claim @network.is_within(@replicas[leader_index].disk.confirmed, @replicas)
   claim every index, heard in @leader.heard() {
-    if heard is some(status) { status.is_true_of(@followers[index].disk) }
+    if heard is some(status) { status.is_true_of(@replicas[index].disk) }
   }
 
   // No catalog or log returns to an earlier position, and no node loses chunks that it still needs.
@@ -77,7 +78,7 @@ pub type Cluster {
 // True if the leader is up and has nothing to wait for, and yet some catalog lacks a write or a
 // change of members is unfinished.
 spec fn Cluster.is_stalled(self) -> Bool {
-  @machines.get(0) is some(machine)
+  @machines.get(leader_index) is some(machine)
     and machine.is_up
     and @leader.is_idle()
     and @can_take_every_write()
@@ -92,9 +93,9 @@ spec fn Cluster.can_take_every_write(self) -> Bool {
 // True if no change of members is unfinished, and every node that isn't retired has every write.
 spec fn Cluster.is_finished(self) -> Bool {
   @leader.roster.has_no_change_left()
-    and @leader.replica.disk.confirmed == @writes.size
+    and @replicas[leader_index].disk.confirmed == @writes.size
     and every node in @leader.roster.followers {
-      @followers[node - first_follower_id].disk.confirmed == @writes.size
+      @replicas[index_of(node)].disk.confirmed == @writes.size
     }
 }
 
@@ -103,19 +104,17 @@ spec fn log_ends(replicas: [Replica]) -> List<Int> {
 }
 
 spec fn Cluster.takes_nothing_back_from(self, before: Cluster) -> Bool {
-  @leader.replica.disk.takes_nothing_back_from(before.leader.replica.disk)
-    and @followers.size >= before.followers.size
-    and every index, earlier in before.followers {
-      @followers[index].disk.takes_nothing_back_from(earlier.disk)
-    }
+  @replicas.size >= before.replicas.size and every index, earlier in before.replicas {
+    @replicas[index].disk.takes_nothing_back_from(earlier.disk)
+  }
 }
 
 spec fn Cluster.leaves_retired_alone(self, before: Cluster) -> Bool {
   @leader.roster.has_all_retired_of(before.leader.roster)
-    and @followers.size >= before.followers.size
-    and every index, earlier in before.followers {
-      if before.leader.roster.is_retired(first_follower_id + index) {
-        @followers[index].disk.holds_the_same_as(earlier.disk)
+    and @replicas.size >= before.replicas.size
+    and every index, earlier in before.replicas {
+      if before.leader.roster.is_retired(index + 1) {
+        @replicas[index].disk.holds_the_same_as(earlier.disk)
       }
     }
 }
@@ -128,25 +127,21 @@ pub proof fn applied_writes_outlast_half_the_members(cluster: Cluster, lost: [No
 
   require members.count(node => lost.has(node)) * 2 <= members.size
 
-  spec replicas = [cluster.leader.replica] + cluster.followers
+  spec replicas = cluster.replicas
   claim any survivor in members {
     not lost.has(survivor) and every replica in replicas {
-      replica.disk.confirmed <= replicas[survivor - 1].disk.log.last()
+      replica.disk.confirmed <= replicas[index_of(survivor)].disk.log.last()
     }
   }
 
-  spec confirmed = cluster.leader.replica.disk.confirmed
+  spec confirmed = replicas[leader_index].disk.confirmed
   spec ends = log_ends(replicas)
   prove members == [leader_id] + roster.followers.filter(node => roster.is_member(node))
   prove members.size == 1 + roster.follower_members()
-  prove every node in roster.followers {
-    (ends.get(node - 1) else 0) == end_of(node, log_ends(cluster.followers))
-  }
-
   prove roster.followers
       .filter(node => roster.is_member(node))
-      .count(node => (ends.get(node - 1) else 0) >= confirmed)
-    == roster.holders(confirmed, log_ends(cluster.followers))
+      .count(node => end_of(node, ends) >= confirmed)
+    == roster.holders(confirmed, ends)
   one_holder_is_left(confirmed, members, ends, lost)
 }
 
@@ -155,9 +150,9 @@ pub fn Cluster.new(settings: Settings, seed: Int) -> Cluster {
 
   var cluster = Cluster {
     settings,
-    leader: Leader(settings.budget, Roster(settings.node_count), settings.policy()),
-    followers: List.filled(settings.node_count - 1, Replica(settings.budget)),
+    replicas: List.filled(settings.node_count, Replica(settings.budget)),
     machines: List.filled(settings.node_count, Machine {}),
+    leader: Leader(Roster(settings.node_count), settings.policy()),
     network: Network(seed, settings.delay),
   }
 
@@ -178,16 +173,16 @@ pub fn Cluster.replica(self, node: NodeId) -> read Replica {
   // A majority of the members have saved every write in it.
   claim @leader.roster.majority_has(
     result.disk.confirmed,
-    @leader.replica.disk.log.last(),
-    log_ends(@followers),
+    @replicas[leader_index].disk.log.last(),
+    log_ends(@replicas),
   )
 
-  if node == leader_id { @leader.replica } else { @followers[node - first_follower_id] }
+  @replicas[index_of(node)]
 }
 
 pub fn Cluster.roster(self) -> read Roster { @leader.roster }
 
-pub fn Cluster.machine(self, node: NodeId) -> Machine { @machines[node - 1] }
+pub fn Cluster.machine(self, node: NodeId) -> Machine { @machines[index_of(node)] }
 
 fn Cluster.is_reachable(self, node: NodeId) -> Bool {
   @machine(node).is_up and @machine(node).is_connected and not @leader.roster.is_retired(node)
@@ -221,9 +216,11 @@ pub fn Cluster.submit(edit self, write: Write) {
 // Starts the next node as a learner, with an empty disk.
 pub fn Cluster.join(edit self) {
   @leader.add_learner()
-  @followers.push(Replica(@settings.budget))
-  prove (old @leader).roster.holders(@leader.replica.disk.confirmed, log_ends(old @followers))
-    == (old @leader).roster.holders(@leader.replica.disk.confirmed, log_ends(@followers))
+  @replicas.push(Replica(@settings.budget))
+  prove (old @leader).roster.holders(
+    @replicas[leader_index].disk.confirmed,
+    log_ends(old @replicas),
+  ) == (old @leader).roster.holders(@replicas[leader_index].disk.confirmed, log_ends(@replicas))
   @machines.push(Machine {})
   @record([:change(@machines.size, :joined)])
   @run_leader()
@@ -241,7 +238,7 @@ pub fn Cluster.set_repeats(edit self, repeats: Percent) { @network.set_repeats(r
 pub fn Cluster.set_connected(edit self, node: NodeId, is_connected: Bool) {
   if @leader.roster.is_retired(node) { return }
   if @machine(node).is_connected and not is_connected { @record([:fault(node, :disconnected)]) }
-  @machines[node - 1].is_connected = is_connected
+  @machines[index_of(node)].is_connected = is_connected
 }
 
 // Stops the node, and calls off any power cut that's still to come. The leader also forgets what it
@@ -252,40 +249,30 @@ pub fn Cluster.set_connected(edit self, node: NodeId, is_connected: Bool) {
 // and nothing is rebuilt, which makes a restart as quick for a large catalog as for a small one.
 pub fn Cluster.crash(edit self, node: NodeId) {
   // Every disk stays as it was, with its chunks and its reservations.
-  claim @leader.replica.disk.holds_the_same_as((old @leader).replica.disk)
-  claim every index, replica in @followers {
-    replica.disk.holds_the_same_as((old @followers)[index].disk)
+  claim every index, replica in @replicas {
+    replica.disk.holds_the_same_as((old @replicas)[index].disk)
   }
 
   // So do the members, and the requests to change them.
   claim @leader.roster == (old @leader).roster
 
   if @leader.roster.is_retired(node) { return }
-  if node == leader_id {
-    @leader.restore_power()
-    @leader.forget_followers()
-  } else {
-    @followers[node - first_follower_id].restore_power()
-  }
-
+  @replicas[index_of(node)].restore_power()
+  if node == leader_id { @leader.forget_followers() }
   if @machine(node).is_up { @record([:fault(node, :crashed)]) }
-  @machines[node - 1].is_up = false
+  @machines[index_of(node)].is_up = false
 }
 
 // Lets the node make `saves` more saves, and crashes it in the middle of whatever needs the next.
 pub fn Cluster.crash_after(edit self, node: NodeId, saves: Size) {
-  if node == leader_id {
-    @leader.cut_power_after(saves)
-  } else {
-    @followers[node - first_follower_id].cut_power_after(saves)
-  }
+  @replicas[index_of(node)].cut_power_after(saves)
 }
 
 // Starts the node, after crashing it if it's up.
 pub fn Cluster.restart(edit self, node: NodeId) {
   if @leader.roster.is_retired(node) { return }
   if @machine(node).is_up { @crash(node) }
-  @machines[node - 1].is_up = true
+  @machines[index_of(node)].is_up = true
   @run_leader()
 }
 
@@ -309,21 +296,13 @@ pub fn Cluster.compact(edit self, node: NodeId) {
   claim @now == old @now and identical(@network, old @network)
 
   if not @machine(node).is_up or @leader.roster.is_retired(node) { return }
-  {
-    if node == leader_id {
-      @leader.compact()
-    } else {
-      @followers[node - first_follower_id].compact()
-    }
-  } catch _power_cut {
-    @crash(node)
-  }
+  @replicas[index_of(node)].compact() catch _power_cut { @crash(node) }
 }
 
 // When the next message arrives or the next request times out.
 pub fn Cluster.next_due(self) -> Duration? {
   claim if result is none and not @is_stalled() and @can_take_every_write() {
-    not @machines[0].is_up or @is_finished()
+    not @machines[leader_index].is_up or @is_finished()
   }
 
   deadline = if @machine(leader_id).is_up { @leader.next_deadline() } else { none }
@@ -352,19 +331,20 @@ fn Cluster.is_linked(self, node: NodeId) -> Bool {
 }
 
 fn Cluster.run_follower(edit self, request: Request) {
+  require request.to != leader_id
   proved require not @leader.roster.is_retired(request.to)
   proved require request.payload.matches(@writes)
-  proved require request.reach() <= @leader.replica.disk.confirmed
+  proved require request.reach() <= @replicas[leader_index].disk.confirmed
 
   var events = List<Event>()
-  index = request.to - first_follower_id
-  status = follower.answer(edit @followers[index], request, edit events) catch _power_cut {
-    proof majority_lasts(@leader.roster, log_ends(old @followers), log_ends(@followers))
+  index = index_of(request.to)
+  status = follower.answer(edit @replicas[index], request, edit events) catch _power_cut {
+    proof majority_lasts(@leader.roster, log_ends(old @replicas), log_ends(@replicas))
     @record(events)
     return @crash(request.to)
   }
 
-  proof majority_lasts(@leader.roster, log_ends(old @followers), log_ends(@followers))
+  proof majority_lasts(@leader.roster, log_ends(old @replicas), log_ends(@replicas))
   @record(events)
   @network.send(:status(status), @now)
 }
@@ -374,12 +354,12 @@ fn Cluster.run_leader(edit self) {
 
   if not @machine(leader_id).is_up { return }
   var requests = List<Request>(), events = List<Event>(), has_lost_power = false
-  prove are_no_further(@leader.known_ends(), log_ends(@followers))
+  prove are_no_further(@leader.known_ends(), log_ends(@replicas))
   {
-    @leader.change_members(edit events)
+    @leader.change_members(edit @replicas[leader_index], edit events)
     @append_waiting_writes()
-    proof majority_lasts(@leader.roster, @leader.known_ends(), log_ends(@followers))
-    @leader.act(@now, edit requests, edit events)
+    proof majority_lasts(@leader.roster, @leader.known_ends(), log_ends(@replicas))
+    @leader.act(edit @replicas[leader_index], @now, edit requests, edit events)
 
     proof rests_only_when_finished(self)
   } catch _power_cut {
@@ -393,7 +373,7 @@ fn Cluster.run_leader(edit self) {
 
 fn Cluster.send_requests(edit self, requests: [Request]) {
   proved require all_match(requests, @writes)
-  proved require all_within(requests, @leader.replica.disk.confirmed)
+  proved require all_within(requests, @replicas[leader_index].disk.confirmed)
 
   for request in requests { @network.send(:request(request), @now) }
 }
@@ -401,13 +381,13 @@ fn Cluster.send_requests(edit self, requests: [Request]) {
 fn Cluster.append_waiting_writes(edit self) {
   claim @leader.heard() == (old @leader).heard()
   claim if succeeds and @can_take_every_write() {
-    last = @leader.replica.disk.log.last()
-    last == @writes.size or not @leader.knows_majority_has(last)
+    last = @replicas[leader_index].disk.log.last()
+    last == @writes.size or not @leader.knows_majority_has(@replicas[leader_index].disk, last)
   }
 
-  while @writes.get(@leader.replica.disk.log.last()) is some(write) {
-    proof majority_lasts(@leader.roster, @leader.known_ends(), log_ends(@followers))
-    if not @leader.append(write) { return }
+  while @writes.get(@replicas[leader_index].disk.log.last()) is some(write) {
+    proof majority_lasts(@leader.roster, @leader.known_ends(), log_ends(@replicas))
+    if not @leader.append(edit @replicas[leader_index], write) { return }
   }
 }
 

@@ -7,7 +7,7 @@
 import ./catalog { Write, record_bytes }
 import ./disk { Disk }
 import ./events { Event, Reason, Start }
-import ./messages { NodeId, Payload, Request, Status, first_follower_id }
+import ./messages { NodeId, Payload, Request, Status, index_of }
 import ./replica { Replica, max_write_bytes }
 import ./roster { Roster, end_of }
 
@@ -19,39 +19,35 @@ pub data Policy {
   patience: Duration,   // how long a silent follower's reservation lasts
 }
 
+// The leader's replica is like any other node's, so it isn't here. The rules that need it are given
+// it.
 pub type Leader {
-  pub readonly replica: Replica,
   pub readonly roster: Roster,
   policy: Policy,
-  peers: List<Peer>,  // in order of node, including those that have retired
+  peers: List<Peer>,  // one for each node, though the leader's own is never used
 }
-  claim @peers.size == @roster.node_count() - 1
-  claim every method { @replica.disk.takes_nothing_back_from((old @replica).disk) }
+  claim @peers.size == @roster.node_count()
   claim every method { @roster.has_all_retired_of(old @roster) }
 
-// The latest answer from each follower, in order of node.
+// The latest answer from each node.
 pub spec fn Leader.heard(self) -> List<Status?> { @peers.map(peer => peer.status) }
 
-pub fn Leader.new(budget: Size, take roster: Roster, policy: Policy) -> Leader {
-  claim result.heard().size == (old roster).node_count() - 1
+pub fn Leader.new(take roster: Roster, policy: Policy) -> Leader {
+  claim result.heard().size == (old roster).node_count()
   claim every status in result.heard() { status is none }
 
-  peers = List.filled(roster.node_count() - 1, Peer {})
-  Leader { replica: Replica(budget), roster, policy, peers }
+  peers = List.filled(roster.node_count(), Peer {})
+  Leader { roster, policy, peers }
 }
 
 // A crash loses all that the leader knew of its followers. No rule reads what it knew of a retired
 // node, and there may be very many, so they're skipped.
 pub fn Leader.forget_followers(edit self) {
-  claim every node in @roster.followers { @heard()[node - first_follower_id] is none }
+  claim every node in @roster.followers { @heard()[index_of(node)] is none }
   claim every index, status in @heard() { status is none or status == (old self).heard()[index] }
 
-  for node in @roster.followers { @peers[node - first_follower_id] = Peer {} }
+  for node in @roster.followers { @peers[index_of(node)] = Peer {} }
 }
-
-pub fn Leader.cut_power_after(edit self, saves: Size) { @replica.cut_power_after(saves) }
-pub fn Leader.restore_power(edit self) { @replica.restore_power() }
-pub fn Leader.compact(edit self) { @replica.compact() }
 
 pub spec fn all_match(requests: [Request], history: [Write]) -> Bool {
   every request in requests { request.payload.matches(history) }
@@ -68,24 +64,28 @@ pub spec fn is_up_to_date(status: Status?, leader: Disk) -> Bool {
 // Does whatever is due. Call it after any write or answer, and at the next deadline.
 pub fn Leader.act(
   edit self,
+  edit replica: Replica,
   now: Duration,
   edit requests: List<Request>,
   edit events: List<Event>,
 ) {
+  claim replica.disk.takes_nothing_back_from((old replica).disk)
   claim every history: List<Write> {
-    if (old @replica).matches(history) and all_match(old requests, history) {
-      @replica.matches(history) and all_match(requests, history)
+    if (old replica).matches(history) and all_match(old requests, history) {
+      replica.matches(history) and all_match(requests, history)
     }
   }
 
-  claim @confirmed_safely_since(old self)
-  claim if all_within(old requests, (old @replica).disk.confirmed) {
-    all_within(requests, @replica.disk.confirmed)
+  claim @heard() == (old self).heard() and @confirms_safely((old replica).disk, replica.disk)
+  claim if all_within(old requests, (old replica).disk.confirmed) {
+    all_within(requests, replica.disk.confirmed)
   }
 
   // It confirms all that a majority of the members are known to have, whatever a learner lacks.
-  claim every position in 0..=@replica.disk.log.last() {
-    if succeeds and @knows_majority_has(position) { @replica.disk.confirmed >= position }
+  claim every position in 0..=replica.disk.log.last() {
+    if succeeds and @knows_majority_has(replica.disk, position) {
+      replica.disk.confirmed >= position
+    }
   }
 
   // It sends nothing to a retired node.
@@ -95,36 +95,35 @@ pub fn Leader.act(
 
   // It rests only when every follower has said that it has applied the whole log.
   claim if succeeds and @is_idle() {
-    @replica.disk.confirmed == @replica.disk.log.last() and every node in @roster.followers {
-      is_up_to_date(@heard()[node - first_follower_id], @replica.disk)
-    }
+    replica.disk.confirmed == replica.disk.log.last()
+      and every node in @roster.followers { is_up_to_date(@heard()[index_of(node)], replica.disk) }
   }
 
-  @confirm()
-  spec last = @replica.disk.log.last()
-  prove @replica.disk.confirmed == last or not @knows_majority_has(last)
+  @confirm(edit replica)
+  spec last = replica.disk.log.last()
+  prove replica.disk.confirmed == last or not @knows_majority_has(replica.disk, last)
   for index, node in @roster.followers {
-    invariant @replica.disk.log.last() == last
+    invariant replica.disk.log.last() == last
     invariant every done in @roster.followers[..index] {
-      served = @peers[done - first_follower_id]
-      served.pending is not none or is_up_to_date(served.status, @replica.disk)
+      served = @peers[index_of(done)]
+      served.pending is not none or is_up_to_date(served.status, replica.disk)
     }
 
-    edit peer = @peers[node - first_follower_id]
+    edit peer = @peers[index_of(node)]
     payload: Payload = match peer.due(now, @policy.patience) {
       :nothing => continue
       :probe => :probe
       :give_up_and_probe => {
-        give_up_on(edit @replica, node, edit events)
+        give_up_on(edit replica, node, edit events)
         :probe
       }
       :follow_up(status) => {
-        plan_transfer(edit @replica, status, peer.was_probed, @policy, edit events)
-        next_payload(edit @replica, status, @policy, edit events) else continue
+        plan_transfer(edit replica, status, peer.was_probed, @policy, edit events)
+        next_payload(edit replica, status, @policy, edit events) else continue
       }
     }
 
-    request = Request { to: node, sent_at: now, confirmed: @replica.disk.confirmed, payload }
+    request = Request { to: node, sent_at: now, confirmed: replica.disk.confirmed, payload }
     peer.note_request(request, @policy.timeout)
     requests.push(request)
   }

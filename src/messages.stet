@@ -10,6 +10,10 @@ pub type NodeId = Int where it >= 1
 pub const leader_id = 1
 pub const first_follower_id = 2
 
+// Where a node is in a list that has an item for each node. Every such list has them all in order,
+// including the leader and those that have retired.
+pub fn index_of(node: NodeId) -> Int { node - 1 }
+
 pub data Request {
   to: NodeId,
 

@@ -1,7 +1,7 @@
 // A simulated network, which delays, reorders, loses and repeats messages as its seed decides.
 import random
 import ./catalog { Write }
-import ./messages { Request, Status, first_follower_id }
+import ./messages { Request, Status, index_of }
 import ./replica { Replica }
 
 pub type Message = request(Request) | status(Status)
@@ -39,18 +39,17 @@ pub spec fn Network.matches(self, history: [Write]) -> Bool {
 
 // True if a request vouches for nothing past `confirmed`, and a status claims no more than its
 // follower has.
-pub spec fn Message.is_within(self, confirmed: Int, followers: [Replica]) -> Bool {
+pub spec fn Message.is_within(self, confirmed: Int, replicas: [Replica]) -> Bool {
   match self {
     :request(request) => request.reach() <= confirmed
     :status(status) => {
-      followers.get(status.node - first_follower_id) is some(replica)
-        and status.is_true_of(replica.disk)
+      replicas.get(index_of(status.node)) is some(replica) and status.is_true_of(replica.disk)
     }
   }
 }
 
-pub spec fn Network.is_within(self, confirmed: Int, followers: [Replica]) -> Bool {
-  every flight in @flights { flight.message.is_within(confirmed, followers) }
+pub spec fn Network.is_within(self, confirmed: Int, replicas: [Replica]) -> Bool {
+  every flight in @flights { flight.message.is_within(confirmed, replicas) }
 }
 
 pub fn Network.new(seed: Int, delay: Delay) -> Network { Network { rng: random.new(seed), delay } }

@@ -1,6 +1,6 @@
 // The leader's record of the nodes, and of which ones count toward a majority. Like its disk, this
 // outlasts a crash.
-import ./messages { NodeId, first_follower_id, leader_id }
+import ./messages { NodeId, first_follower_id, index_of, leader_id }
 
 pub type Role = learner | member | retired
 
@@ -10,15 +10,17 @@ pub type Roster {
   pub readonly learners: List<NodeId> = [],  // in order of node
   pub readonly retiring: List<NodeId> = [],  // those that wait to retire, in order of request
 }
-  claim @roles.get(leader_id - 1) is some(:member)
+  claim @roles.get(index_of(leader_id)) is some(:member)
   claim every node in @followers {
-    first_follower_id <= node <= @roles.size and @roles[node - 1] is not :retired
+    first_follower_id <= node <= @roles.size and @roles[index_of(node)] is not :retired
   }
   claim every node in first_follower_id..=@roles.size {
-    @roles[node - 1] is :retired or @followers.has(node)
+    @roles[index_of(node)] is :retired or @followers.has(node)
   }
-  claim every node in @learners { @roles.get(node - 1) is some(:learner) }
-  claim every node in 1..=@roles.size { @roles[node - 1] is not :learner or @learners.has(node) }
+  claim every node in @learners { @roles.get(index_of(node)) is some(:learner) }
+  claim every node in 1..=@roles.size {
+    @roles[index_of(node)] is not :learner or @learners.has(node)
+  }
   claim every node in @retiring { @followers.has(node) }
   claim every later, node in @followers {
     every earlier in 0..later { @followers[earlier] < node }
@@ -27,23 +29,16 @@ pub type Roster {
 // How many followers are members.
 pub spec fn Roster.follower_members(self) -> Int { @followers.count(node => @is_member(node)) }
 
-// How many of those have `position`, where the logs of nodes 2 and up end at `follower_ends`.
-pub spec fn Roster.holders(self, position: Int, follower_ends: [Int]) -> Int {
-  @followers.count(node => @is_member(node) and end_of(node, follower_ends) >= position)
+// How many of those have `position`, where the nodes' logs end at `ends`.
+pub spec fn Roster.holders(self, position: Int, ends: [Int]) -> Int {
+  @followers.count(node => @is_member(node) and end_of(node, ends) >= position)
 }
 
-pub spec fn end_of(node: Int, follower_ends: [Int]) -> Int {
-  follower_ends.get(node - first_follower_id) else 0
-}
+pub spec fn end_of(node: NodeId, ends: [Int]) -> Int { ends.get(index_of(node)) else 0 }
 
 // True if more than half of the members have `position`.
-pub spec fn Roster.majority_has(
-  self,
-  position: Int,
-  leader_end: Int,
-  follower_ends: [Int],
-) -> Bool {
-  (Int(leader_end >= position) + @holders(position, follower_ends)) * 2 > 1 + @follower_members()
+pub spec fn Roster.majority_has(self, position: Int, leader_end: Int, ends: [Int]) -> Bool {
+  (Int(leader_end >= position) + @holders(position, ends)) * 2 > 1 + @follower_members()
 }
 
 // Whatever a learner or a retired node has or lacks, it neither makes a majority nor prevents one.
@@ -81,9 +76,15 @@ pub fn Roster.new(node_count: Size) -> Roster {
 
 pub fn Roster.node_count(self) -> Size { @roles.size }
 
-pub fn Roster.is_learner(self, node: NodeId) -> Bool { @roles.get(node - 1) is some(:learner) }
-pub fn Roster.is_member(self, node: NodeId) -> Bool { @roles.get(node - 1) is some(:member) }
-pub fn Roster.is_retired(self, node: NodeId) -> Bool { @roles.get(node - 1) is some(:retired) }
+pub fn Roster.is_learner(self, node: NodeId) -> Bool {
+  @roles.get(index_of(node)) is some(:learner)
+}
+
+pub fn Roster.is_member(self, node: NodeId) -> Bool { @roles.get(index_of(node)) is some(:member) }
+
+pub fn Roster.is_retired(self, node: NodeId) -> Bool {
+  @roles.get(index_of(node)) is some(:retired)
+}
 
 // Adds a node, with the next number that was never used.
 pub fn Roster.add_learner(edit self) {
@@ -106,7 +107,7 @@ pub fn Roster.promote(edit self, node: NodeId) {
     }
   }
 
-  @roles[node - 1] = :member
+  @roles[index_of(node)] = :member
   @learners.retain(other => other != node)
 }
 
@@ -126,7 +127,7 @@ pub fn Roster.retire(edit self, node: NodeId) {
       == (old self).holders(position, ends) - Int(was_member and end_of(node, ends) >= position)
   }
 
-  @roles[node - 1] = :retired
+  @roles[index_of(node)] = :retired
   _ = @followers.remove(@followers.find(node) else panic("only a follower retires"))
   @learners.retain(other => other != node)
   @retiring.retain(other => other != node)

@@ -32,6 +32,7 @@ fn Model.end_keeping(edit self, ending: Ending) {
 type Bench {
   policy: Policy,
   leader: Leader,
+  replica: Replica,  // the leader's
   followers: Map<NodeId, Replica>,
   models: Map<NodeId, Model>,
   unanswered: Map<NodeId, Request> = Map(),
@@ -44,7 +45,8 @@ fn Bench.new(budget: Size, message_bytes: Size) -> Bench {
   nodes: List<NodeId> = [2, 3, 4, 5]
   var bench = Bench {
     policy,
-    leader: Leader(budget, Roster(5), policy),
+    leader: Leader(Roster(5), policy),
+    replica: Replica(budget),
     followers: Map.of(nodes, node => (node, Replica(budget))),
     models: Map.of(nodes[2..], node => (node, Model {})),
   }
@@ -58,7 +60,7 @@ fn Bench.size_of(self, positions: [Int]) -> Int {
 }
 
 fn Bench.limit(self) -> Int {
-  max(@leader.replica.disk.snapshot.catalog.bytes, @policy.message_bytes)
+  max(@replica.disk.snapshot.catalog.bytes, @policy.message_bytes)
 }
 
 fn Bench.carry(edit self, node: NodeId) -> Status? {
@@ -73,31 +75,31 @@ fn Bench.carry(edit self, node: NodeId) -> Status? {
 fn Bench.act(edit self) {
   loop {
     var requests = List<Request>(), events = List<Event>()
-    @leader.act(@now, edit requests, edit events)
+    @leader.act(edit @replica, @now, edit requests, edit events)
     for request in requests { @unanswered[request.to] = request }
     if @carry(2) is none and @carry(3) is none { return }
   }
 }
 
 fn Bench.write(edit self, write: Write) {
-  trimmed = @leader.replica.disk.log.trimmed
+  trimmed = @replica.disk.log.trimmed
   @writes.push(write)
-  expect @leader.append(write)
+  expect @leader.append(edit @replica, write)
   @note_trims_after(trimmed)
   @act()
 }
 
 // Every write has been confirmed, so the whole log goes.
 fn Bench.compact(edit self) {
-  trimmed = @leader.replica.disk.log.trimmed
-  @leader.compact()
-  disk = @leader.replica.disk
+  trimmed = @replica.disk.log.trimmed
+  @replica.compact()
+  disk = @replica.disk
   expect disk.snapshot.position == @writes.size == disk.log.trimmed
   @note_trims_after(trimmed)
 }
 
 fn Bench.note_trims_after(edit self, trimmed: Int) {
-  for position in trimmed + 1..=@leader.replica.disk.log.trimmed {
+  for position in trimmed + 1..=@replica.disk.log.trimmed {
     for node in @models.keys() {
       if not (@models[node].wants_after is some(after) and position > after) { continue }
       @models[node].kept.push(position)
@@ -113,7 +115,7 @@ fn Bench.pause(edit self) {
     if @now - model.silent_since < @policy.patience { continue }
     if model.transfer is none {
       model.end_keeping(:silent)
-    } else if model.transfer?.0 != @leader.replica.disk.snapshot.position {
+    } else if model.transfer?.0 != @replica.disk.snapshot.position {
       model.transfer = none
       model.end_keeping(:abandoned)
     }
@@ -131,7 +133,7 @@ fn Bench.restart_leader(edit self) {
 // Carries a straggler's answer to the leader, and checks what it's sent next.
 fn Bench.serve(edit self, node: NodeId) {
   last = @carry(node)?.last else return
-  disk = @leader.replica.disk
+  disk = @replica.disk
   latest = disk.snapshot.position
   var model = @models[node]
   model.silent_since = @now
@@ -171,7 +173,7 @@ fn Bench.batch_after(self, last: Int) -> List<Write> {
 }
 
 fn Bench.check_space(self) {
-  disk = @leader.replica.disk
+  disk = @replica.disk
   var snapshots = Set.of([(Int(disk.snapshot.position), disk.snapshot.catalog.bytes)])
   var kept = Set<Int>()
   for _, model in @models {

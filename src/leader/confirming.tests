@@ -11,7 +11,7 @@ test "entries go out in batches, and are applied once a majority has them" {
   expect leader.exchange(2, edit replica, 4ms) == :entries(3, [])
   expect leader.exchange(2, edit replica, 5ms) is none
   expect replica.catalog.records() == replay(writes)
-  expect not leader.is_waiting_for(2) and leader.is_waiting_for(3)
+  expect not leader.rules.is_waiting_for(2) and leader.rules.is_waiting_for(3)
 }
 
 test "two nodes out of four aren't a majority" {

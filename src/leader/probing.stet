@@ -50,9 +50,9 @@ fn Peer.note_request(edit self, request: Request, shortest_timeout: Duration) {
 // Takes note of an answer, unless it's a late copy of an earlier one.
 pub fn Leader.receive(edit self, status: Status) {
   claim @heard() == (old self).heard()
-    or @heard() == (old self).heard().with_item_at(status.node - first_follower_id, status)
+    or @heard() == (old self).heard().with_item_at(index_of(status.node), status)
 
-  edit peer = @peers[status.node - first_follower_id]
+  edit peer = @peers[index_of(status.node)]
   if peer.pending?.sent_at != status.request_sent_at { return }
   peer.pending = none
   peer.status = status
@@ -60,7 +60,7 @@ pub fn Leader.receive(edit self, status: Status) {
 
 // True if no request is outstanding, and so no timeout is to come.
 pub spec fn Leader.is_idle(self) -> Bool {
-  every node in @roster.followers { @peers[node - first_follower_id].pending is none }
+  every node in @roster.followers { @peers[index_of(node)].pending is none }
 }
 
 pub fn Leader.next_deadline(self) -> Duration? {
@@ -68,7 +68,7 @@ pub fn Leader.next_deadline(self) -> Duration? {
 
   var earliest: Duration? = none
   for node in @roster.followers {
-    deadline = @peers[node - first_follower_id].pending?.deadline() else continue
+    deadline = @peers[index_of(node)].pending?.deadline() else continue
     earliest = min(deadline, earliest else deadline)
   }
 
@@ -77,5 +77,5 @@ pub fn Leader.next_deadline(self) -> Duration? {
 
 // After `act`, this is false only for a follower that's known to be up to date.
 pub fn Leader.is_waiting_for(self, node: NodeId) -> Bool {
-  @peers[node - first_follower_id].pending is not none
+  @peers[index_of(node)].pending is not none
 }

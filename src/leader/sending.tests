@@ -1,7 +1,7 @@
 import ../samples { put }
 
 // A leader, a follower that keeps up, and a straggler, which is node 3.
-type Trio { leader: Leader, steady: Replica, straggler: Replica, now: Duration = 0s }
+type Trio { leader: LeadingNode, steady: Replica, straggler: Replica, now: Duration = 0s }
 
 fn Trio.new() -> Trio {
   Trio { leader: new_leader(3), steady: new_follower(), straggler: new_follower() }
@@ -18,7 +18,7 @@ fn Trio.write(edit self, count: Int, products: Int) {
 
 // Carries the next request to the straggler, and says what it was.
 fn Trio.serve(edit self) -> Text {
-  @now = max(@now + 1ms, @leader.next_deadline() else 0s)
+  @now = max(@now + 1ms, @leader.rules.next_deadline() else 0s)
   match @leader.exchange(3, edit @straggler, @now) {
     none => "nothing"
     some(:probe) => "probe"
@@ -55,7 +55,11 @@ test "a transfer resumes after either end crashes, though there's a newer snapsh
   trio.write(4, 10)
   expect trio.leader.replica.disk.snapshot.position == 12
   expect trio.leader.replica.disk.bytes() == 200 + 200 + 120
-  if each(true, false) { trio.leader.forget_followers() } else { trio.straggler.restore_power() }
+  if each(true, false) {
+    trio.leader.rules.forget_followers()
+  } else {
+    trio.straggler.restore_power()
+  }
 
   for step in ["probe", "snapshot 6 from 2", "snapshot 6 from 4", "entries after 6"] {
     expect trio.serve() == step

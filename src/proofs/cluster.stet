@@ -2,8 +2,7 @@ part of cluster
 
 // What's true to the writes so far stays true when the client makes another.
 proof fn still_matches(cluster: Cluster, write: Write) {
-  claim cluster.leader.replica.matches(cluster.writes + [write])
-  claim every replica in cluster.followers { replica.matches(cluster.writes + [write]) }
+  claim every replica in cluster.replicas { replica.matches(cluster.writes + [write]) }
   claim cluster.network.matches(cluster.writes + [write])
 
   prove every position in 0..=cluster.writes.size {
@@ -32,17 +31,18 @@ proof fn majority_lasts(roster: Roster, ends: [Int], further: [Int]) {
 // Once every follower is up to date, no write can be waiting for a majority.
 proof fn rests_only_when_finished(cluster: Cluster) {
   spec leader = cluster.leader
-  spec last = leader.replica.disk.log.last()
+  spec disk = cluster.replicas[leader_index].disk
+  spec last = disk.log.last()
 
   require if cluster.can_take_every_write() {
-    last == cluster.writes.size or not leader.knows_majority_has(last)
+    last == cluster.writes.size or not leader.knows_majority_has(disk, last)
   }
 
   require if leader.is_idle() {
     leader.roster.has_no_change_left()
-      and leader.replica.disk.confirmed == last
+      and disk.confirmed == last
       and every node in leader.roster.followers {
-        is_up_to_date(leader.heard()[node - first_follower_id], leader.replica.disk)
+        is_up_to_date(leader.heard()[index_of(node)], disk)
       }
   }
 
@@ -54,13 +54,11 @@ proof fn rests_only_when_finished(cluster: Cluster) {
 }
 
 proof fn one_holder_is_left(position: Int, members: [NodeId], ends: [Int], lost: [NodeId]) {
-  require members.count(node => (ends.get(node - 1) else 0) >= position)
+  require members.count(node => end_of(node, ends) >= position)
     > members.count(node => lost.has(node))
-  claim any node in members {
-    (ends.get(node - 1) else 0) >= position and not lost.has(node)
-  }
+  claim any node in members { end_of(node, ends) >= position and not lost.has(node) }
 
-  if (ends.get(members[0] - 1) else 0) < position or lost.has(members[0]) {
+  if end_of(members[0], ends) < position or lost.has(members[0]) {
     one_holder_is_left(position, members[1..], ends, lost)
   }
 }

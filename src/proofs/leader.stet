@@ -12,18 +12,21 @@ proof fn counts_around(ends: [Int], at: Int) {
 }
 
 // The end of the leader's log, and the known ends of the members among `nodes`.
-spec fn Leader.member_ends(self, nodes: [NodeId]) -> [Int] {
-  node = nodes.last() else return [@replica.disk.log.last()]
-  earlier = @member_ends(nodes[..nodes.size - 1])
+spec fn Leader.member_ends(self, disk: Disk, nodes: [NodeId]) -> [Int] {
+  node = nodes.last() else return [disk.log.last()]
+  earlier = @member_ends(disk, nodes[..nodes.size - 1])
   if @roster.is_member(node) { earlier + [end_of(node, @known_ends())] } else { earlier }
 }
 
-proof fn counts_members(leader: Leader, nodes: [NodeId], position: Int) {
-  claim leader.member_ends(nodes).size == 1 + nodes.count(node => leader.roster.is_member(node))
-  claim leader.member_ends(nodes).count(end => end >= position)
-    == Int(leader.replica.disk.log.last() >= position) + nodes.count(
+proof fn counts_members(leader: Leader, disk: Disk, nodes: [NodeId], position: Int) {
+  claim leader.member_ends(disk, nodes).size
+    == 1 + nodes.count(node => leader.roster.is_member(node))
+  claim leader.member_ends(disk, nodes).count(end => end >= position)
+    == Int(disk.log.last() >= position) + nodes.count(
       node => leader.roster.is_member(node) and end_of(node, leader.known_ends()) >= position
     )
 
-  if nodes.size > 0 { counts_members(leader, nodes[..nodes.size - 1], position) }
+  if nodes.size > 0 {
+    counts_members(leader, disk, nodes[..nodes.size - 1], position)
+  }
 }
