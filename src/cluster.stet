@@ -27,13 +27,12 @@ fn Settings.policy(self) -> Policy {
   Policy { message_bytes: @message_bytes, timeout: @delay.longest * 2 + 1ms, patience: @patience }
 }
 
-// A retired node has stopped, whatever these say.
 pub data Machine { is_up: Bool = true, is_connected: Bool = true }
 
 pub type Cluster {
   pub readonly settings: Settings,
-  replicas: List<Replica>,  // one for each node
-  machines: List<Machine>,  // likewise
+  replicas: List<Replica>,
+  machines: List<Machine>,  // Read these by `machine`, which leaves out the retired nodes.
   leader: Leader,
   pub readonly network: Network,
 
@@ -182,10 +181,18 @@ pub fn Cluster.replica(self, node: NodeId) -> read Replica {
 
 pub fn Cluster.roster(self) -> read Roster { @leader.roster }
 
-pub fn Cluster.machine(self, node: NodeId) -> Machine { @machines[index_of(node)] }
+// A retired node has stopped for good and has no machine, so no fault or command can affect it.
+pub fn Cluster.machine(self, node: NodeId) -> Machine? {
+  if @leader.roster.is_retired(node) { none } else { @machines[index_of(node)] }
+}
+
+pub fn Cluster.is_up(self, node: NodeId) -> Bool { @machine(node)?.is_up else false }
+
+// The leader never retires, so this skips that test, which every step would otherwise pay for.
+fn Cluster.is_leader_up(self) -> Bool { @machines[leader_index].is_up }
 
 fn Cluster.is_reachable(self, node: NodeId) -> Bool {
-  @machine(node).is_up and @machine(node).is_connected and not @leader.roster.is_retired(node)
+  @machine(node) is some(machine) and machine.is_up and machine.is_connected
 }
 
 // True if the leader has nothing left to do for the followers that it can reach.
@@ -194,7 +201,8 @@ pub fn Cluster.is_settled(self) -> Bool {
       and not @is_stalled()
       and @can_take_every_write()
       and every node in 1..=@machines.size {
-        @leader.roster.is_retired(node) or (@machine(node).is_up and @machine(node).is_connected)
+        machine = @machines[index_of(node)]
+        @leader.roster.is_retired(node) or (machine.is_up and machine.is_connected)
       } {
     @is_finished()
   }
@@ -236,8 +244,8 @@ pub fn Cluster.set_loss(edit self, loss: LossPercent) { @network.set_loss(loss) 
 pub fn Cluster.set_repeats(edit self, repeats: Percent) { @network.set_repeats(repeats) }
 
 pub fn Cluster.set_connected(edit self, node: NodeId, is_connected: Bool) {
-  if @leader.roster.is_retired(node) { return }
-  if @machine(node).is_connected and not is_connected { @record([:fault(node, :disconnected)]) }
+  machine = @machine(node) else return
+  if machine.is_connected and not is_connected { @record([:fault(node, :disconnected)]) }
   @machines[index_of(node)].is_connected = is_connected
 }
 
@@ -256,22 +264,23 @@ pub fn Cluster.crash(edit self, node: NodeId) {
   // So do the members, and the requests to change them.
   claim @leader.roster == (old @leader).roster
 
-  if @leader.roster.is_retired(node) { return }
+  machine = @machine(node) else return
   @replicas[index_of(node)].restore_power()
   if node == leader_id { @leader.forget_followers() }
-  if @machine(node).is_up { @record([:fault(node, :crashed)]) }
+  if machine.is_up { @record([:fault(node, :crashed)]) }
   @machines[index_of(node)].is_up = false
 }
 
 // Lets the node make `saves` more saves, and crashes it in the middle of whatever needs the next.
 pub fn Cluster.crash_after(edit self, node: NodeId, saves: Size) {
+  if @machine(node) is none { return }
   @replicas[index_of(node)].cut_power_after(saves)
 }
 
 // Starts the node, after crashing it if it's up.
 pub fn Cluster.restart(edit self, node: NodeId) {
-  if @leader.roster.is_retired(node) { return }
-  if @machine(node).is_up { @crash(node) }
+  machine = @machine(node) else return
+  if machine.is_up { @crash(node) }
   @machines[index_of(node)].is_up = true
   @run_leader()
 }
@@ -279,12 +288,11 @@ pub fn Cluster.restart(edit self, node: NodeId) {
 // Has the node save a snapshot and trim its log, unless it's down or retired.
 pub fn Cluster.compact(edit self, node: NodeId) {
   spec before = (old self).replica(node)
-  spec was_running = (old self).machine(node).is_up and not (old @leader).roster.is_retired(node)
+  spec was_running =
+    (old @machines)[index_of(node)].is_up and not (old @leader).roster.is_retired(node)
   claim if not was_running { identical(self, old self) }
-  claim if was_running and before.disk.has_steady_power() { @machine(node).is_up }
-  claim if was_running and @machine(node).is_up {
-    @replica(node).disk.is_compaction_of(before.disk)
-  }
+  claim if was_running and before.disk.has_steady_power() { @is_up(node) }
+  claim if was_running and @is_up(node) { @replica(node).disk.is_compaction_of(before.disk) }
 
   // Even if the power fails, no record changes, and no write or chunk that the node had is lost.
   claim @replica(node).catalog.contents() == before.catalog.contents()
@@ -295,7 +303,7 @@ pub fn Cluster.compact(edit self, node: NodeId) {
   // It takes no time and sends no message.
   claim @now == old @now and identical(@network, old @network)
 
-  if not @machine(node).is_up or @leader.roster.is_retired(node) { return }
+  if not @is_up(node) { return }
   @replicas[index_of(node)].compact() catch _power_cut { @crash(node) }
 }
 
@@ -305,7 +313,7 @@ pub fn Cluster.next_due(self) -> Duration? {
     not @machines[leader_index].is_up or @is_finished()
   }
 
-  deadline = if @machine(leader_id).is_up { @leader.next_deadline() } else { none }
+  deadline = if @is_leader_up() { @leader.next_deadline() } else { none }
   arrival = @network.next_due() else return deadline
   min(arrival, deadline else arrival)
 }
@@ -352,7 +360,7 @@ fn Cluster.run_follower(edit self, request: Request) {
 fn Cluster.run_leader(edit self) {
   claim not @is_stalled()
 
-  if not @machine(leader_id).is_up { return }
+  if not @is_leader_up() { return }
   var requests = List<Request>(), events = List<Event>(), has_lost_power = false
   prove are_no_further(@leader.known_ends(), log_ends(@replicas))
   {

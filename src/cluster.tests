@@ -42,7 +42,7 @@ fn Watched.check(edit self) {
     expect disk.confirmed >= seen.confirmed
     expect members.count(other => @cluster.replica(other).disk.log.last() >= disk.confirmed) * 2
       > members.size
-    if disk.confirmed > seen.confirmed or not @cluster.machine(node).is_up {
+    if disk.confirmed > seen.confirmed or not @cluster.is_up(node) {
       expect replica.catalog.records() == replay(writes[..disk.confirmed])
       expect replica.catalog.records() == recovered(disk)
     }
@@ -119,7 +119,7 @@ type Compaction = skipped | cut_short | left_unconfirmed | emptied
 fn Watched.compact(edit self) -> Compaction {
   node = NodeId(@rng.between(1, @seen.size))
   before = copy @cluster.replica(node)
-  is_running = @cluster.machine(node).is_up and not @cluster.roster().is_retired(node)
+  is_running = @cluster.is_up(node) and not @cluster.roster().is_retired(node)
   (now, sent_count) = (@cluster.now, @cluster.network.sent_count)
   @cluster.compact(node)
   @check()
@@ -132,7 +132,7 @@ fn Watched.compact(edit self) -> Compaction {
     return :skipped
   }
 
-  if not @cluster.machine(node).is_up { return :cut_short }
+  if not @cluster.is_up(node) { return :cut_short }
   expect disk.snapshot.catalog.records() == before.catalog.records()
   expect disk.usage.snapshots_taken
     == before.disk.usage.snapshots_taken + Int(before.disk.snapshot.position != disk.confirmed)
@@ -157,11 +157,11 @@ fn Watched.heal(edit self) {
   // Each node may have one power cut still to come.
   for _ in 0..=@seen.size {
     for node in @nodes() {
-      if not @cluster.machine(node).is_up { @cluster.restart(node) }
+      if not @cluster.is_up(node) { @cluster.restart(node) }
     }
 
     @wait(10m)
-    if @unretired().all(node => @cluster.machine(node).is_up) { break }
+    if @unretired().all(node => @cluster.is_up(node)) { break }
   }
 
   expect @cluster.is_settled() and @cluster.next_due() is none

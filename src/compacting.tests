@@ -54,7 +54,7 @@ test "compacting a node that's down does nothing, and spends none of its saves" 
   cluster = after_four_toys(
     "crash {node}\ncrash {node} after 2 saves\ncompact {node}\nrestart {node}\nremove a"
   )
-  expect held(cluster, node) == (0, 5) and cluster.machine(node).is_up
+  expect held(cluster, node) == (0, 5) and cluster.is_up(node)
 }
 
 test "the snapshot is one save, and so is each trimmed entry" {
@@ -62,14 +62,13 @@ test "the snapshot is one save, and so is each trimmed entry" {
   (saves, wanted) = each((0, (0, 4)), (1, (4, 4)), (2, (4, 3)), (4, (4, 1)), (5, (4, 0)))
   lines = "crash {node} after {saves} saves\ncompact {node}"
   cluster = after_four_toys(lines)
-  expect held(cluster, node) == wanted and cluster.machine(node).is_up == (saves == 5)
+  expect held(cluster, node) == wanted and cluster.is_up(node) == (saves == 5)
   expect held(after_four_toys("{lines}\nrestart {node}\nwait 1h"), node) == wanted
 }
 
 test "compacting with nothing to do is no save" {
   node = each(1, 2)
-  expect after_four_toys("compact {node}\ncrash {node} after 0 saves\ncompact {node}")
-    .machine(node).is_up
+  expect after_four_toys("compact {node}\ncrash {node} after 0 saves\ncompact {node}").is_up(node)
 }
 
 test "a follower that was never away gets the snapshot if its next entry is trimmed" {

@@ -23,7 +23,7 @@ test "a node crashes just before the save that it's told to" {
   cluster = play("{quiet}\ncrash {node} after {saves} saves\nremove tea\nwait 1s")
   disk = cluster.replica(node).disk
   expect disk.log.last() == last and disk.confirmed == confirmed
-  expect cluster.machine(node).is_up == (saves == 2)
+  expect cluster.is_up(node) == (saves == 2)
 }
 
 test "any other crash calls off one that's still to come" {

@@ -57,7 +57,7 @@ test "becoming a member is one save of the leader's" {
   saves = each(0, 1, 2)
   cluster = after_one_write("crash 1 after {saves} saves\njoin 4\njoin 5")
   expect times_of(cluster, :promoted) == [(4, 40ms), (5, 40ms)][..saves]
-  expect cluster.machine(1).is_up == (saves == 2)
+  expect cluster.is_up(1) == (saves == 2)
 }
 
 test "a wait ends as soon as the node is a member" {
@@ -163,7 +163,7 @@ test "a retirement is one save of the leader's, with all that it frees" {
 
   disk = cluster.replica(1).disk
   has_retired = saves == 1
-  expect cluster.roster().is_retired(4) == has_retired and cluster.machine(1).is_up == has_retired
+  expect cluster.roster().is_retired(4) == has_retired and cluster.is_up(1) == has_retired
   expect disk.reservations.is_empty() == has_retired
   expect has_retired or disk.reservations.get(4) is some(:snapshot_and_entries(_, _))
   expect (disk.log.dropped == disk.log.trimmed) == has_retired

@@ -169,8 +169,7 @@ fn catalogs(cluster: Cluster, is_brief: Bool) -> Text {
 }
 
 fn node_label(cluster: Cluster, node: NodeId) -> Text {
-  if cluster.roster().is_retired(node) { return "{node} (retired)" }
-  machine = cluster.machine(node)
+  machine = cluster.machine(node) else return "{node} (retired)"
   if not machine.is_up { return "{node} (down)" }
   if machine.is_connected { "{node}" } else { "{node} (disconnected)" }
 }
