@@ -70,9 +70,8 @@ pub type Cluster {
   // A retired node never comes back, and its disk stays as it was.
   claim every method { @leaves_retired_alone(old self) }
 
-  // A new cluster isn't stalled, and nothing stalls it. The one exception is a helper of
-  // `run_leader`, which claims that it never ends in a stall.
-  claim every method except [append_waiting_writes] { (old self).is_stalled() or not @is_stalled() }
+  // A new cluster isn't stalled, and nothing stalls it.
+  claim every method { (old self).is_stalled() or not @is_stalled() }
 
 // True if the leader is up and has nothing to wait for, and yet some catalog lacks a write or a
 // change of members is unfinished.
@@ -347,12 +346,12 @@ fn Cluster.run_follower(edit self, request: Request) {
   var events = List<Event>()
   index = index_of(request.to)
   status = follower.answer(edit @replicas[index], request, edit events) catch _power_cut {
-    proof majority_lasts(@leader.roster, log_ends(old @replicas), log_ends(@replicas))
+    proof majority_lasts(@leader.roster, log_ends(old @replicas))
     @record(events)
     return @crash(request.to)
   }
 
-  proof majority_lasts(@leader.roster, log_ends(old @replicas), log_ends(@replicas))
+  proof majority_lasts(@leader.roster, log_ends(old @replicas))
   @record(events)
   @network.send(:status(status), @now)
 }
@@ -365,12 +364,21 @@ fn Cluster.run_leader(edit self) {
   prove are_no_further(@leader.known_ends(), log_ends(@replicas))
   {
     @leader.change_members(edit @replicas[leader_index], edit events)
-    @append_waiting_writes()
-    proof majority_lasts(@leader.roster, @leader.known_ends(), log_ends(@replicas))
+    proof majority_lasts(@leader.roster, @leader.known_ends())
+    proof majority_lasts(@leader.roster, log_ends(old @replicas))
+    append_waiting_writes(@leader, edit @replicas[leader_index], @writes)
+    prove @replicas[leader_index].disk.partial is none
     @leader.act(edit @replicas[leader_index], @now, edit requests, edit events)
 
+    prove are_no_further(log_ends(old @replicas), log_ends(@replicas))
+    prove are_no_further(@leader.known_ends(), log_ends(@replicas))
+    prove @replicas[leader_index].disk.takes_nothing_back_from((old @replicas)[leader_index].disk)
     proof rests_only_when_finished(self)
   } catch _power_cut {
+    prove are_no_further(log_ends(old @replicas), log_ends(@replicas))
+    prove are_no_further(@leader.known_ends(), log_ends(@replicas))
+    proof majority_lasts(@leader.roster, log_ends(old @replicas))
+    prove @replicas[leader_index].disk.takes_nothing_back_from((old @replicas)[leader_index].disk)
     has_lost_power = true
   }
 
@@ -386,16 +394,21 @@ fn Cluster.send_requests(edit self, requests: [Request]) {
   for request in requests { @network.send(:request(request), @now) }
 }
 
-fn Cluster.append_waiting_writes(edit self) {
-  claim @leader.heard() == (old @leader).heard()
-  claim if succeeds and @can_take_every_write() {
-    last = @replicas[leader_index].disk.log.last()
-    last == @writes.size or not @leader.knows_majority_has(@replicas[leader_index].disk, last)
+// The client hands the leader its writes, in order, until one has to wait.
+fn append_waiting_writes(leader: Leader, edit replica: Replica, writes: [Write]) {
+  proved require replica.matches(writes)
+  claim replica.matches(writes) and replica.disk.takes_nothing_back_from((old replica).disk)
+  claim replica.disk.reach() <= max((old replica).disk.reach(), replica.disk.confirmed)
+  claim leader.confirms_safely((old replica).disk, replica.disk)
+  claim if succeeds and every write in writes { write.bytes() * 2 <= replica.disk.budget } {
+    last = replica.disk.log.last()
+    last == writes.size or not leader.knows_majority_has(replica.disk, last)
   }
 
-  while @writes.get(@replicas[leader_index].disk.log.last()) is some(write) {
-    proof majority_lasts(@leader.roster, @leader.known_ends(), log_ends(@replicas))
-    if not @leader.append(edit @replicas[leader_index], write) { return }
+  while writes.get(replica.disk.log.last()) is some(write) {
+    invariant replica.disk.reach() <= max((old replica).disk.reach(), replica.disk.confirmed)
+
+    if not leader.append(edit replica, write) { return }
   }
 }
 

@@ -6,7 +6,9 @@ import ./catalog { Catalog, Record, Write, record_bytes }
 import ./log { Log }
 import ./messages { NodeId }
 import ./outgoing { Outgoing }
-import ./reservation { Keeping, Reservation }
+import ./reservation {
+  Keeping, Reservation, are_the_same, drop_unkept, end_outgrown_keeping, prepare_transfers,
+}
 import ./snapshot { Chunk, Partial, Snapshot }
 
 pub type PowerCut {}
@@ -86,13 +88,6 @@ pub spec fn Disk.matches(self, history: [Write]) -> Bool {
 // The records of the snapshot, after the confirmed entries that follow it.
 pub spec fn Disk.recovered(self) -> List<Record> {
   @log.applied_to(@snapshot.catalog.contents(), @snapshot.position, @confirmed)
-}
-
-// True if trimming as far as `trimmed` would make a follower's kept entries take more bytes than
-// both the latest snapshot and one message.
-spec fn Disk.is_past_limit(self, keeping: Keeping, trimmed: Int) -> Bool {
-  bytes = @log.size_of(keeping.after, trimmed)
-  bytes > @snapshot.catalog.contents().sum(record_bytes) and bytes > keeping.message_bytes
 }
 
 // The furthest position that the catalog has reached, or would by finishing its partial snapshot.
@@ -226,9 +221,12 @@ fn Disk.trim_first(edit self) {
 
   claim @log.is_tail_of(old @log) and @log.trimmed == (old @log).trimmed + Int(succeeds)
   claim @sends_the_same_as(old self)
+  claim if (old self).has_steady_power() { succeeds and @has_steady_power() }
   claim every node: NodeId {
     before = (old self).keeping_for(node)
-    if succeeds and before is some(keeping) and (old self).is_past_limit(keeping, @log.trimmed) {
+    if succeeds
+        and before is some(keeping)
+        and keeping.is_past_limit(old @log, @log.trimmed, @snapshot) {
       @keeping_for(node) is none
     } else {
       @keeping_for(node) == before
@@ -237,51 +235,8 @@ fn Disk.trim_first(edit self) {
 
   @power.spend_save()
   @log.trim_first()
-  @reservations.retain((_, reservation) => {
-    reservation is not :entries_only(_) or not has_outgrown_limit(reservation, @log, @snapshot)
-  })
-
-  for _, edit reservation in @reservations {
-    if reservation is :snapshot_and_entries(outgoing, _)
-        and has_outgrown_limit(reservation, @log, @snapshot) {
-      reservation = :snapshot_only(outgoing)
-    }
-  }
-
+  end_outgrown_keeping(edit @reservations, @log, @snapshot)
   drop_unkept(edit @log, @reservations)
-}
-
-fn has_outgrown_limit(reservation: Reservation, log: Log, latest: Snapshot) -> Bool {
-  reservation.keeping() is some(keeping)
-    and keeping.after < log.trimmed
-    and log.bytes_between(keeping.after, log.trimmed)
-      > max(latest.catalog.bytes, keeping.message_bytes)
-}
-
-// Drops the trimmed entries that aren't kept for any follower.
-fn drop_unkept(edit log: Log, reservations: Map<NodeId, Reservation>) {
-  proved require every _, reservation in reservations {
-    if reservation.keeping() is some(keeping) { log.dropped <= keeping.after }
-  }
-
-  claim log.has_same_entries_as(old log)
-  claim every history: List<Write> {
-    if (old log).matches(history) { log.matches(history) }
-  }
-
-  claim every _, reservation in reservations {
-    if reservation.keeping() is some(keeping) { log.dropped <= keeping.after }
-  }
-
-  claim log.dropped == log.trimmed
-    or any _, reservation in reservations { reservation.keeping()?.after == log.dropped }
-
-  var position = log.trimmed
-  for _, reservation in reservations {
-    if reservation.keeping() is some(keeping) { position = min(position, keeping.after) }
-  }
-
-  log.drop_through(position)
 }
 
 pub fn Disk.confirm(edit self, position: Size) {
@@ -306,13 +261,10 @@ pub fn Disk.save_snapshot(edit self) {
   @power.spend_save()
   bytes_before = @bytes()
   for done in @snapshot.position..@confirmed {
-    write = @log.at(done + 1)
-    for _, edit reservation in @reservations {
-      if edit reservation.outgoing() is some(outgoing) {
-        outgoing.prepare_for(write, @snapshot.catalog)
-      }
-    }
+    invariant are_the_same(@reservations, old @reservations)
 
+    write = @log.at(done + 1)
+    prepare_transfers(edit @reservations, write, @snapshot.catalog)
     @snapshot.catalog.apply(write)
   }
 

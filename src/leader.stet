@@ -76,6 +76,7 @@ pub fn Leader.act(
     }
   }
 
+  claim replica.disk.log.last() == (old replica).disk.log.last()
   claim @heard() == (old self).heard() and @confirms_safely((old replica).disk, replica.disk)
   claim if all_within(old requests, (old replica).disk.confirmed) {
     all_within(requests, replica.disk.confirmed)

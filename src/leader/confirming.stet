@@ -33,6 +33,7 @@ pub fn Leader.append(self, edit replica: Replica, write: Write) -> Bool {
     }
   }
 
+  claim replica.disk.reach() <= max((old replica).disk.reach(), replica.disk.confirmed)
   claim @confirms_safely((old replica).disk, replica.disk)
 
   // No straggler holds up a write, unless a majority needs it.

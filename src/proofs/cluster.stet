@@ -19,11 +19,10 @@ proof fn recovers_its_catalog(replica: Replica, history: [Write]) {
 }
 
 // A majority stays one as logs grow.
-proof fn majority_lasts(roster: Roster, ends: [Int], further: [Int]) {
-  require are_no_further(ends, further)
-  claim every position: Int, leader_end: Int {
-    if roster.majority_has(position, leader_end, ends) {
-      roster.majority_has(position, leader_end, further)
+proof fn majority_lasts(roster: Roster, ends: [Int]) {
+  claim every further: List<Int>, position: Int {
+    if are_no_further(ends, further) {
+      roster.holders(position, ends) <= roster.holders(position, further)
     }
   }
 }
