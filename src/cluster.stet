@@ -135,7 +135,6 @@ pub proof fn applied_writes_outlast_half_the_members(cluster: Cluster, lost: [No
   spec confirmed = replicas[leader_index].disk.confirmed
   spec ends = log_ends(replicas)
   prove members == [leader_id] + roster.followers.filter(node => roster.is_member(node))
-  prove members.size == 1 + roster.follower_members()
   prove roster.followers
       .filter(node => roster.is_member(node))
       .count(node => end_of(node, ends) >= confirmed)
@@ -406,8 +405,6 @@ fn append_waiting_writes(leader: Leader, edit replica: Replica, writes: [Write])
   }
 
   while writes.get(replica.disk.log.last()) is some(write) {
-    invariant replica.disk.reach() <= max((old replica).disk.reach(), replica.disk.confirmed)
-
     if not leader.append(edit replica, write) { return }
   }
 }

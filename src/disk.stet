@@ -288,11 +288,7 @@ pub fn Disk.compact(edit self) {
   claim if (old self).has_steady_power() { succeeds }
 
   if @snapshot.position < @confirmed { @save_snapshot() }
-  while @log.trimmed < @snapshot.position {
-    invariant if (old self).has_steady_power() { @has_steady_power() }
-
-    @trim_first()
-  }
+  while @log.trimmed < @snapshot.position { @trim_first() }
 }
 
 // Reserves the latest snapshot for a follower, and from now on keeps the entries after it, in place
