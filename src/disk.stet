@@ -156,13 +156,20 @@ pub fn Disk.bytes(self) -> Int {
   bytes
 }
 
+pub fn Disk.reservation_for(self, node: NodeId) -> read Reservation? {
+  claim identical(result, @reservations.get(node))
+
+  // Nearly every request asks this, and there are usually none, so it's worth skipping the search.
+  if @reservations.is_empty() { none } else { @reservations.get(node) }
+}
+
 // The snapshot that's being sent to the follower, if any is.
 pub fn Disk.outgoing_to(self, node: NodeId) -> read Outgoing? {
-  (try @reservations.get(node)).outgoing()
+  (try @reservation_for(node)).outgoing()
 }
 
 // Which entries are kept for the follower, if any are.
-pub fn Disk.keeping_for(self, node: NodeId) -> Keeping? { (try @reservations.get(node)).keeping() }
+pub fn Disk.keeping_for(self, node: NodeId) -> Keeping? { (try @reservation_for(node)).keeping() }
 
 // The position just before the first entry that the follower may be sent. Entries that are kept for
 // another follower don't count.
@@ -320,7 +327,7 @@ pub fn Disk.release_through(edit self, node: NodeId, last: Int) {
 
   claim @log.has_same_entries_as(old @log)
 
-  reservation = @reservations.get(node) else return
+  reservation = @reservation_for(node) else return
   if last >= @snapshot.position { return @release_all_for(node) }
   match reservation {
     :snapshot_and_entries(outgoing, message_bytes) => if last >= outgoing.position {

@@ -104,6 +104,21 @@ pub spec fn Keeping.is_past_limit(self, log: Log, trimmed: Int, latest: Snapshot
   bytes > latest.catalog.contents().sum(record_bytes) and bytes > @message_bytes
 }
 
+spec fn is_outgrown(reservation: Reservation?, log: Log, latest: Snapshot) -> Bool {
+  reservation is some(reserved)
+    and reserved.keeping() is some(keeping)
+    and keeping.is_past_limit(log, log.trimmed, latest)
+}
+
+// True if `after` has the outgoing snapshot of `before`, if there was one, and nothing else.
+spec fn is_without_entries(after: Reservation?, before: Reservation?) -> Bool {
+  if before is some(reservation) and reservation.outgoing() is some(outgoing) {
+    after is some(:snapshot_only(same)) and identical(same, outgoing)
+  } else {
+    after is none
+  }
+}
+
 // Ends the keeping for each follower whose kept entries have passed their limit. Any transfer goes
 // on.
 pub fn end_outgrown_keeping(
@@ -118,33 +133,45 @@ pub fn end_outgrown_keeping(
   claim every node: NodeId {
     before = (old reservations).get(node)
     after = reservations.get(node)
-    if before is some(reservation)
-        and reservation.keeping() is some(keeping)
-        and keeping.is_past_limit(log, log.trimmed, latest) {
-      if reservation.outgoing() is some(outgoing) {
-        after is some(:snapshot_only(same)) and identical(same, outgoing)
-      } else {
-        after is none
-      }
+    if is_outgrown(before, log, latest) {
+      is_without_entries(after, before)
     } else {
       identical(after, before)
     }
   }
 
-  reservations.retain((_, reservation) => {
-    not (reservation is :entries_only(keeping) and keeping.has_outgrown_limit(log, latest))
-  })
+  var outgrown = List<NodeId>()
+  for node, reservation in reservations {
+    invariant every other: NodeId {
+      outgrown.has(other)
+        == (not _rest.has(other) and is_outgrown(reservations.get(other), log, latest))
+    }
 
-  for _, edit reservation in reservations {
-    keeping = reservation.keeping() else continue
-    if reservation is :snapshot_and_entries(outgoing, _)
-        and keeping.has_outgrown_limit(log, latest) {
-      reservation = :snapshot_only(outgoing)
+    if reservation.keeping() is some(keeping) and keeping.has_outgrown_limit(log, latest) {
+      outgrown.push(node)
+    }
+  }
+
+  for index, node in outgrown {
+    invariant every other: NodeId {
+      before = (old reservations).get(other)
+      after = reservations.get(other)
+      if outgrown[..index].has(other) {
+        is_without_entries(after, before)
+      } else {
+        identical(after, before)
+      }
+    }
+
+    match reservations.swap_remove(node) {
+      some(:snapshot_and_entries(outgoing, _) | :snapshot_only(outgoing)) =>
+        reservations[node] = :snapshot_only(outgoing)
+      some(:entries_only(_)) | none => {}
     }
   }
 }
 
-inline fn Keeping.has_outgrown_limit(self, log: Log, latest: Snapshot) -> Bool {
+fn Keeping.has_outgrown_limit(self, log: Log, latest: Snapshot) -> Bool {
   @after < log.trimmed
     and log.bytes_between(@after, log.trimmed) > max(latest.catalog.bytes, @message_bytes)
 }

@@ -161,7 +161,7 @@ fn give_up_on(edit replica: Replica, node: NodeId, edit events: List<Event>) {
 
   claim replica.disk.log.last() == (old replica).disk.log.last()
 
-  reservation = replica.disk.reservations.get(node) else return
+  reservation = replica.disk.reservation_for(node) else return
   sending = reservation.outgoing()?.position
   if sending == replica.disk.snapshot.position { return }
   replica.release_all_for(node)
