@@ -89,3 +89,15 @@ test "a scenario that can't be read or played exits with 2" with scenarios {
   expect run_tool("", "\njump")
     == CommandResult { exit_code: 2, stderr: "catchup: line 2: there's no command 'jump'\n" }
 }
+
+const readme: [u8] = embed "../README.md"
+const readme_example: [u8] = embed "../examples/straggler.txt"
+
+fn indented(text: Str) -> Text {
+  text.lines().map(line => if line.is_empty() { "\n" } else { "    {line}\n" }).join("")
+}
+
+test "README.md shows its example and the report that it gives" with scenarios {
+  expect readme.contains(indented(readme_example.utf8_lossy()))
+  expect readme.contains(indented(run_tool("--brief", readme_example).stdout))
+}

@@ -46,7 +46,6 @@ const choices: [u8] = embed "../examples/choices.txt"
 const overtaken: [u8] = embed "../examples/overtaken.txt"
 
 test "the report tells how a transfer got through crashes at both ends" with scenarios {
-  // README.md shows this report.
   stdout = """
     Ended at 3d 23:58:51.051
     Writes: 5,000 made, 5,000 confirmed
